@@ -1,0 +1,107 @@
+// How many records of a lot are sampled, and how each lot's outcome changes that for the next.
+
+pub type Count = Int where it >= 1
+pub type Tally = Int where it >= 0
+
+// The sample sizes that inspection steps through.
+pub type Levels = List<Count>
+  where it.size >= 2 and (every i in 1..it.size { it[i - 1] < it[i] }),
+    "must have at least two sizes, each larger than the one before"
+
+pub data Policy { sample_sizes: Levels, clean_lots_to_ease: Count }
+
+pub type Outcome = clean | mismatch
+
+// This keeps a size and not an index into the levels, so that editing the plan between two runs
+// can't lower sampling. `clean_lots` counts those since the last mismatch or the last easing.
+pub data Inspection { sample_size: Count, clean_lots: Tally }
+
+pub fn Policy.start(self) -> Inspection {
+  Inspection { sample_size: @sample_sizes[0], clean_lots: 0 }
+}
+
+// Carries on from an earlier run, whose plan may have had a lower first level.
+pub fn Policy.resume(self, earlier: Inspection) -> Inspection {
+  claim result.sample_size >= earlier.sample_size and result.clean_lots == earlier.clean_lots
+
+  Inspection { ..earlier, sample_size: max(earlier.sample_size, @sample_sizes[0]) }
+}
+
+pub fn Policy.after(self, now: Inspection, outcome: Outcome) -> Inspection {
+  claim never panics
+  claim result.sample_size == now.sample_size or @sample_sizes.has(result.sample_size)
+  claim if outcome is :mismatch {
+    result.clean_lots == 0
+      and result.sample_size >= now.sample_size
+      and (every size in @sample_sizes {
+        if size > now.sample_size { now.sample_size < result.sample_size }
+      })
+  }
+
+  claim if outcome is :clean and now.clean_lots + 1 < @clean_lots_to_ease {
+    result.sample_size == now.sample_size and result.clean_lots == now.clean_lots + 1
+  }
+
+  claim if outcome is :clean and now.clean_lots + 1 >= @clean_lots_to_ease {
+    result.clean_lots == 0
+      and result.sample_size <= now.sample_size
+      and (every size in @sample_sizes {
+        if size < now.sample_size { size <= result.sample_size < now.sample_size }
+      })
+  }
+
+  if outcome is :mismatch {
+    larger = @sample_sizes.filter(size => size > now.sample_size)
+    return Inspection { sample_size: larger.min() else now.sample_size, clean_lots: 0 }
+  }
+
+  if now.clean_lots < @clean_lots_to_ease - 1 {
+    return Inspection { ..now, clean_lots: now.clean_lots + 1 }
+  }
+
+  smaller = @sample_sizes.filter(size => size < now.sample_size)
+  Inspection { sample_size: smaller.max() else now.sample_size, clean_lots: 0 }
+}
+
+// In any history of lots, sampling eases only if the declared number of lots just before were all
+// clean. `states[i]` is the inspection that lot i had.
+pub proof fn eases_only_after_clean_lots(
+  policy: Policy,
+  outcomes: [Outcome],
+  states: [Inspection],
+  lot: Int,
+) {
+  require states.size == outcomes.size + 1 and states[0].clean_lots == 0
+  require every i, outcome in outcomes { states[i + 1] == policy.after(states[i], outcome) }
+  require 0 <= lot < outcomes.size
+  claim if states[lot + 1].sample_size < states[lot].sample_size {
+    are_clean_before(outcomes, lot + 1, policy.clean_lots_to_ease)
+  }
+
+  prove states[lot + 1] == policy.after(states[lot], outcomes[lot])
+  prove if states[lot + 1].sample_size < states[lot].sample_size {
+    outcomes[lot] is :clean and states[lot].clean_lots + 1 >= policy.clean_lots_to_ease
+  }
+
+  counted_lots_were_clean(policy, outcomes, states, lot)
+}
+
+spec fn are_clean_before(outcomes: [Outcome], end: Int, count: Int) -> Bool {
+  count <= end and every i, outcome in outcomes {
+    if end - count <= i < end { outcome is :clean }
+  }
+}
+
+proof fn counted_lots_were_clean(
+  policy: Policy,
+  outcomes: [Outcome],
+  states: [Inspection],
+  lot: Int,
+) {
+  require states.size == outcomes.size + 1 and states[0].clean_lots == 0
+  require every i, outcome in outcomes { states[i + 1] == policy.after(states[i], outcome) }
+  require 0 <= lot <= outcomes.size
+  claim are_clean_before(outcomes, lot, states[lot].clean_lots)
+
+  if lot > 0 { counted_lots_were_clean(policy, outcomes, states, lot - 1) }
+}
