@@ -1,0 +1,2 @@
+// Something that stops a run. The message is for the operator.
+pub data Problem { message: Text }
