@@ -1,0 +1,60 @@
+// The lines that go to a command, and those that come back. A record is "ID<tab>TEST", perhaps
+// followed by a tab and data that only the commands understand. An answer is "ID<tab>RESULT".
+import json
+import ./limits { Limits, Reading }
+import ./problem { Problem }
+
+// `line` is the record's line number in the input, and `text` is that whole line.
+pub data Record { line: Int, id: Text, test: Text, limits: Limits, text: Text }
+
+pub fn parse(line: Int, bytes: [u8], tests: Map<Text, Limits>) -> Record {
+  text = bytes.utf8() else fail Problem { message: "line {line} isn't UTF-8" }
+
+  // Some commands would take a carriage return for the end of a record.
+  if text.has('\r') {
+    fail Problem { message: "line {line} has a carriage return inside it" }
+  }
+
+  (id, after_id) = text.cut('\t')
+  (test_name, _) = (after_id else "").cut('\t')
+  if id.is_empty() or test_name.is_empty() {
+    fail Problem { message: "line {line} doesn't begin with an id, a tab and a test" }
+  }
+
+  limits = tests.get(test_name)
+    else fail Problem { message: "line {line}: the plan has no test {json.quote(test_name)}" }
+  Record { line, id, test: test_name, limits, text }
+}
+
+pub fn to_lines(records: [Record]) -> Text {
+  var lines = ""
+  for record in records { lines.add("{record.text}\n") }
+  lines
+}
+
+// Every answer has to repeat its record's id, so that a command that drops, adds or reorders lines
+// can't give one record another's result.
+pub fn parse_answers(records: [Record], output: [u8]) -> List<Reading> {
+  claim if succeeds { result.size == records.size }
+
+  lines = (output.utf8() else fail Problem { message: "its output isn't UTF-8" }).lines()
+  if lines.size != records.size {
+    given = lines.size.with_noun("answer", "answers")
+    fail Problem { message: "it gave {given} for {records.size.with_noun("record", "records")}" }
+  }
+
+  var readings = List<Reading>()
+  for at, record in records { readings.push(parse_answer(record, lines[at])) }
+  readings
+}
+
+fn parse_answer(record: Record, answer: Str) -> Reading {
+  (id, after_id) = answer.cut('\t')
+  value = (after_id else "").trim()
+  if id != record.id or value.is_empty() or value.has('\t') {
+    expected = "the id {json.quote(record.id)}, a tab and one result"
+    fail Problem { message: "its answer for line {record.line} isn't {expected}" }
+  }
+
+  Reading.new(value)
+}

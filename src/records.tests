@@ -1,0 +1,43 @@
+fn record(line: Int, text: [u8]) -> Record {
+  parse(line, text, Map.of_pairs([
+    ("pH", Limits { low: none, high: none, margin: 0, tolerance: 0 }),
+  ]))
+}
+
+fn answers(output: [u8]) -> Text {
+  asked = [record(1, "a\tpH"), record(2, "b\tpH")]
+  readings = parse_answers(asked, output) catch e { return e.message }
+  readings.map(reading => reading.text).join("|")
+}
+
+test "a record is passed on just as it came" {
+  records = [record(1, "S 1\tpH\t 7.0\t\"x\" "), record(2, "é\tpH")]
+  expect records[0].id == "S 1" and records[0].test == "pH"
+  expect to_lines(records) == "S 1\tpH\t 7.0\t\"x\" \né\tpH\n"
+}
+
+test "a record needs an id and a test that's in the plan" {
+  expect record(3, each("a", "a\t", "\tpH", "a pH 7")) fails Problem {
+    message: "line 3 doesn't begin with an id, a tab and a test",
+  }
+
+  expect record(3, "a\tph") fails Problem { message: `line 3: the plan has no test "ph"` }
+  expect record(3, "a\tpH\t7\rb\tpH") fails Problem {
+    message: "line 3 has a carriage return inside it",
+  }
+
+  expect record(3, [0xff]) fails Problem { message: "line 3 isn't UTF-8" }
+}
+
+test "answers are read in order" {
+  expect answers(each("a\t7.0\nb\t< LOQ\n", "a\t  7.0\r\nb\t< LOQ")) == "7.0|< LOQ"
+}
+
+test "answers that don't line up with their records are refused" {
+  expect answers("") == "it gave 0 answers for 2 records"
+  expect answers("a\t1\n") == "it gave 1 answer for 2 records"
+  expect answers("a\t1\nb\t2\nc\t3\n") == "it gave 3 answers for 2 records"
+  expect answers(each("b\t2\na\t1\n", "1\n2\n", "a\t\nb\t2\n", "a\t1\tmg\nb\t2\n"))
+    == `its answer for line 1 isn't the id "a", a tab and one result`
+  expect answers([0xff]) == "its output isn't UTF-8"
+}
