@@ -1,0 +1,162 @@
+// A lot of records that is held until its checks are complete.
+import json { Json }
+import ./inspection { Outcome }
+import ./limits { Reading }
+import ./records { Record }
+
+pub data Entry { record: Record, is_sampled: Bool, fast: Reading, reference: Reading? }
+
+pub type Lot { pub readonly entries: List<Entry> }
+
+// Why the reference command checks a record. `whole_lot` means that its lot had a mismatch.
+pub type Reason = sampled | near_limit | not_a_number | whole_lot
+
+pub type Source = fast | reference
+
+// A released result. `agreed` is none if there was no reference result to compare with.
+pub data Row is Json {
+  line: Int,
+  id: Text,
+  test: Text,
+  result: Text,
+  source: Source,
+  checks: List<Reason>,
+  agreed: Bool?,
+}
+
+// Only `Lot.release` can make one.
+pub type Release { pub readonly outcome: Outcome, pub readonly rows: List<Row> }
+
+pub fn Lot.new(records: [Record], fast: [Reading], sampled: [Bool]) -> Lot {
+  require fast.size == records.size and sampled.size == records.size
+  claim result.entries.size == records.size
+  claim every at, entry in result.entries {
+    entry.record == records[at]
+      and entry.fast == fast[at]
+      and entry.is_sampled == sampled[at]
+      and entry.reference is none
+  }
+
+  Lot {
+    entries: List.filled_by(records.size, at => {
+      Entry { record: records[at], is_sampled: sampled[at], fast: fast[at], reference: none }
+    }),
+  }
+}
+
+pub fn Entry.agrees_with(self, reference: Reading) -> Bool {
+  @record.limits.agree(@fast, reference)
+}
+
+pub fn Entry.is_mismatch(self) -> Bool {
+  @reference is some(reference) and not @agrees_with(reference)
+}
+
+pub fn Lot.has_mismatch(self) -> Bool { @entries.any(entry => entry.is_mismatch()) }
+
+// Returns why this record has to be checked, or an empty list if it doesn't.
+fn Entry.reasons(self, lot_has_mismatch: Bool) -> List<Reason> {
+  var reasons = List<Reason>()
+  if @is_sampled { reasons.push(:sampled) }
+  match @fast.number {
+    some(number) => if @record.limits.is_near(number) { reasons.push(:near_limit) }
+    none => reasons.push(:not_a_number)
+  }
+
+  if lot_has_mismatch { reasons.push(:whole_lot) }
+  reasons
+}
+
+// Returns the positions of the records that the reference command still has to check.
+pub fn Lot.unchecked(self) -> List<Int> {
+  has_mismatch = @has_mismatch()
+  List.filled_by(@entries.size, at => at).filter(at => @entries[at].is_unchecked(has_mismatch))
+}
+
+// A reference result is never replaced, so a mismatch can't be retested away.
+pub fn Lot.add_reference(edit self, at: Int, reference: Reading) {
+  require 0 <= at < @entries.size and @entries[at].reference is none
+  claim @entries == (old @entries).with_item_at(at, Entry { ..(old @entries)[at], reference })
+
+  @entries[at].reference = reference
+}
+
+// Returns none while a required check is missing.
+pub fn Lot.release(self) -> Release? {
+  // A lot leaves when its required checks are complete, and not before.
+  claim (result is not none) == every entry in @entries {
+    if entry.needs_spot_check() or @is_suspect() { entry.reference is not none }
+  }
+
+  claim if result is some(release) {
+    release.rows.size == @entries.size
+      and (release.outcome is :mismatch) == @is_suspect()
+      and every at, row in release.rows { row.reports(@entries[at], @is_suspect()) }
+  }
+
+  // No result of the fast command leaves a lot with a mismatch.
+  claim if result is some(release) and @is_suspect() {
+    every at, row in release.rows {
+      row.source is :reference
+        and @entries[at].reference is some(reference)
+        and row.result == reference.text
+    }
+  }
+
+  has_mismatch = @has_mismatch()
+  if @entries.any(entry => entry.is_unchecked(has_mismatch)) { return none }
+  Release {
+    outcome: if has_mismatch { :mismatch } else { :clean },
+    rows: @entries.map(entry => entry.row(has_mismatch)),
+  }
+}
+
+fn Entry.is_unchecked(self, lot_has_mismatch: Bool) -> Bool {
+  @reference is none and not @reasons(lot_has_mismatch).is_empty()
+}
+
+fn Entry.row(self, lot_has_mismatch: Bool) -> Row {
+  claim result.reports(self, lot_has_mismatch)
+
+  Row {
+    line: @record.line,
+    id: @record.id,
+    test: @record.test,
+    result: if @reference is some(reference) { reference.text } else { @fast.text },
+    source: if @reference is none { :fast } else { :reference },
+    checks: @reasons(lot_has_mismatch),
+    agreed: @reference.map(reference => @agrees_with(reference)),
+  }
+}
+
+// The rest of this file defines the claims' terms, apart from the code that they judge.
+
+spec fn Entry.needs_spot_check(self) -> Bool {
+  @is_sampled or (if @fast.number is some(number) { @record.limits.is_near(number) })
+}
+
+spec fn Lot.is_suspect(self) -> Bool {
+  any entry in @entries {
+    entry.reference is some(reference) and not entry.record.limits.agree(entry.fast, reference)
+  }
+}
+
+// The row is this record's, and says truthfully where its result came from and why.
+spec fn Row.reports(self, entry: Entry, lot_has_mismatch: Bool) -> Bool {
+  limits = entry.record.limits
+  is_this_record =
+    @line == entry.record.line and @id == entry.record.id and @test == entry.record.test
+  has_true_source = match entry.reference {
+    some(reference) => @source is :reference
+      and @result == reference.text
+      and @agreed == limits.agree(entry.fast, reference)
+    none => @source is :fast and @result == entry.fast.text and @agreed is none
+  }
+
+  is_this_record
+    and has_true_source
+    and @checks.has(:sampled) == entry.is_sampled
+    and @checks.has(:near_limit) == (entry.fast.number is some(number) and limits.is_near(number))
+    and @checks.has(:not_a_number) == (entry.fast.number is none)
+    and @checks.has(:whole_lot) == lot_has_mismatch
+}

@@ -1,0 +1,62 @@
+import ./limits { Limits }
+import ./numbers
+
+// The first record is sampled, and results from 9 to 11 are near the limit.
+fn lot_of(fast: [Str]) -> Lot {
+  one = numbers.parse("1") else panic("that's a number")
+  limits = Limits { low: none, high: 10 * one, margin: one, tolerance: 0 }
+  Lot.new(
+    List.filled_by(fast.size, at => Record {
+      line: at + 1,
+      id: "s{at}",
+      test: "water",
+      limits,
+      text: "",
+    }),
+    fast.map(text => Reading.new(text)),
+    List.filled_by(fast.size, at => at == 0),
+  )
+}
+
+fn answer(edit lot: Lot, reference: [Str]) {
+  for at in lot.unchecked() { lot.add_reference(at, Reading.new(reference[at])) }
+}
+
+fn summary(release: Release) -> List<Text> {
+  release.rows.map(
+    row => "{row.result} {row.source.name} {row.checks.map(check => check.name).join("+")}"
+  )
+}
+
+test "a clean lot is held until its sample and its results near a limit are checked" {
+  var lot = lot_of(["1", "2", "9", "ND", "50"])
+  expect lot.unchecked() == [0, 2, 3] and lot.release() is none
+
+  answer(edit lot, ["1.0", "", "9.0", "ND", ""])
+  release = lot.release() else panic("the checks are complete")
+  expect release.outcome == :clean and lot.unchecked().is_empty()
+  expect summary(release) == [
+    "1.0 reference sampled",
+    "2 fast ",
+    "9.0 reference near_limit",
+    "ND reference not_a_number",
+    "50 fast ",
+  ]
+}
+
+test "a mismatch holds the lot until the reference command has done all of it" {
+  var lot = lot_of(["1", "2", "9", "4"])
+  answer(edit lot, ["1", "", "9.5", ""])
+  expect lot.unchecked() == [1, 3] and lot.release() is none
+
+  answer(edit lot, ["", "2.0", "", "5"])
+  release = lot.release() else panic("the checks are complete")
+  expect release.outcome == :mismatch
+  expect release.rows.map(row => row.agreed) == [true, true, false, false]
+  expect summary(release) == [
+    "1 reference sampled+whole_lot",
+    "2.0 reference whole_lot",
+    "9.5 reference near_limit+whole_lot",
+    "5 reference whole_lot",
+  ]
+}
