@@ -1,0 +1,73 @@
+// A simulated machine for the tests of the whole program. A record's data is the two results that
+// the commands give for it: "ID, assay, FAST, REFERENCE".
+import io
+import json
+import tasks
+import server/scenarios { CommandResult, read_file, run_command, write_file }
+import ./folder { Header }
+import ./lots { Row }
+
+// With this seed, lots 1 to 6 sample their records in the orders 4321, 4312, 3142, 4321, 2413 and
+// 1234.
+pub const plan = `{"seed": 42, "lot_size": 4, "sample_sizes": [1, 2, 3], "clean_lots_to_ease": 2, "tests": {"assay": {"low": 95, "high": 105, "margin": 1, "tolerance": 0.1}}}`
+
+pub const options = "--plan plan --out out --fast fast --reference reference"
+
+// The two commands. They exit with 9 at a result of "crash", and take an hour over one of "hang".
+pub fn shell() -> u8 {
+  command = "{Env.args().last() else panic("sh is given a command")}"
+  calculate(if command == "reference" { 3 } else { 2 }) catch _ { 1 }
+}
+
+fn calculate(column: Int) -> u8 {
+  for line in io.read_stdin().utf8_lossy().lines() {
+    fields = line.split('\t').list()
+    if fields[column] == "crash" { return 9 }
+    if tasks.sleep(if fields[column] == "hang" { 1h } else { 10ms }) is not :woke { return 1 }
+    io.write_stdout("{fields[0]}\t{fields[column]}\n")
+  }
+
+  0
+}
+
+// Each word is a record: "100" if both commands give that, or "100/101" for fast and reference.
+pub fn records(words: Str) -> Text {
+  var text = ""
+  for at, word in words.words().list() {
+    (fast, reference) = word.cut('/')
+    text.add("s{at + 1}\tassay\t{fast}\t{reference else fast}\n")
+  }
+
+  text
+}
+
+pub fn check(words: Str, more_options: Str = "") -> CommandResult {
+  write_file("in", records(words))
+  run_command("{options} {more_options} in")
+}
+
+pub data Released { header: Header, rows: List<Row> }
+
+pub fn released() -> List<Released> {
+  var all = List<Released>()
+  while read_file("out/{folder.lot_file(all.size + 1)}") is some(text) {
+    lines = text.lines()
+    all.push(Released {
+      header: json.decode<Header>(lines[0]),
+      rows: lines[1..].map(line => json.decode<Row>(line)),
+    })
+  }
+
+  all
+}
+
+// The released results, with a star on those of the reference command and a bar between lots.
+pub fn results() -> Text {
+  released()
+    .map(lot => {
+      lot.rows
+        .map(row => if row.source is :reference { "{row.result}*" } else { row.result })
+        .join(" ")
+    })
+    .join(" | ")
+}
