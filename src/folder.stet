@@ -1,11 +1,15 @@
 // The release folder. Each released lot is one file in it, which appears whole or not at all.
+//
+// The same file has the inspection for the next lot. So one write both releases a lot and counts
+// it, and a crash can't do one without the other.
 import io
 import json { Json }
-import ./inspection { Count, Inspection, Outcome }
+import ./inspection { Count, Inspection, Outcome, Policy }
 import ./lots { Release }
+import ./problem { Problem }
 
 // The first line of a lot's file. The results follow it, one to a line.
-pub data Header is Json {
+pub data Header {
   lot: Count,
   input: Text,
   records: Count,
@@ -19,17 +23,73 @@ pub data Header is Json {
   next_inspection: Inspection,
 }
 
-pub type Folder { path: Path }
+pub Header is Json { is_saved = true }
 
-pub fn Folder.open(path: Path) -> Folder {
+// `inspection` is what the lot numbered `next_lot` gets.
+pub type Folder {
+  path: Path,
+  lock: io.Lock,
+  pub readonly next_lot: Count,
+  pub readonly inspection: Inspection,
+}
+
+// Creates the folder if it's missing, and keeps other runs out until the result is dropped.
+pub fn Folder.open(path: Path, policy: Policy) -> Folder {
   io.make_folders(path)
-  Folder { path }
+  lock = io.lock("{path}/", 0s) catch io.Error { reason: :busy, .. } {
+    fail Problem { message: "another run is using the release folder" }
+  }
+
+  // An earlier run may have been killed before its last lot was safely on the disk.
+  io.sync(path)
+
+  var opened = Folder { path, lock, next_lot: 1, inspection: policy.start() }
+  if Count.of(count_lots(path)) is some(last) {
+    opened.next_lot = last + 1
+    opened.inspection = policy.resume(opened.header(last).next_inspection)
+  }
+
+  opened
 }
 
 pub fn lot_file(lot: Count) -> Text { "lot-{lot.zero_pad(6)}.jsonl" }
 
-pub fn Folder.publish(self, header: Header, release: Release) {
+fn lot_number(name: Str) -> Count? {
+  lot = try Count.of(try (try (try name.strip_prefix("lot-")).strip_suffix(".jsonl")).to_int())
+  if name == lot_file(lot) { lot } else { none }
+}
+
+fn count_lots(path: Path) -> Int {
+  numbers = io.list_names(path).filter_map(name => lot_number(name)).sorted()
+  for at, number in numbers {
+    if number != at + 1 {
+      fail Problem { message: "{lot_file(at + 1)} is missing from the release folder" }
+    }
+  }
+
+  numbers.size
+}
+
+pub fn Folder.header(self, lot: Count) -> Header {
+  var file = io.reader("{@path}/{lot_file(lot)}")
+  header = json.decode<Header>(file.read_line() else []) catch e {
+    fail Problem { message: "{lot_file(lot)} is damaged: {e}" }
+  }
+
+  if header.lot != lot {
+    fail Problem { message: "{lot_file(lot)} has lot {header.lot} in it" }
+  }
+
+  header
+}
+
+pub fn Folder.publish(edit self, header: Header, release: Release) {
+  proved require header.lot == @next_lot and header.inspection == @inspection
+  proved require header.outcome == release.outcome
+
   var text = "{json.encode(header)}\n"
   for row in release.rows { text.add("{json.encode(row)}\n") }
   io.save_new("{@path}/{lot_file(header.lot)}", text)
+  @next_lot += 1
+  @inspection = header.next_inspection
 }

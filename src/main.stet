@@ -16,6 +16,7 @@ data Options {
   fast: cli.Setting,       // the shell command that calculates every record
   reference: cli.Setting,  // the trusted shell command that checks it
   out: cli.File,           // the folder that lots are released to
+  name: Text?,             // what the folder knows this input by, if not its file's name
   timeout: Timeout?,       // the time limit for each run of a command, such as 90s
 }
 
@@ -25,12 +26,14 @@ Options is cli.Cli {
   fast as "--fast COMMAND"
   reference as "--reference COMMAND"
   out as "--out FOLDER"
+  name as "--name NAME"
   timeout as "--timeout DURATION"
 }
 
 type Timeout = Duration where it > 0s
 
 fn input_name(options: Options) -> Text {
+  if options.name is some(name) { return name }
   (whole, after_slash) = (options.records?.text() else "-").cut_last('/')
   after_slash else whole
 }
@@ -45,7 +48,8 @@ fn release_records(options: Options, declared: Plan) {
   }
 
   var source = Input.open(options.records?.path())
-  run.release_all(job, edit source, Folder.open(options.out.path()))
+  var out = Folder.open(options.out.path(), declared.policy)
+  run.release_all(job, edit source, edit out)
 }
 
 fn report(exit_code: u8, message: Str) -> u8 {

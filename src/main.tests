@@ -1,5 +1,8 @@
 // These tests run the real main on the simulated machine of laboratory.tests.
-import server/scenarios { CommandResult, read_file, run_command, write_file }
+import sim
+import server/scenarios {
+  CommandResult, read_file, remove_file, run_command, start_command, wait, write_file,
+}
 import ./laboratory { check, released, results }
 
 fn with_laboratory(scene: fn()) {
@@ -47,7 +50,7 @@ test "a failing command holds its lot and all that follow" with scenarios {
     )
 
     ended = check("1 2 3 4 {lot} 9", "--timeout 1m")
-    expect ended.exit_code == 1 and ended.stderr == "spotcheck: lot 2 isn't released: {reason}\n"
+    expect ended.exit_code == 1 and ended.stderr == "spotcheck: stopped at lot 2: {reason}\n"
     expect results() == "1 2 3 4*"
   })
 }
@@ -56,7 +59,7 @@ test "a bad record holds its lot" with scenarios {
   with_laboratory(() => {
     ended = run_command(laboratory.options, input: "{laboratory.records("1 2 3 4 5")}s6\tpH\n")
     expect ended.exit_code == 1 and results() == "1 2 3 4*"
-    expect ended.stderr == "spotcheck: lot 2 isn't released: line 6: the plan has no test \"pH\"\n"
+    expect ended.stderr == "spotcheck: stopped at lot 2: line 6: the plan has no test \"pH\"\n"
   })
 }
 
@@ -72,5 +75,77 @@ test "a bad plan or command line exits with 2" with scenarios {
       exit_code: 2,
       stderr: "spotcheck: can't use the plan: test \"assay\": low is above high\n",
     }
+  })
+}
+
+test "a second run carries on where the first stopped" with scenarios {
+  with_laboratory(() => {
+    expect check("1 2 3 4/5  6 7 8 9/crash").exit_code == 1
+    expect check("1 2 3 4/5  6 7 8 9  10").stdout.starts_with("already released: 4 records\n")
+    expect check("1 2 3 4/5  6 7 8 9  10")
+      == CommandResult { stdout: "already released: 9 records\n" }
+    expect check("1 2 3 4/5  6 7 8 9  10 11").exit_code == 0
+    expect results() == "1* 2* 3* 5* | 6 7 8* 9* | 10* | 11*"
+  })
+}
+
+test "tightened sampling and the count of clean lots carry over to other inputs" with scenarios {
+  with_laboratory(() => {
+    expect check("1 2 3 4/5").exit_code == 0
+    for name in ["b", "c", "d"] { expect check("1 2 3 4", "--name {name}").exit_code == 0 }
+    expect released().map(lot => lot.header.inspection.sample_size) == [1, 2, 2, 1]
+    expect released().map(lot => lot.header.input) == ["in", "b", "c", "d"]
+  })
+}
+
+test "an input is refused if its released records have changed" with scenarios {
+  with_laboratory(() => {
+    expect check("1 2 3 4").exit_code == 0
+    ended = check(each("1 2 0 4 5", "1 2 3", ""))
+    expect ended.exit_code == 1 and ended.stderr.contains("no longer has the records of lot 1")
+    expect results() == "1 2 3 4*"
+  })
+}
+
+test "a release folder that's been disturbed is refused" with scenarios {
+  with_laboratory(() => {
+    expect check("1 2 3 4 5").exit_code == 0
+    write_file(
+      "out/lot-000001.jsonl",
+      read_file("out/lot-000002.jsonl") else panic("it's released"),
+    )
+    expect check("6", "--name b").stderr == "spotcheck: lot-000001.jsonl has lot 2 in it\n"
+    write_file("out/lot-000001.jsonl", "")
+    expect check("6", "--name b").stderr.starts_with("spotcheck: lot-000001.jsonl is damaged")
+    remove_file("out/lot-000001.jsonl")
+    expect check("6", "--name b").stderr
+      == "spotcheck: lot-000001.jsonl is missing from the release folder\n"
+  })
+}
+
+test "two runs can't use one folder at once" with scenarios {
+  with_laboratory(() => {
+    first = start_command(laboratory.options)
+    wait(1s)
+    expect check("5") == CommandResult {
+      exit_code: 1,
+      stderr: "spotcheck: another run is using the release folder\n",
+    }
+
+    first.type_text(laboratory.records("1"))
+    first.close_input()
+    expect first.wait_for_exit(1m) == 0 and results() == "1*"
+  })
+}
+
+test "after a kill, a power loss or a failing disk, a second run gives the same lots"
+    with scenarios {
+  with_laboratory(() => {
+    write_file("in", laboratory.records("1/2 3 4 5/6  7 8 9 10  11"))
+    _ = simulate(() => run_command("{laboratory.options} in"))
+    expect "2* 3* 4* 6* | 7 8 9* 10* | 11*".starts_with(results())
+    expect run_command("{laboratory.options} in").exit_code == 0
+    expect results() == "2* 3* 4* 6* | 7 8 9* 10* | 11*"
+    expect released().map(lot => lot.header.next_inspection.sample_size) == [2, 2, 1]
   })
 }

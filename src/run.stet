@@ -1,4 +1,5 @@
 // Takes the lots through their checks one at a time, in input order.
+import json
 import ./calculator { Calculator }
 import ./folder { Folder, Header }
 import ./input { Input, Line }
@@ -11,32 +12,44 @@ import ./sample
 
 pub data Job { plan: Plan, fast: Calculator, reference: Calculator, input_name: Text }
 
-pub fn release_all(job: Job, edit source: Input, out: Folder) {
-  var number: Count = 1, inspection = job.plan.policy.start()
+pub fn release_all(job: Job, edit source: Input, edit out: Folder) {
+  skip_released(job.input_name, edit source, out)
   loop {
-    header = release_next(job, edit source, out, number, inspection) catch e {
-      fail Problem { message: "lot {number} isn't released: {e}" }
+    has_released = release_next(job, edit source, edit out) catch e {
+      fail Problem { message: "stopped at lot {out.next_lot}: {e}" }
     }
 
-    released = header else return
-    (number, inspection) = (number + 1, released.next_inspection)
+    if not has_released { return }
   }
 }
 
-// Returns none at the end of the input.
-fn release_next(
-  job: Job,
-  edit source: Input,
-  out: Folder,
-  number: Count,
-  inspection: Inspection,
-) -> Header? {
+// Reads past the records that earlier runs released from this input, which must be unchanged.
+fn skip_released(input_name: Str, edit source: Input, out: Folder) {
+  var skipped = 0
+  for lot in 1..out.next_lot {
+    header = out.header(lot)
+    if header.input != input_name { continue }
+    if input.digest(source.next_lines(header.records)) != header.records_sha256 {
+      changed = "the input {json.quote(input_name)} no longer has the records of lot {lot}"
+      fail Problem { message: "{changed}. If these are new records, give them another --name" }
+    }
+
+    skipped += header.records
+  }
+
+  if skipped > 0 {
+    Console.print("already released: {skipped.with_noun("record", "records")}")
+  }
+}
+
+// Returns false at the end of the input.
+fn release_next(job: Job, edit source: Input, edit out: Folder) -> Bool {
   lines = source.next_lines(job.plan.lot_size)
-  size = try Count.of(lines.size)
-  var lot = calculate(job, lines, number, inspection)
+  size = Count.of(lines.size) else return false
+  var lot = calculate(job, lines, out.next_lot, out.inspection)
   release = complete_checks(job, edit lot)
   header = Header {
-    lot: number,
+    lot: out.next_lot,
     input: job.input_name,
     records: size,
     records_sha256: input.digest(lines),
@@ -44,14 +57,14 @@ fn release_next(
     seed: job.plan.seed,
     fast_command: job.fast.command,
     reference_command: job.reference.command,
-    inspection,
+    inspection: out.inspection,
     outcome: release.outcome,
-    next_inspection: job.plan.policy.after(inspection, release.outcome),
+    next_inspection: job.plan.policy.after(out.inspection, release.outcome),
   }
 
   out.publish(header, release)
   Console.print(summary(header, release))
-  header
+  true
 }
 
 fn calculate(job: Job, lines: [Line], number: Count, inspection: Inspection) -> Lot {
