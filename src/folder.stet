@@ -25,6 +25,12 @@ pub data Header {
 
 pub Header is Json { is_saved = true }
 
+// A note that a lot had a mismatch, at this line of its input. It has no results in it, since it's
+// saved before the lot's checks are complete.
+pub data Hold { input: Text, records: Count, line: Int }
+
+pub Hold is Json { is_saved = true }
+
 // `inspection` is what the lot numbered `next_lot` gets.
 pub type Folder {
   path: Path,
@@ -92,4 +98,20 @@ pub fn Folder.publish(edit self, header: Header, release: Release) {
   io.save_new("{@path}/{lot_file(header.lot)}", text)
   @next_lot += 1
   @inspection = header.next_inspection
+}
+
+fn Folder.hold_file(self) -> Text { "mismatch-{@next_lot.zero_pad(6)}.json" }
+
+// Returns none unless a mismatch has been found in the next lot.
+pub fn Folder.hold(self) -> Hold? {
+  saved = io.read("{@path}/{@hold_file()}") catch io.Error { reason: :missing, .. } { return none }
+  json.decode<Hold>(saved) catch e { fail Problem { message: "{@hold_file()} is damaged: {e}" } }
+}
+
+// The first mismatch that's saved for a lot stays.
+pub fn Folder.save_hold(self, hold: Hold) {
+  io.save_new(
+    "{@path}/{@hold_file()}",
+    "{json.encode(hold)}\n",
+  ) catch io.Error { reason: :exists, .. } {}
 }

@@ -6,7 +6,8 @@ import ./records { Record }
 
 pub data Entry { record: Record, is_sampled: Bool, fast: Reading, reference: Reading? }
 
-pub type Lot { pub readonly entries: List<Entry> }
+// `had_mismatch` says that an earlier run found one in this lot, and stopped before releasing it.
+pub type Lot { pub readonly entries: List<Entry>, pub readonly had_mismatch: Bool }
 
 // Why the reference command checks a record. `whole_lot` means that its lot had a mismatch.
 pub type Reason = sampled | near_limit | not_a_number | whole_lot
@@ -27,9 +28,9 @@ pub data Row is Json {
 // Only `Lot.release` can make one.
 pub type Release { pub readonly outcome: Outcome, pub readonly rows: List<Row> }
 
-pub fn Lot.new(records: [Record], fast: [Reading], sampled: [Bool]) -> Lot {
+pub fn Lot.new(records: [Record], fast: [Reading], sampled: [Bool], had_mismatch: Bool) -> Lot {
   require fast.size == records.size and sampled.size == records.size
-  claim result.entries.size == records.size
+  claim result.entries.size == records.size and result.had_mismatch == had_mismatch
   claim every at, entry in result.entries {
     entry.record == records[at]
       and entry.fast == fast[at]
@@ -41,6 +42,7 @@ pub fn Lot.new(records: [Record], fast: [Reading], sampled: [Bool]) -> Lot {
     entries: List.filled_by(records.size, at => {
       Entry { record: records[at], is_sampled: sampled[at], fast: fast[at], reference: none }
     }),
+    had_mismatch,
   }
 }
 
@@ -52,7 +54,9 @@ pub fn Entry.is_mismatch(self) -> Bool {
   @reference is some(reference) and not @agrees_with(reference)
 }
 
-pub fn Lot.has_mismatch(self) -> Bool { @entries.any(entry => entry.is_mismatch()) }
+pub fn Lot.has_mismatch(self) -> Bool {
+  @had_mismatch or @entries.any(entry => entry.is_mismatch())
+}
 
 // Returns why this record has to be checked, or an empty list if it doesn't.
 fn Entry.reasons(self, lot_has_mismatch: Bool) -> List<Reason> {
@@ -77,6 +81,7 @@ pub fn Lot.unchecked(self) -> List<Int> {
 pub fn Lot.add_reference(edit self, at: Int, reference: Reading) {
   require 0 <= at < @entries.size and @entries[at].reference is none
   claim @entries == (old @entries).with_item_at(at, Entry { ..(old @entries)[at], reference })
+  claim @had_mismatch == old @had_mismatch
 
   @entries[at].reference = reference
 }
@@ -136,7 +141,7 @@ spec fn Entry.needs_spot_check(self) -> Bool {
 }
 
 spec fn Lot.is_suspect(self) -> Bool {
-  any entry in @entries {
+  @had_mismatch or any entry in @entries {
     entry.reference is some(reference) and not entry.record.limits.agree(entry.fast, reference)
   }
 }

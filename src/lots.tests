@@ -2,7 +2,7 @@ import ./limits { Limits }
 import ./numbers
 
 // The first record is sampled, and results from 9 to 11 are near the limit.
-fn lot_of(fast: [Str]) -> Lot {
+fn lot_of(fast: [Str], had_mismatch: Bool = false) -> Lot {
   one = numbers.parse("1") else panic("that's a number")
   limits = Limits { low: none, high: 10 * one, margin: one, tolerance: 0 }
   Lot.new(
@@ -15,6 +15,7 @@ fn lot_of(fast: [Str]) -> Lot {
     }),
     fast.map(text => Reading.new(text)),
     List.filled_by(fast.size, at => at == 0),
+    had_mismatch,
   )
 }
 
@@ -59,4 +60,11 @@ test "a mismatch holds the lot until the reference command has done all of it" {
     "9.5 reference near_limit+whole_lot",
     "5 reference whole_lot",
   ]
+}
+
+test "a mismatch from an earlier run counts even if the commands now agree" {
+  var lot = lot_of(["1", "2"], had_mismatch: true)
+  answer(edit lot, ["1", "2.0"])
+  release = lot.release() else panic("the checks are complete")
+  expect release.outcome == :mismatch and release.rows[1].result == "2.0"
 }

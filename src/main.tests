@@ -17,9 +17,8 @@ fn with_laboratory(scene: fn()) {
 
 test "a released lot shows how each result was checked" with scenarios {
   with_laboratory(() => {
-    expect check("100 95.5/95.55 ND 101/101.0") == CommandResult {
-      stdout: "lot-000001.jsonl: 4 records, 3 checked, 0 mismatches, next sample 1\n",
-    }
+    expect check("100 95.5/95.55 ND 101/101.0")
+      == CommandResult { stdout: "lot-000001.jsonl: 4 records, 3 checked, clean, next sample 1\n" }
 
     lines = (read_file("out/lot-000001.jsonl") else panic("the lot is released")).lines()
     expect lines[1..] == [
@@ -147,5 +146,33 @@ test "after a kill, a power loss or a failing disk, a second run gives the same 
     expect run_command("{laboratory.options} in").exit_code == 0
     expect results() == "2* 3* 4* 6* | 7 8 9* 10* | 11*"
     expect released().map(lot => lot.header.next_inspection.sample_size) == [2, 2, 1]
+  })
+}
+
+test "a mismatch isn't forgotten if the run stops and the commands then agree" with scenarios {
+  with_laboratory(() => {
+    expect check("1/crash 2 3 4/5").exit_code == 1 and results() == ""
+    expect read_file("out/mismatch-000001.json")
+      == "\{\"input\":\"in\",\"records\":4,\"line\":4\}\n"
+
+    scenarios.power_loss()
+    write_file("plan", laboratory.plan.replace(`"lot_size": 4`, `"lot_size": 3`))
+    expect check("1 2 3 5  6").exit_code == 0
+    expect results() == "1* 2* 3* 5* | 6*"
+    expect released()[0].header.outcome == :mismatch
+      and released()[1].header.inspection.sample_size == 2
+  })
+}
+
+test "nothing passes a lot that's held for a mismatch" with scenarios {
+  with_laboratory(() => {
+    expect check("1/crash 2 3 4/5").exit_code == 1
+    (words, more_options) = each(("6 7 8 9", "--name b"), ("1 2 3", ""), ("", ""))
+    expect check(words, more_options) == CommandResult {
+      exit_code: 1,
+      stderr: "spotcheck: stopped at lot 1: it had a mismatch, so its 4 records of \"in\" must be released first\n",
+    }
+
+    expect results() == ""
   })
 }

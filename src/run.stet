@@ -1,9 +1,10 @@
 // Takes the lots through their checks one at a time, in input order.
 import json
 import ./calculator { Calculator }
-import ./folder { Folder, Header }
+import ./folder { Folder, Header, Hold }
 import ./input { Input, Line }
-import ./inspection { Count, Inspection }
+import ./inspection { Count }
+import ./limits { Reading }
 import ./lots { Lot, Release }
 import ./plan { Plan }
 import ./problem { Problem }
@@ -44,10 +45,16 @@ fn skip_released(input_name: Str, edit source: Input, out: Folder) {
 
 // Returns false at the end of the input.
 fn release_next(job: Job, edit source: Input, edit out: Folder) -> Bool {
-  lines = source.next_lines(job.plan.lot_size)
+  hold = out.hold()
+  lines = if hold is some(held) {
+    held_lines(held, job.input_name, edit source)
+  } else {
+    source.next_lines(job.plan.lot_size)
+  }
+
   size = Count.of(lines.size) else return false
-  var lot = calculate(job, lines, out.next_lot, out.inspection)
-  release = complete_checks(job, edit lot)
+  var lot = calculate(job, lines, out, had_mismatch: hold is not none)
+  release = complete_checks(job, edit lot, out)
   header = Header {
     lot: out.next_lot,
     input: job.input_name,
@@ -67,30 +74,63 @@ fn release_next(job: Job, edit source: Input, edit out: Folder) -> Bool {
   true
 }
 
-fn calculate(job: Job, lines: [Line], number: Count, inspection: Inspection) -> Lot {
+// A lot with a mismatch keeps its place and its size, so that its records can't end up in another.
+fn held_lines(hold: Hold, input_name: Str, edit source: Input) -> List<Line> {
+  if hold.input == input_name {
+    lines = source.next_lines(hold.records)
+    if lines.size == hold.records { return lines }
+  }
+
+  held = "{hold.records.with_noun("record", "records")} of {json.quote(hold.input)}"
+  fail Problem { message: "it had a mismatch, so its {held} must be released first" }
+}
+
+fn calculate(job: Job, lines: [Line], out: Folder, had_mismatch: Bool) -> Lot {
   parsed = lines.map(line => records.parse(line.number, line.bytes, job.plan.tests))
-  sampled =
-    sample.draw(job.plan.seed, number, parsed.size, min(inspection.sample_size, parsed.size))
-  Lot.new(parsed, job.fast.calculate(parsed), sampled)
+  sampled = sample.draw(
+    job.plan.seed,
+    out.next_lot,
+    parsed.size,
+    min(out.inspection.sample_size, parsed.size),
+  )
+  Lot.new(parsed, job.fast.calculate(parsed), sampled, had_mismatch)
 }
 
 // This takes one round for a clean lot. A mismatch makes the rest of the lot due, in a second.
-fn complete_checks(job: Job, edit lot: Lot) -> Release {
+fn complete_checks(job: Job, edit lot: Lot, out: Folder) -> Release {
   loop {
     if lot.release() is some(release) { return release }
     due = lot.unchecked()
-    readings = job.reference.calculate(due.map(at => lot.entries[at].record))
+    readings = ask_reference(job, lot, due, out)
     for index, at in due { lot.add_reference(at, readings[index]) }
   }
 }
 
+// A mismatch is saved as soon as it's seen. Otherwise a restart would forget it, and if it didn't
+// happen again, the lot would pass as clean.
+fn ask_reference(job: Job, lot: Lot, positions: [Int], out: Folder) -> List<Reading> {
+  readings = job.reference.calculate(positions.map(at => lot.entries[at].record))
+  for index, at in positions {
+    entry = lot.entries[at]
+    if not entry.agrees_with(readings[index]) {
+      hold = Hold { input: job.input_name, records: lot.entries.size, line: entry.record.line }
+      out.save_hold(hold) catch e {
+        fail Problem { message: "line {hold.line} has a mismatch, which couldn't be saved: {e}" }
+      }
+
+      break
+    }
+  }
+
+  readings
+}
+
 fn summary(header: Header, release: Release) -> Text {
   checked = release.rows.count(row => row.source is :reference)
-  mismatches = release.rows.count(row => row.agreed == false)
   [
     "{folder.lot_file(header.lot)}: {header.records.with_noun("record", "records")}",
     "{checked} checked",
-    mismatches.with_noun("mismatch", "mismatches"),
+    header.outcome.name,
     "next sample {header.next_inspection.sample_size}",
   ].join(", ")
 }
