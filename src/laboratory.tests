@@ -13,7 +13,7 @@ pub const plan = `{"seed": 42, "lot_size": 4, "sample_sizes": [1, 2, 3], "clean_
 
 pub const options = "--plan plan --out out --fast fast --reference reference"
 
-// The two commands. They exit with 9 at a result of "crash", and take an hour over one of "hang".
+// The two commands. They exit with 9 at a result of "crash", and take an hour over one of "slow".
 pub fn shell() -> u8 {
   command = "{Env.args().last() else panic("sh is given a command")}"
   calculate(if command == "reference" { 3 } else { 2 }) catch _ { 1 }
@@ -23,7 +23,7 @@ fn calculate(column: Int) -> u8 {
   for line in io.read_stdin().utf8_lossy().lines() {
     fields = line.split('\t').list()
     if fields[column] == "crash" { return 9 }
-    if tasks.sleep(if fields[column] == "hang" { 1h } else { 10ms }) is not :woke { return 1 }
+    if tasks.sleep(if fields[column] == "slow" { 1h } else { 10ms }) is not :woke { return 1 }
     io.write_stdout("{fields[0]}\t{fields[column]}\n")
   }
 

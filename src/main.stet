@@ -5,6 +5,7 @@ import system
 import ./calculator { Calculator }
 import ./folder { Folder }
 import ./input { Input }
+import ./inspection { Count }
 import ./plan { Plan }
 import ./run { Job }
 
@@ -17,6 +18,7 @@ data Options {
   reference: cli.Setting,  // the trusted shell command that checks it
   out: cli.File,           // the folder that lots are released to
   name: Text?,             // what the folder knows this input by, if not its file's name
+  jobs: Count = 1,         // how many copies of the reference command may run at once
   timeout: Timeout?,       // the time limit for each run of a command, such as 90s
 }
 
@@ -27,6 +29,7 @@ Options is cli.Cli {
   reference as "--reference COMMAND"
   out as "--out FOLDER"
   name as "--name NAME"
+  jobs as "-j --jobs N"
   timeout as "--timeout DURATION"
 }
 
@@ -44,6 +47,7 @@ fn release_records(options: Options, declared: Plan) {
     plan: declared,
     fast: Calculator { role: "fast", command: options.fast.text(), timeout },
     reference: Calculator { role: "reference", command: options.reference.text(), timeout },
+    max_running: options.jobs,
     input_name: input_name(options),
   }
 

@@ -45,7 +45,7 @@ test "a failing command holds its lot and all that follow" with scenarios {
       ("crash/5 6 7 8", "the fast command failed: it exited with 9"),
       ("5 6 7 8/crash", "the reference command failed: it exited with 9"),
       ("5/crash 6 7 8/9", "the reference command failed: it exited with 9"),
-      ("5 6 7 8/hang", "the reference command failed: it took too long"),
+      ("5 6 7 8/slow", "the reference command failed: it took too long"),
     )
 
     ended = check("1 2 3 4 {lot} 9", "--timeout 1m")
@@ -141,7 +141,7 @@ test "after a kill, a power loss or a failing disk, a second run gives the same 
     with scenarios {
   with_laboratory(() => {
     write_file("in", laboratory.records("1/2 3 4 5/6  7 8 9 10  11"))
-    _ = simulate(() => run_command("{laboratory.options} in"))
+    _ = simulate(() => run_command("{laboratory.options} --jobs 2 in"))
     expect "2* 3* 4* 6* | 7 8 9* 10* | 11*".starts_with(results())
     expect run_command("{laboratory.options} in").exit_code == 0
     expect results() == "2* 3* 4* 6* | 7 8 9* 10* | 11*"
@@ -174,5 +174,26 @@ test "nothing passes a lot that's held for a mismatch" with scenarios {
     }
 
     expect results() == ""
+  })
+}
+
+test "copies of the reference command share a lot, and may finish in any order" with scenarios {
+  with_laboratory(() => {
+    started = Clock.monotonic()
+    expect check("1/slow 2/slow 3 4/5", "--jobs 3").exit_code == 0
+    expect Clock.monotonic() - started < 61m
+    expect results() == "slow* slow* 3* 5*"
+  })
+}
+
+test "a mismatch that one copy finds is saved, though another is still running" with scenarios {
+  with_laboratory(() => {
+    write_file("in", laboratory.records("95/slow 95/96 95/97 4"))
+    process = start_command("{laboratory.options} --jobs 4 in")
+    wait(1m)
+    process.signal(:kill)
+    _ = process.wait_for_exit(1m)
+    expect results() == ""
+    expect check("95 96 97 4").exit_code == 0 and released()[0].header.outcome == :mismatch
   })
 }

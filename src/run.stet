@@ -1,5 +1,6 @@
 // Takes the lots through their checks one at a time, in input order.
 import json
+import tasks
 import ./calculator { Calculator }
 import ./folder { Folder, Header, Hold }
 import ./input { Input, Line }
@@ -11,7 +12,14 @@ import ./problem { Problem }
 import ./records
 import ./sample
 
-pub data Job { plan: Plan, fast: Calculator, reference: Calculator, input_name: Text }
+// `max_running` is how many copies of the reference command may run at once.
+pub data Job {
+  plan: Plan,
+  fast: Calculator,
+  reference: Calculator,
+  max_running: Count,
+  input_name: Text,
+}
 
 pub fn release_all(job: Job, edit source: Input, edit out: Folder) {
   skip_released(job.input_name, edit source, out)
@@ -101,8 +109,11 @@ fn complete_checks(job: Job, edit lot: Lot, out: Folder) -> Release {
   loop {
     if lot.release() is some(release) { return release }
     due = lot.unchecked()
-    readings = ask_reference(job, lot, due, out)
-    for index, at in due { lot.add_reference(at, readings[index]) }
+    shares = due.chunks(due.size.ceil_div(job.max_running)).list()
+    answers = tasks.map(shares, share => ask_reference(job, lot, share, out))
+    for share_index, share in shares {
+      for index, at in share { lot.add_reference(at, answers[share_index][index]) }
+    }
   }
 }
 
@@ -114,7 +125,9 @@ fn ask_reference(job: Job, lot: Lot, positions: [Int], out: Folder) -> List<Read
     entry = lot.entries[at]
     if not entry.agrees_with(readings[index]) {
       hold = Hold { input: job.input_name, records: lot.entries.size, line: entry.record.line }
-      out.save_hold(hold) catch e {
+
+      // Another copy of the command may fail meanwhile, which cancels this task.
+      as_cleanup(() => out.save_hold(hold)) catch e {
         fail Problem { message: "line {hold.line} has a mismatch, which couldn't be saved: {e}" }
       }
 
