@@ -1,7 +1,9 @@
 // spotcheck --plan PLAN --fast COMMAND --reference COMMAND --out FOLDER [RECORDS]
 import cli
 import io
+import sockets
 import system
+import tasks
 import ./calculator { Calculator }
 import ./folder { Folder }
 import ./input { Input }
@@ -66,6 +68,12 @@ fn main() -> u8 {
     return report(2, "can't use the plan: {e}")
   }
 
-  release_records(options, declared) catch e { return report(1, "{e}") }
-  0
+  // A signal cancels the work, which then needs long enough to stop its commands.
+  (exit_code, received) = sockets.until_signal([:int, :term, :hup], calculator.grace * 2, () => {
+    release_records(options, declared) catch e { return report(1, "{e}") }
+    0
+  })
+
+  if received is some(signal) { Signals.exit_with_signal(signal) }
+  exit_code
 }

@@ -197,3 +197,15 @@ test "a mismatch that one copy finds is saved, though another is still running" 
     expect check("95 96 97 4").exit_code == 0 and released()[0].header.outcome == :mismatch
   })
 }
+
+test "a signal stops the run, and releases nothing that's held" with scenarios {
+  with_laboratory(() => {
+    // The program is waiting for the rest of a lot, or for the reference command.
+    process = start_command(laboratory.options)
+    process.type_text(laboratory.records(each("1 2 3 4  5 6", "1 2 3 4  5 6 7 8/slow")))
+    wait(1m)
+    process.signal(:term)
+    expect process.wait_for_exit(5s) == 143 and results() == "1 2 3 4*"
+    expect process.stderr().starts_with("spotcheck: stopped at lot 2: ")
+  })
+}
