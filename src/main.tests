@@ -209,3 +209,13 @@ test "a signal stops the run, and releases nothing that's held" with scenarios {
     expect process.stderr().starts_with("spotcheck: stopped at lot 2: ")
   })
 }
+
+test "every disagreement in a released lot is printed" with scenarios {
+  with_laboratory(() => {
+    expect check("1/2 3/3.1 4 5/ND").stdout.lines() == [
+      "lot-000001.jsonl: 4 records, 4 checked, mismatch, next sample 2",
+      `  line 1, "s1": fast "1", reference "2"`,
+      `  line 4, "s4": fast "5", reference "ND"`,
+    ]
+  })
+}

@@ -79,6 +79,7 @@ fn release_next(job: Job, edit source: Input, edit out: Folder) -> Bool {
 
   out.publish(header, release)
   Console.print(summary(header, release))
+  print_mismatches(lot)
   true
 }
 
@@ -146,4 +147,15 @@ fn summary(header: Header, release: Release) -> Text {
     header.outcome.name,
     "next sample {header.next_inspection.sample_size}",
   ].join(", ")
+}
+
+// The lot's file has no fast result for these records, so this is where an investigation finds
+// them.
+fn print_mismatches(lot: Lot) {
+  for entry in lot.entries {
+    if entry.reference is some(reference) and not entry.agrees_with(reference) {
+      results = "fast {json.quote(entry.fast.text)}, reference {json.quote(reference.text)}"
+      Console.print("  line {entry.record.line}, {json.quote(entry.record.id)}: {results}")
+    }
+  }
 }

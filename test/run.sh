@@ -13,6 +13,7 @@ printf 's%s\tassay\t%s\t%s\n' 1 1 1  2 2 2  3 3 3  4 4 40  5 5 5  6 6 6  7 7 7  
 "$PROGRAM" --plan plan --fast 'cut -f1,3' --reference 'cut -f1,4' --out out in > printed
 diff - printed <<'END'
 lot-000001.jsonl: 4 records, 4 checked, mismatch, next sample 2
+  line 4, "s4": fast "4", reference "40"
 lot-000002.jsonl: 4 records, 2 checked, clean, next sample 2
 END
 grep -q '"id":"s4","test":"assay","result":"40","source":"reference"' out/lot-000001.jsonl
