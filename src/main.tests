@@ -1,4 +1,5 @@
 // These tests run the real main on the simulated machine of laboratory.tests.
+import sha256
 import sim
 import server/scenarios {
   CommandResult, read_file, remove_file, run_command, start_command, wait, write_file,
@@ -217,5 +218,55 @@ test "every disagreement in a released lot is printed" with scenarios {
       `  line 1, "s1": fast "1", reference "2"`,
       `  line 4, "s4": fast "5", reference "ND"`,
     ]
+  })
+}
+
+// The kinds of record, with what the plan in laboratory.tests should make of each.
+table Kind         | fast: Str | reference: Str | is_always_checked: Bool | is_mismatch: Bool {
+  ordinary         | "100"     | "100.0"        | false                   | false
+  within_tolerance | "100.1"   | "100"          | false                   | false
+  far_outside      | "50"      | "50.0"         | false                   | false
+  past_margin      | "96.01"   | "96"           | false                   | false
+  on_margin        | "104"     | "104.0"        | true                    | false
+  word             | "ND"      | "ND"           | true                    | false
+  wrong            | "100"     | "100.11"       | false                   | true
+  across_limit     | "95"      | "94.99"        | true                    | true
+}
+
+// Works out what `results()` should be from the spec's words, with none of the program's code.
+fn model(kinds: [Kind]) -> Text {
+  var lots = List<Text>(), sample_size = 1, clean_lots = 0
+  for lot in kinds.chunks(4) {
+    ranks = List.filled_by(lot.size, at => sha256.sha256("42:{lots.size + 1}:{at + 1}"))
+    var checked = List<Bool>(), has_mismatch = false
+    for at, kind in lot {
+      is_sampled = ranks.count(rank => rank[..] < ranks[at][..]) < sample_size
+      checked.push(is_sampled or kind.is_always_checked)
+      if checked[at] and kind.is_mismatch { has_mismatch = true }
+    }
+
+    var words = List<Text>()
+    for at, kind in lot {
+      words.push(if has_mismatch or checked[at] { "{kind.reference}*" } else { "{kind.fast}" })
+    }
+
+    lots.push(words.join(" "))
+    clean_lots = if has_mismatch { 0 } else { clean_lots + 1 }
+    if has_mismatch { sample_size = min(sample_size + 1, 3) }
+    if clean_lots > 0 and clean_lots % 2 == 0 { sample_size = max(sample_size - 1, 1) }
+  }
+
+  lots.join(" | ")
+}
+
+type Kinds = List<Kind> where it.size <= 32
+
+test "matches a simple model, however the work is split" (kinds: Kinds, first_lots: u8, jobs: u8)
+    with scenarios {
+  words = kinds.map(kind => "{kind.fast}/{kind.reference}")
+  with_laboratory(() => {
+    expect check(words.first_items(4 * (Int(first_lots) % 8)).join(" ")).exit_code == 0
+    expect check(words.join(" "), "--jobs {1 + jobs % 5}").exit_code == 0
+    expect results() == model(kinds)
   })
 }
