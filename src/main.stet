@@ -1,5 +1,6 @@
 // spotcheck --plan PLAN --fast COMMAND --reference COMMAND --out FOLDER [RECORDS]
 import cli
+import exec
 import io
 import sockets
 import system
@@ -10,6 +11,10 @@ import ./input { Input }
 import ./inspection { Count }
 import ./plan { Plan }
 import ./run { Job }
+
+// Results reach the disk only by `publish`, which needs a lot whose checks are complete.
+// `exec.run` is listed because it can redirect a command's streams, though it doesn't here.
+claim never uses files except [files.read, Folder.open, Folder.publish, Folder.save_hold, exec.run]
 
 // Runs records through a fast command, and releases them in lots once a reference command has
 // checked them. Reads standard input if no file is named.

@@ -53,6 +53,12 @@ fn skip_released(input_name: Str, edit source: Input, out: Folder) {
 
 // Returns false at the end of the input.
 fn release_next(job: Job, edit source: Input, edit out: Folder) -> Bool {
+  // Each lot is released with the inspection that the one before it left, and leaves the next its
+  // own.
+  claim before Folder.publish(_, header, release) {
+    header.next_inspection == job.plan.policy.after(header.inspection, release.outcome)
+  }
+
   hold = out.hold()
   lines = if hold is some(held) {
     held_lines(held, job.input_name, edit source)
