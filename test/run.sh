@@ -20,15 +20,16 @@ grep -q '"id":"s4","test":"assay","result":"40","source":"reference"' out/lot-00
 grep -q "$(head -n 4 in | sha256sum | cut -c1-64)" out/lot-000001.jsonl
 
 # Expects a run with this reference command to stop for this reason, having released nothing.
+# A third argument is its time limit.
 expect_held() {
   code=0
-  "$PROGRAM" --plan plan --fast 'cut -f1,3' --reference "$1" --out held --timeout 2s in 2> err || code=$?
+  "$PROGRAM" --plan plan --fast 'cut -f1,3' --reference "$1" --out held --timeout "${3:-60s}" in 2> err || code=$?
   [ "$code" = 1 ] && grep -qF "$2" err || fail "$1: exit code $code: $(cat err)"
   [ -z "$(ls held)" ] || fail "$1: something was released"
 }
 
 expect_held 'no-such-program' 'it exited with 127'
 expect_held 'cut -f1,3; kill -9 $$' 'it was killed by signal 9'
-expect_held 'cut -f1,3; sleep 30' 'it took too long'
+expect_held 'cut -f1,3; sleep 30' 'it took too long' 1s
 expect_held 'cut -f1,3; sleep 30 &' 'it left a process running'
 expect_held 'yes' 'it wrote too much'

@@ -1,0 +1,19 @@
+#!/bin/sh
+# Releases 300,000 records in small lots and in one, and compares the results with awk's.
+set -eu
+
+awk 'BEGIN { for (n = 1; n <= 300000; n++) printf "s%d\tassay\t%.2f\n", n, 90 + n * 7919 % 2000 / 100 }' > in
+cut -f1,3 in > expected
+
+# This is wrong for one result on the limit in each 2,000, which has to be caught.
+fast='cut -f1,3 | sed "s/\t95.00$/\t94.99/"'
+
+for lot_size in 1000 300000; do
+  cat > plan <<END
+{"seed": 1, "lot_size": $lot_size, "sample_sizes": [10, 100], "clean_lots_to_ease": 1,
+ "tests": {"assay": {"low": 95, "high": 105, "margin": 0.1}}}
+END
+  "$PROGRAM" --plan plan --fast "$fast" --reference 'cut -f1,3' --jobs 3 --out "$lot_size" < in > printed
+  [ "$(grep -c 'fast "94.99", reference "95.00"' printed)" = 150 ]
+  awk -F'"' 'FNR > 1 { print $6 "\t" $14 }' "$lot_size"/lot-* | cmp - expected
+done
