@@ -15,3 +15,18 @@ SPEC.md is a short brief. These are the decisions that its owner is most likely 
 4. A mismatch raises sampling for later lots, and sampling eases only after the declared number of consecutive clean lots, counted in input order.
 5. Every released result says truthfully how it was checked.
 6. No record is lost, released twice or given another record's result, even if a run is interrupted.
+
+## Other rules
+- The sample is drawn from the whole lot, so it may overlap the results that are near a limit.
+- After a mismatch, the reference command gets only the records that it hasn't yet answered for.
+- A mismatch is saved as mismatch-N.json as soon as it's seen, without any results, and that file stays. If the run then stops, lot N keeps its size and needs the reference for all its records, even if they or the commands are corrected. No other input is accepted until it's released.
+- An input that the folder already knows has to begin with the records that were released from it. Records that were added at its end make new lots. Standard input is named `-`.
+- The same records under another name are new records, and are released again.
+- A gap in the folder's lot numbers, or a lot whose first line is damaged, stops the run. The loss of the latest lots can't be noticed.
+- The plan may change between runs. That can raise the current sample size, but only clean lots lower it.
+- A plan with an unknown field is refused, and so is a record whose test isn't in the plan.
+- Records are UTF-8. Empty lines are skipped, CR LF and a byte-order mark are accepted, and a last line with no newline is refused, since it may have been cut short.
+- Ids needn't be unique, but a command that swaps the answers of two records with the same id can't be noticed.
+- Numbers are compared as decimals, so 1.50 equals 15e-1. Digits after the 18th place count against agreement. A result of 10^18 or more counts as not a number, and such results agree only if their texts are the same.
+- A command fails if it leaves a process running, or if its output is longer than its input by more than 4 KiB a record. Its standard error is passed straight through.
+- SIGINT, SIGTERM and SIGHUP give the commands two seconds to stop, and then end the program by that signal.
