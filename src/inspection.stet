@@ -78,11 +78,6 @@ pub proof fn eases_only_after_clean_lots(
     are_clean_before(outcomes, lot + 1, policy.clean_lots_to_ease)
   }
 
-  prove states[lot + 1] == policy.after(states[lot], outcomes[lot])
-  prove if states[lot + 1].sample_size < states[lot].sample_size {
-    outcomes[lot] is :clean and states[lot].clean_lots + 1 >= policy.clean_lots_to_ease
-  }
-
   counted_lots_were_clean(policy, outcomes, states, lot)
 }
 

@@ -12,7 +12,6 @@ pub fn draw(seed: Int, lot: Int, lot_size: Size, sample_size: Size) -> List<Bool
   order = List.filled_by(lot_size, at => at).sorted_by(at => ranks[at][..])
   var sampled = List.filled(lot_size, false)
   for taken in 0..min(sample_size, lot_size) {
-    invariant sampled.size == lot_size and sampled.count(is_sampled => is_sampled) == taken
     invariant every later in taken..lot_size { not sampled[order[later]] }
 
     sampled[order[taken]] = true
