@@ -92,6 +92,9 @@ pub fn Folder.header(self, lot: Count) -> Header {
 pub fn Folder.publish(edit self, header: Header, release: Release) {
   proved require header.lot == @next_lot and header.inspection == @inspection
   proved require header.outcome == release.outcome
+  claim if succeeds {
+    @next_lot == old @next_lot + 1 and @inspection == header.next_inspection
+  }
 
   var text = "{json.encode(header)}\n"
   for row in release.rows { text.add("{json.encode(row)}\n") }
