@@ -17,12 +17,20 @@ pub type Outcome = clean | mismatch
 pub data Inspection { sample_size: Count, clean_lots: Tally }
 
 pub fn Policy.start(self) -> Inspection {
+  claim @sample_sizes.has(result.sample_size) and result.clean_lots == 0
+  claim every size in @sample_sizes { result.sample_size <= size }
+
   Inspection { sample_size: @sample_sizes[0], clean_lots: 0 }
 }
 
 // Carries on from an earlier run, whose plan may have had a lower first level.
 pub fn Policy.resume(self, earlier: Inspection) -> Inspection {
   claim result.sample_size >= earlier.sample_size and result.clean_lots == earlier.clean_lots
+  claim result.sample_size >= @start().sample_size
+  claim result == earlier or result.sample_size == @start().sample_size
+
+  // Under the same plan, a restart changes nothing.
+  claim if @sample_sizes.has(earlier.sample_size) { result == earlier }
 
   Inspection { ..earlier, sample_size: max(earlier.sample_size, @sample_sizes[0]) }
 }
@@ -30,11 +38,13 @@ pub fn Policy.resume(self, earlier: Inspection) -> Inspection {
 pub fn Policy.after(self, now: Inspection, outcome: Outcome) -> Inspection {
   claim never panics
   claim result.sample_size == now.sample_size or @sample_sizes.has(result.sample_size)
+
+  // A mismatch moves sampling up to the very next level, if there is one.
   claim if outcome is :mismatch {
     result.clean_lots == 0
       and result.sample_size >= now.sample_size
       and (every size in @sample_sizes {
-        if size > now.sample_size { now.sample_size < result.sample_size }
+        if size > now.sample_size { now.sample_size < result.sample_size <= size }
       })
   }
 

@@ -7,9 +7,11 @@ pub type Allowance = Number where it >= 0
 // `low` and `high` are themselves within the specification. A result is near a limit if it's at
 // most `margin` away, and two results may differ by `tolerance`.
 pub data Limits { low: Number?, high: Number?, margin: Allowance, tolerance: Allowance }
+  where not (low is some(lowest) and high is some(highest) and lowest > highest)
 
 // A command's result for one record. `number` is none for a text such as "<LOQ".
 pub type Reading { pub readonly text: Text, pub readonly number: Number? }
+  claim @number == numbers.parse(@text)
 
 pub fn Reading.new(text: Str) -> Reading { Reading { text, number: numbers.parse(text) } }
 
@@ -23,6 +25,12 @@ fn Limits.side_of(self, number: Number) -> Side {
 
 spec fn Limits.passes(self, value: Int) -> Bool {
   (if @low is some(low) { low <= value }) and (if @high is some(high) { value <= high })
+}
+
+// One of the two values breaks a limit that the other keeps.
+spec fn Limits.separates(self, a: Int, b: Int) -> Bool {
+  (@low is some(low) and min(a, b) < low <= max(a, b))
+    or (@high is some(high) and min(a, b) <= high < max(a, b))
 }
 
 pub fn Limits.is_near(self, number: Number) -> Bool {
@@ -53,6 +61,15 @@ pub fn Limits.agree(self, fast: Reading, reference: Reading) -> Bool {
       and b - @tolerance <= a <= b + @tolerance
       // However wide the tolerance is, a pass never agrees with a failure.
       and @passes(a) == @passes(b)
+  }
+
+  // Two numbers agree exactly when no limit separates them, and they're within the tolerance
+  // whatever their digits after the 18th place were.
+  claim if fast.text != reference.text and fast.number is some(a) and reference.number is some(b) {
+    result
+      == (not @separates(a, b)
+        and numbers.rounded_up(a) - numbers.rounded_down(b) <= @tolerance
+        and numbers.rounded_up(b) - numbers.rounded_down(a) <= @tolerance)
   }
 
   if fast.text == reference.text { return true }

@@ -14,6 +14,10 @@ pub fn uncertainty(number: Number) -> i128 {
   if number % 10 == 0 { 0 } else { 5 }
 }
 
+// The number that was written lies between these two, which have only 18 places.
+pub spec fn rounded_down(number: Int) -> Int { number.floor_div(10) * 10 }
+pub spec fn rounded_up(number: Int) -> Int { -rounded_down(-number) }
+
 pub fn distance(a: Number, b: Number) -> i128 {
   claim result == max(a, b) - min(a, b)
 
@@ -23,6 +27,11 @@ pub fn distance(a: Number, b: Number) -> i128 {
 // Reads a number such as 99.5, -.25 or 1.2e-05. Returns none for any other text, and for a number
 // with more than 18 digits before its point.
 pub fn parse(text: Str) -> Number? {
+  claim never panics
+
+  // The 19th place is 0 or 5.
+  claim if result is some(number) { number % 5 == 0 }
+
   is_negative = text.starts_with("-")
   unsigned = text.strip_prefix(if is_negative { "-" } else { "+" }) else text
   (mantissa, exponent_text) = unsigned.cut(if unsigned.has('E') { 'E' } else { 'e' })
@@ -37,12 +46,19 @@ pub fn parse(text: Str) -> Number? {
 
 // `point` is how many digits come before the decimal point, which may lie outside them.
 fn to_units(digits: [u8], point: Int) -> i128? {
+  proved require digits.all(digit => digit.is_digit())
+
   first = digits.find_where(digit => digit != '0') else return 0
   if point - first > whole_digits { return none }
 
   var units: i128 = 0
   end = point + exact_places
-  for at in first..end { units = units * 10 + i128((digits.get(at) else '0') - '0') }
+  for at in first..end {
+    invariant 0 <= units < 10.power(at - first) and units < bound
+
+    proof power_grows_with_exponent(10, at + 1 - first, whole_digits + exact_places)
+    units = units * 10 + i128((digits.get(at) else '0') - '0')
+  }
 
   last = digits.find_last_where(digit => digit != '0') else panic("one digit isn't zero")
   units * 10 + if last >= end { 5 } else { 0 }
