@@ -20,12 +20,28 @@ const spare_bytes_per_answer = 4096
 pub fn Calculator.calculate(self, asked: [Record]) -> List<Reading> {
   claim if succeeds { result.size == asked.size }
 
+  // The readings are what this command printed for these records, each on its own record's line.
+  claim if succeeds {
+    any Calculator.run(ran, given, _) returned output {
+      ran == self
+        and given == records.to_lines(asked)
+        and records.are_answers(result, asked, output)
+    }
+  }
+
   input = records.to_lines(asked)
   output = @run(input, input.size + asked.size * spare_bytes_per_answer)
   records.parse_answers(asked, output) catch e { fail @problem(e.message) }
 }
 
 fn Calculator.run(self, input: Str, max_output_bytes: Int) -> List<u8> {
+  // The output counts only if it's whole, and the command exited with 0.
+  claim if succeeds {
+    any exec.run(input: given) returned ran {
+      given == input.bytes and ran.status is :exited(0) and ran.output_if_ok() == result
+    }
+  }
+
   // In a tree, all that the command starts ends with it, even if this program is killed.
   start = exec.Start { error: :inherit, group: :tree(0s), input_permit: exec.any_input() }
   run = exec.run(

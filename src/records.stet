@@ -8,6 +8,8 @@ import ./problem { Problem }
 pub data Record { line: Int, id: Text, test: Text, limits: Limits, text: Text }
 
 pub fn parse(line: Int, bytes: [u8], tests: Map<Text, Limits>) -> Record {
+  claim if succeeds { result.is_read_from(line, bytes, tests) }
+
   text = bytes.utf8() else fail Problem { message: "line {line} isn't UTF-8" }
 
   // Some commands would take a carriage return for the end of a record.
@@ -27,6 +29,8 @@ pub fn parse(line: Int, bytes: [u8], tests: Map<Text, Limits>) -> Record {
 }
 
 pub fn to_lines(records: [Record]) -> Text {
+  claim result.bytes == records.flat_map(record => record.text.bytes + ['\n'])
+
   var lines = ""
   for record in records { lines.add("{record.text}\n") }
   lines
@@ -36,6 +40,7 @@ pub fn to_lines(records: [Record]) -> Text {
 // can't give one record another's result.
 pub fn parse_answers(records: [Record], output: [u8]) -> List<Reading> {
   claim if succeeds { result.size == records.size }
+  claim if succeeds { are_answers(result, records, output) }
 
   lines = (output.utf8() else fail Problem { message: "its output isn't UTF-8" }).lines()
   if lines.size != records.size {
@@ -49,6 +54,8 @@ pub fn parse_answers(records: [Record], output: [u8]) -> List<Reading> {
 }
 
 fn parse_answer(record: Record, answer: Str) -> Reading {
+  claim if succeeds { is_answer(result, record, answer.bytes) }
+
   (id, after_id) = answer.cut('\t')
   value = (after_id else "").trim()
   if id != record.id or value.is_empty() or value.has('\t') {
@@ -57,4 +64,28 @@ fn parse_answer(record: Record, answer: Str) -> Reading {
   }
 
   Reading.new(value)
+}
+
+// The record is that line of the input, and has the limits of the test that the line names.
+pub spec fn Record.is_read_from(self, line: Int, bytes: [u8], tests: Map<Text, Limits>) -> Bool {
+  (id, after_id) = bytes.cut('\t')
+  @line == line
+    and @text.bytes == bytes
+    and @id.bytes == id
+    and after_id is some(rest)
+    and @test.bytes == rest.cut('\t').0
+    and tests.get(@test) == @limits
+}
+
+// The output has a line for each record, in order, and each reading is from its own record's line.
+pub spec fn are_answers(readings: [Reading], records: [Record], output: [u8]) -> Bool {
+  output.utf8() is some(text)
+    and text.lines().size == records.size
+    and readings.size == records.size
+    and every at, record in records { is_answer(readings[at], record, text.lines()[at].bytes) }
+}
+
+spec fn is_answer(reading: Reading, record: Record, answer: [u8]) -> Bool {
+  (id, after_id) = answer.cut('\t')
+  id == record.id.bytes and after_id is some(rest) and reading.text.bytes == rest.trim()
 }
