@@ -75,3 +75,10 @@ fn describe(status: exec.ExitStatus) -> Text {
     :failed(cause) => "it couldn't be run: {cause}"
   }
 }
+
+// A run of this command gave this reading for this record.
+pub spec fn Calculator.has_answered(self, record: Record, reading: Reading) -> Bool {
+  any Calculator.calculate(ran, asked) returned readings {
+    ran == self and any at, each in asked { each == record and readings.get(at) == reading }
+  }
+}

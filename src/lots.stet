@@ -136,6 +136,17 @@ fn Entry.row(self, lot_has_mismatch: Bool) -> Row {
 
 // The rest of this file defines the claims' terms, apart from the code that they judge.
 
+// The two differ at most in their reference results.
+pub spec fn Lot.is_same_lot_as(self, other: Lot) -> Bool {
+  @had_mismatch == other.had_mismatch
+    and @entries.size == other.entries.size
+    and every at, entry in @entries {
+      entry.record == other.entries[at].record
+        and entry.is_sampled == other.entries[at].is_sampled
+        and entry.fast == other.entries[at].fast
+    }
+}
+
 spec fn Entry.needs_spot_check(self) -> Bool {
   @is_sampled or (if @fast.number is some(number) { @record.limits.is_near(number) })
 }

@@ -16,6 +16,9 @@ import ./run { Job }
 // `exec.run` is listed because it can redirect a command's streams, though it doesn't here.
 claim never uses files except [files.read, Folder.open, Folder.publish, Folder.save_hold, exec.run]
 
+// So the claims on `release_next` cover every lot.
+claim never uses Folder.publish except [run.release_next]
+
 // Runs records through a fast command, and releases them in lots once a reference command has
 // checked them. Reads standard input if no file is named.
 data Options {

@@ -59,6 +59,17 @@ fn release_next(job: Job, edit source: Input, edit out: Folder) -> Bool {
     header.next_inspection == job.plan.policy.after(header.inspection, release.outcome)
   }
 
+  // What's published is the lines that were just read, with each command's answers for those lines.
+  claim before Folder.publish(_, header, release) {
+    last Input.next_lines returned lines and any complete_checks(_, checked, _) returned cleared {
+      cleared == release
+        and checked.release() == release
+        and header.records_sha256 == input.digest(lines)
+        and is_calculated_from(job, checked, lines)
+        and has_own_references(job, checked)
+    }
+  }
+
   hold = out.hold()
   lines = if hold is some(held) {
     held_lines(held, job.input_name, edit source)
@@ -101,6 +112,8 @@ fn held_lines(hold: Hold, input_name: Str, edit source: Input) -> List<Line> {
 }
 
 fn calculate(job: Job, lines: [Line], out: Folder, had_mismatch: Bool) -> Lot {
+  claim if succeeds { is_calculated_from(job, result, lines) }
+
   parsed = lines.map(line => records.parse(line.number, line.bytes, job.plan.tests))
   sampled = sample.draw(
     job.plan.seed,
@@ -113,20 +126,46 @@ fn calculate(job: Job, lines: [Line], out: Folder, had_mismatch: Bool) -> Lot {
 
 // This takes one round for a clean lot. A mismatch makes the rest of the lot due, in a second.
 fn complete_checks(job: Job, edit lot: Lot, out: Folder) -> Release {
+  proved require every entry in lot.entries { entry.reference is none }
+  claim if succeeds { lot.release() == result and lot.is_same_lot_as(old lot) }
+
+  // However the work is shared, a record only gets the answer that was given for it.
+  claim if succeeds { has_own_references(job, lot) }
+
   loop {
+    invariant lot.is_same_lot_as(old lot) and has_own_references(job, lot)
+
     if lot.release() is some(release) { return release }
     due = lot.unchecked()
     shares = due.chunks(due.size.ceil_div(job.max_running)).list()
-    answers = tasks.map(shares, share => ask_reference(job, lot, share, out))
+    answers = ask_copies(job, lot, shares, out)
     for share_index, share in shares {
-      for index, at in share { lot.add_reference(at, answers[share_index][index]) }
+      invariant lot.is_same_lot_as(old lot) and has_own_references(job, lot)
+
+      for index, at in share {
+        invariant lot.is_same_lot_as(old lot) and has_own_references(job, lot)
+
+        lot.add_reference(at, answers[share_index][index])
+      }
     }
   }
+}
+
+// Each share goes to its own copy of the reference command, and they all run at once.
+fn ask_copies(job: Job, lot: Lot, shares: [[Int]], out: Folder) -> List<List<Reading>> {
+  claim if succeeds {
+    result.size == shares.size
+      and every index, share in shares { are_references_for(job, result[index], lot, share) }
+  }
+
+  tasks.map(shares, share => ask_reference(job, lot, share, out))
 }
 
 // A mismatch is saved as soon as it's seen. Otherwise a restart would forget it, and if it didn't
 // happen again, the lot would pass as clean.
 fn ask_reference(job: Job, lot: Lot, positions: [Int], out: Folder) -> List<Reading> {
+  claim if succeeds { are_references_for(job, result, lot, positions) }
+
   readings = job.reference.calculate(positions.map(at => lot.entries[at].record))
   for index, at in positions {
     entry = lot.entries[at]
@@ -163,5 +202,25 @@ fn print_mismatches(lot: Lot) {
       results = "fast {json.quote(entry.fast.text)}, reference {json.quote(reference.text)}"
       Console.print("  line {entry.record.line}, {json.quote(entry.record.id)}: {results}")
     }
+  }
+}
+
+// The lot has a record for each line, with its own test's limits and its own fast result.
+spec fn is_calculated_from(job: Job, lot: Lot, lines: [Line]) -> Bool {
+  lot.entries.size == lines.size and every at, entry in lot.entries {
+    entry.record.is_read_from(lines[at].number, lines[at].bytes, job.plan.tests)
+      and job.fast.has_answered(entry.record, entry.fast)
+  }
+}
+
+spec fn has_own_references(job: Job, lot: Lot) -> Bool {
+  every entry in lot.entries {
+    if entry.reference is some(reading) { job.reference.has_answered(entry.record, reading) }
+  }
+}
+
+spec fn are_references_for(job: Job, readings: [Reading], lot: Lot, positions: [Int]) -> Bool {
+  readings.size == positions.size and every index, at in positions {
+    lot.entries.get(at) is some(entry) and job.reference.has_answered(entry.record, readings[index])
   }
 }
