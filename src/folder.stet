@@ -7,6 +7,7 @@ import json { Json }
 import ./inspection { Count, Inspection, Outcome, Policy }
 import ./lots { Release }
 import ./problem { Problem }
+import ./sample
 
 // The first line of a lot's file. The results follow it, one to a line.
 pub data Header {
@@ -91,7 +92,7 @@ pub fn Folder.header(self, lot: Count) -> Header {
 
 pub fn Folder.publish(edit self, header: Header, release: Release) {
   proved require header.lot == @next_lot and header.inspection == @inspection
-  proved require header.outcome == release.outcome
+  proved require header.is_true_of(release)
   claim if succeeds {
     @next_lot == old @next_lot + 1 and @inspection == header.next_inspection
   }
@@ -117,4 +118,18 @@ pub fn Folder.save_hold(self, hold: Hold) {
     "{@path}/{@hold_file()}",
     "{json.encode(hold)}\n",
   ) catch io.Error { reason: :exists, .. } {}
+}
+
+// The results had the checks that the first line declares.
+spec fn Header.is_true_of(self, release: Release) -> Bool {
+  rows = release.rows
+  sample_size = min(@inspection.sample_size, rows.size)
+  @records == rows.size
+    and @outcome == release.outcome
+    and rows.count(row => row.checks.has(:sampled)) == sample_size
+    and rows.map(row => row.checks.has(:sampled))
+      == sample.draw(@seed, @lot, rows.size, sample_size)
+    and every row in rows {
+      if row.checks.has(:sampled) or @outcome is :mismatch { row.source is :reference }
+    }
 }

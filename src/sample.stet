@@ -8,6 +8,16 @@ pub fn draw(seed: Int, lot: Int, lot_size: Size, sample_size: Size) -> List<Bool
   claim result.size == lot_size
   claim result.count(is_sampled => is_sampled) == min(sample_size, lot_size)
 
+  // No record is passed over for one with a higher rank.
+  claim every chosen, is_chosen in result {
+    every other, is_other_chosen in result {
+      if is_chosen and not is_other_chosen {
+        sha256.sha256("{seed}:{lot}:{chosen + 1}")[..]
+          <= sha256.sha256("{seed}:{lot}:{other + 1}")[..]
+      }
+    }
+  }
+
   ranks = List.filled_by(lot_size, at => sha256.sha256("{seed}:{lot}:{at + 1}"))
   order = List.filled_by(lot_size, at => at).sorted_by(at => ranks[at][..])
   var sampled = List.filled(lot_size, false)
