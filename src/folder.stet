@@ -106,18 +106,34 @@ pub fn Folder.publish(edit self, header: Header, release: Release) {
 
 fn Folder.hold_file(self) -> Text { "mismatch-{@next_lot.zero_pad(6)}.json" }
 
+fn Folder.hold_path(self) -> Path { "{@path}/{@hold_file()}" }
+
 // Returns none unless a mismatch has been found in the next lot.
 pub fn Folder.hold(self) -> Hold? {
-  saved = io.read("{@path}/{@hold_file()}") catch io.Error { reason: :missing, .. } { return none }
+  // A note that can't be read is never taken for no note.
+  claim if succeeds and result is none {
+    io.read(@hold_path()) failed io.Error { reason: :missing, .. }
+  }
+
+  claim if succeeds and result is some(hold) {
+    any io.read(path, _) returned saved {
+      path == @hold_path() and json.decode<Hold>(saved) == hold
+    }
+  }
+
+  saved = io.read(@hold_path()) catch io.Error { reason: :missing, .. } { return none }
   json.decode<Hold>(saved) catch e { fail Problem { message: "{@hold_file()} is damaged: {e}" } }
 }
 
 // The first mismatch that's saved for a lot stays.
 pub fn Folder.save_hold(self, hold: Hold) {
-  io.save_new(
-    "{@path}/{@hold_file()}",
-    "{json.encode(hold)}\n",
-  ) catch io.Error { reason: :exists, .. } {}
+  claim never uses files except [io.save_new]
+  claim before io.save_new(path, saved, _) { path == @hold_path() and json.means(saved, hold) }
+  claim if succeeds {
+    io.save_new returned _ or io.save_new failed io.Error { reason: :exists, .. }
+  }
+
+  io.save_new(@hold_path(), "{json.encode(hold)}\n") catch io.Error { reason: :exists, .. } {}
 }
 
 // The results had the checks that the first line declares.

@@ -178,6 +178,24 @@ test "nothing passes a lot that's held for a mismatch" with scenarios {
   })
 }
 
+test "a saved mismatch reaches its own lot and no other" with scenarios {
+  with_laboratory(() => {
+    expect check("1 2 3 4  5/crash 6 7 8/9").exit_code == 1
+    expect check("1 2 3 4  5 6 7 9  10 11 12 13").exit_code == 0
+    expect results() == "1 2 3 4* | 5* 6* 7* 9* | 10* 11 12* 13"
+  })
+}
+
+test "a saved mismatch that's damaged still holds its lot" with scenarios {
+  with_laboratory(() => {
+    expect check("1/crash 2 3 4/5").exit_code == 1
+    write_file("out/mismatch-000001.json", each("", "null", `{"input":"in"}`))
+    ended = check("1 2 3 5")
+    expect ended.exit_code == 1 and results() == ""
+    expect ended.stderr.starts_with("spotcheck: stopped at lot 1: mismatch-000001.json is damaged")
+  })
+}
+
 test "copies of the reference command share a lot, and may finish in any order" with scenarios {
   with_laboratory(() => {
     started = Clock.monotonic()

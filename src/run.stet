@@ -70,6 +70,17 @@ fn release_next(job: Job, edit source: Input, edit out: Folder) -> Bool {
     }
   }
 
+  // A mismatch that an earlier run saved reaches its lot, which keeps its input and its size.
+  claim before Folder.publish(into, header, _) {
+    last Folder.hold(asked) returned saved
+      and asked.next_lot == into.next_lot
+      and (if saved is some(held) {
+        header.outcome is :mismatch
+          and header.input == held.input
+          and header.records == held.records
+      })
+  }
+
   hold = out.hold()
   lines = if hold is some(held) {
     held_lines(held, job.input_name, edit source)
@@ -165,6 +176,16 @@ fn ask_copies(job: Job, lot: Lot, shares: [[Int]], out: Folder) -> List<List<Rea
 // happen again, the lot would pass as clean.
 fn ask_reference(job: Job, lot: Lot, positions: [Int], out: Folder) -> List<Reading> {
   claim if succeeds { are_references_for(job, result, lot, positions) }
+  claim if succeeds {
+    every index, at in positions {
+      lot.entries[at].agrees_with(result[index])
+        or any Folder.save_hold(into, hold) returned _ {
+          into.next_lot == out.next_lot
+            and hold.input == job.input_name
+            and hold.records == lot.entries.size
+        }
+    }
+  }
 
   readings = job.reference.calculate(positions.map(at => lot.entries[at].record))
   for index, at in positions {
