@@ -22,7 +22,7 @@ SPEC.md is a short brief. These are the decisions that its owner is most likely 
 - A mismatch is saved as mismatch-N.json as soon as it's seen, without any results, and that file stays. If the run then stops, lot N keeps its size and needs the reference for all its records, even if they or the commands are corrected. No other input is accepted until it's released.
 - An input that the folder already knows has to begin with the records that were released from it. Records that were added at its end make new lots. Standard input is named `-`.
 - The same records under another name are new records, and are released again.
-- A gap in the folder's lot numbers, or a lot whose first line is damaged, stops the run. The loss of the latest lots can't be noticed.
+- A gap in the folder's lot numbers, a lot whose first line is damaged, or one whose sampling couldn't follow from the lots so far under any plan, stops the run. The loss of the latest lots can't be noticed, and nor can an edit that some plan would explain.
 - The plan may change between runs. That can raise the current sample size, but only clean lots lower it.
 - A plan with an unknown field is refused, and so is a record whose test isn't in the plan.
 - Records are UTF-8. Empty lines are skipped, CR LF and a byte-order mark are accepted, and a last line with no newline is refused, since it may have been cut short.

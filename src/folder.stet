@@ -32,16 +32,32 @@ pub data Hold { input: Text, records: Count, line: Int }
 
 pub Hold is Json { is_saved = true }
 
-// `inspection` is what the lot numbered `next_lot` gets.
+// Resuming from this gives any plan's first level.
+const before_first_lot = Inspection { sample_size: 1, clean_lots: 0 }
+
+// `inspection` is what the lot numbered `next_lot` gets. `headers` has the first line of every lot
+// so far, whichever run released it.
 pub type Folder {
   path: Path,
   lock: io.Lock,
   pub readonly next_lot: Count,
   pub readonly inspection: Inspection,
+  pub readonly headers: ProofOnly<List<Header>>,
 }
+  claim @next_lot == @headers.size + 1
+  claim is_unbroken(@headers) and @inspection.resumes(left_by(@headers))
+  claim end_with_clean_lots(@headers, @inspection.clean_lots)
 
 // Creates the folder if it's missing, and keeps other runs out until the result is dropped.
 pub fn Folder.open(path: Path, policy: Policy) -> Folder {
+  claim if succeeds { result.inspection == policy.resume(left_by(result.headers)) }
+  claim if succeeds {
+    (any count_lots(from) returned count { from == path and count == result.headers.size })
+      and every header in result.headers {
+        any read_header(from, _) returned found { from == path and found == header }
+      }
+  }
+
   io.make_folders(path)
   lock = io.lock("{path}/", 0s) catch io.Error { reason: :busy, .. } {
     fail Problem { message: "another run is using the release folder" }
@@ -50,13 +66,40 @@ pub fn Folder.open(path: Path, policy: Policy) -> Folder {
   // An earlier run may have been killed before its last lot was safely on the disk.
   io.sync(path)
 
-  var opened = Folder { path, lock, next_lot: 1, inspection: policy.start() }
-  if Count.of(count_lots(path)) is some(last) {
-    opened.next_lot = last + 1
-    opened.inspection = policy.resume(opened.header(last).next_inspection)
+  var opened = Folder {
+    path,
+    lock,
+    next_lot: 1,
+    inspection: before_first_lot,
+    headers: proof_only([]),
   }
 
+  for _ in 0..count_lots(path) {
+    header = read_header(path, opened.next_lot)
+    if not header.follows(opened.inspection) {
+      fail Problem {
+        message: "the sampling in {lot_file(header.lot)} doesn't follow from the lots so far",
+      }
+    }
+
+    opened.count(header)
+  }
+
+  opened.inspection = policy.resume(opened.inspection)
   opened
+}
+
+// Earlier lots may have had other plans, so this asks only what holds under all of them.
+fn Header.follows(self, earlier: Inspection) -> Bool {
+  @inspection.resumes(earlier) and @inspection.can_lead_to(@outcome, @next_inspection)
+}
+
+fn Folder.count(edit self, header: Header) {
+  proved require header.lot == @next_lot and header.follows(@inspection)
+
+  @next_lot += 1
+  @inspection = header.next_inspection
+  @headers = proof_only(@headers + [header])
 }
 
 pub fn lot_file(lot: Count) -> Text { "lot-{lot.zero_pad(6)}.jsonl" }
@@ -77,8 +120,12 @@ fn count_lots(path: Path) -> Int {
   numbers.size
 }
 
-pub fn Folder.header(self, lot: Count) -> Header {
-  var file = io.reader("{@path}/{lot_file(lot)}")
+pub fn Folder.header(self, lot: Count) -> Header { read_header(@path, lot) }
+
+fn read_header(path: Path, lot: Count) -> Header {
+  claim if succeeds { result.lot == lot }
+
+  var file = io.reader("{path}/{lot_file(lot)}")
   header = json.decode<Header>(file.read_line() else []) catch e {
     fail Problem { message: "{lot_file(lot)} is damaged: {e}" }
   }
@@ -92,16 +139,17 @@ pub fn Folder.header(self, lot: Count) -> Header {
 
 pub fn Folder.publish(edit self, header: Header, release: Release) {
   proved require header.lot == @next_lot and header.inspection == @inspection
-  proved require header.is_true_of(release)
+  proved require header.follows(@inspection) and header.is_true_of(release)
   claim if succeeds {
     @next_lot == old @next_lot + 1 and @inspection == header.next_inspection
   }
 
+  claim @headers == if succeeds { old @headers + [header] } else { old @headers }
+
   var text = "{json.encode(header)}\n"
   for row in release.rows { text.add("{json.encode(row)}\n") }
   io.save_new("{@path}/{lot_file(header.lot)}", text)
-  @next_lot += 1
-  @inspection = header.next_inspection
+  @count(header)
 }
 
 fn Folder.hold_file(self) -> Text { "mismatch-{@next_lot.zero_pad(6)}.json" }
@@ -148,4 +196,25 @@ spec fn Header.is_true_of(self, release: Release) -> Bool {
     and every row in rows {
       if row.checks.has(:sampled) or @outcome is :mismatch { row.source is :reference }
     }
+}
+
+spec fn left_by(headers: [Header]) -> Inspection {
+  if headers.last() is some(last) { last.next_inspection } else { before_first_lot }
+}
+
+// The lots are numbered in order, and each took up the inspection that the one before it left.
+spec fn is_unbroken(headers: [Header]) -> Bool {
+  every at, header in headers {
+    header.lot == at + 1 and header.follows(left_by(headers[..at]))
+  }
+}
+
+// The last `count` lots were all clean, and none of them has already eased sampling.
+pub spec fn end_with_clean_lots(headers: [Header], count: Int) -> Bool {
+  count <= headers.size and every at, header in headers {
+    if at >= headers.size - count {
+      header.outcome is :clean
+        and header.next_inspection.sample_size == header.inspection.sample_size
+    }
+  }
 }

@@ -73,6 +73,21 @@ pub fn Policy.after(self, now: Inspection, outcome: Outcome) -> Inspection {
   Inspection { sample_size: smaller.max() else now.sample_size, clean_lots: 0 }
 }
 
+// Whether a run could have carried on with this from `earlier`, under some plan.
+pub fn Inspection.resumes(self, earlier: Inspection) -> Bool {
+  @sample_size >= earlier.sample_size and @clean_lots == earlier.clean_lots
+}
+
+// Whether a lot with this inspection and outcome could have left `next`, under some plan.
+pub fn Inspection.can_lead_to(self, outcome: Outcome, next: Inspection) -> Bool {
+  if outcome is :mismatch {
+    return next.clean_lots == 0 and next.sample_size >= @sample_size
+  }
+
+  if next.clean_lots == 0 { return next.sample_size <= @sample_size }
+  next.clean_lots - 1 == @clean_lots and next.sample_size == @sample_size
+}
+
 // In any history of lots, sampling eases only if the declared number of lots just before were all
 // clean. `states[i]` is the inspection that lot i had.
 pub proof fn eases_only_after_clean_lots(

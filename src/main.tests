@@ -1,9 +1,11 @@
 // These tests run the real main on the simulated machine of laboratory.tests.
+import json
 import sha256
 import sim
 import server/scenarios {
   CommandResult, read_file, remove_file, run_command, start_command, wait, write_file,
 }
+import ./inspection { Inspection }
 import ./laboratory { check, released, results }
 
 fn with_laboratory(scene: fn()) {
@@ -120,6 +122,30 @@ test "a release folder that's been disturbed is refused" with scenarios {
     remove_file("out/lot-000001.jsonl")
     expect check("6", "--name b").stderr
       == "spotcheck: lot-000001.jsonl is missing from the release folder\n"
+  })
+}
+
+test "a folder whose lots aren't one history is refused" with scenarios {
+  with_laboratory(() => {
+    expect check("1 2 3 4/5  6 7 8 9").exit_code == 0
+    (lot, field, size, clean_lots) = each(
+      (1, "inspection", 1, 1),       // It counts a clean lot before the first.
+      (1, "next_inspection", 2, 1),  // It counts its own mismatch as clean.
+      (2, "inspection", 1, 0),       // It forgets the mismatch.
+      (2, "next_inspection", 2, 2),  // It counts itself twice.
+      (2, "next_inspection", 1, 1),  // It eases while it's still counting.
+    )
+
+    var header = copy released()[lot - 1].header
+    forged = Inspection { sample_size: size, clean_lots }
+    if field == "inspection" { header.inspection = forged } else { header.next_inspection = forged }
+    write_file("out/lot-00000{lot}.jsonl", "{json.encode(header)}\n")
+    expect check("10", "--name b") == CommandResult {
+      exit_code: 1,
+      stderr: "spotcheck: the sampling in lot-00000{lot}.jsonl doesn't follow from the lots so far\n",
+    }
+
+    expect released().size == 2
   })
 }
 

@@ -59,6 +59,18 @@ fn release_next(job: Job, edit source: Input, edit out: Folder) -> Bool {
     header.next_inspection == job.plan.policy.after(header.inspection, release.outcome)
   }
 
+  // Sampling eases only after the declared number of consecutive clean lots in the folder,
+  // whichever runs released them. Neither a restart nor a new plan lowers it.
+  claim before Folder.publish(into, header, _) {
+    (if into.headers.last() is some(previous) {
+      header.inspection.sample_size >= previous.next_inspection.sample_size
+    })
+      and (if header.next_inspection.sample_size < header.inspection.sample_size {
+        header.outcome is :clean
+          and folder.end_with_clean_lots(into.headers, job.plan.policy.clean_lots_to_ease - 1)
+      })
+  }
+
   // What's published is the lines that were just read, with each command's answers for those lines.
   claim before Folder.publish(_, header, release) {
     last Input.next_lines returned lines and any complete_checks(_, checked, _) returned cleared {
