@@ -5,7 +5,7 @@
 import io
 import json { Json }
 import ./inspection { Count, Inspection, Outcome, Policy }
-import ./lots { Release }
+import ./lots { Release, Row }
 import ./problem { Problem }
 import ./sample
 
@@ -104,6 +104,8 @@ fn Folder.count(edit self, header: Header) {
 
 pub fn lot_file(lot: Count) -> Text { "lot-{lot.zero_pad(6)}.jsonl" }
 
+fn lot_path(folder: Path, lot: Count) -> Path { "{folder}/{lot_file(lot)}" }
+
 fn lot_number(name: Str) -> Count? {
   lot = try Count.of(try (try (try name.strip_prefix("lot-")).strip_suffix(".jsonl")).to_int())
   if name == lot_file(lot) { lot } else { none }
@@ -124,8 +126,13 @@ pub fn Folder.header(self, lot: Count) -> Header { read_header(@path, lot) }
 
 fn read_header(path: Path, lot: Count) -> Header {
   claim if succeeds { result.lot == lot }
+  claim before io.reader(file) { file == lot_path(path, lot) }
+  claim io.Reader.read_line.calls.size <= 1
+  claim if succeeds {
+    any io.Reader.read_line returned some(line) { json.decode<Header>(line) == result }
+  }
 
-  var file = io.reader("{path}/{lot_file(lot)}")
+  var file = io.reader(lot_path(path, lot))
   header = json.decode<Header>(file.read_line() else []) catch e {
     fail Problem { message: "{lot_file(lot)} is damaged: {e}" }
   }
@@ -146,10 +153,27 @@ pub fn Folder.publish(edit self, header: Header, release: Release) {
 
   claim @headers == if succeeds { old @headers + [header] } else { old @headers }
 
-  var text = "{json.encode(header)}\n"
-  for row in release.rows { text.add("{json.encode(row)}\n") }
-  io.save_new("{@path}/{lot_file(header.lot)}", text)
+  // The lot counts only once its file is saved, and no released file is ever replaced.
+  claim never uses files except [io.save_new]
+  claim if succeeds { io.save_new returned _ }
+  claim before io.save_new(path, saved, _) {
+    path == lot_path(old @path, header.lot) and saved == lot_text(header, release.rows).bytes
+  }
+
+  io.save_new(lot_path(@path, header.lot), lot_text(header, release.rows))
   @count(header)
+}
+
+fn lot_text(header: Header, rows: [Row]) -> Text {
+  claim result.bytes
+    == json.encode(header).bytes + ['\n'] + rows.flat_map(row => json.encode(row).bytes + ['\n'])
+
+  // A later run finds the same header in the first line.
+  claim json.spells(result.bytes.cut('\n').0, header)
+
+  var text = "{json.encode(header)}\n"
+  for row in rows { text.add("{json.encode(row)}\n") }
+  text
 }
 
 fn Folder.hold_file(self) -> Text { "mismatch-{@next_lot.zero_pad(6)}.json" }
