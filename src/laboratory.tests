@@ -16,7 +16,14 @@ pub const options = "--plan plan --out out --fast fast --reference reference"
 // The two commands. They exit with 9 at a result of "crash", and take an hour over one of "slow".
 pub fn shell() -> u8 {
   command = "{Env.args().last() else panic("sh is given a command")}"
-  calculate(if command == "reference" { 3 } else { 2 }) catch _ { 1 }
+  if command == "reference-that-gives-up" and is_a_lot_held() { return 9 }
+  calculate(if command.starts_with("reference") { 3 } else { 2 }) catch _ { 1 }
+}
+
+fn is_a_lot_held() -> Bool {
+  names = io.list_names("out") catch e { panic("the release folder can't be listed: {e}") }
+  next_lot = names.count(name => name.starts_with("lot-")) + 1
+  names.has("mismatch-{next_lot.zero_pad(6)}.json")
 }
 
 fn calculate(column: Int) -> u8 {

@@ -5,6 +5,8 @@ import sim
 import server/scenarios {
   CommandResult, read_file, remove_file, run_command, start_command, wait, write_file,
 }
+import ./auditor { Auditor }
+import ./generated_runs
 import ./inspection { Inspection }
 import ./laboratory { check, released, results }
 
@@ -312,5 +314,24 @@ test "matches a simple model, however the work is split" (kinds: Kinds, first_lo
     expect check(words.first_items(4 * (Int(first_lots) % 8)).join(" ")).exit_code == 0
     expect check(words.join(" "), "--jobs {1 + jobs % 5}").exit_code == 0
     expect results() == model(kinds)
+  })
+}
+
+test "every line of the folder is what an auditor works out, over many plans and runs" (seed: u64)
+    with scenarios {
+  with_laboratory(() => {
+    var expected = Auditor.new()
+    for each_run in generated_runs.from_seed(seed) {
+      write_file("plan", each_run.plan.text())
+      write_file("inbox/{each_run.input}", generated_runs.input_text(each_run.records))
+      commands = "--fast fast --reference {each_run.reference_command()} --jobs {each_run.jobs}"
+      ended = run_command("--plan plan --out out {commands} inbox/{each_run.input}")
+      exit_code = expected.follow(each_run)
+      expect ended.exit_code == exit_code
+      expect released().size == expected.lots.size
+      for at, lines in expected.lots {
+        expect read_file("out/lot-{(at + 1).zero_pad(6)}.jsonl") == "{lines.join("\n")}\n"
+      }
+    }
   })
 }

@@ -1,0 +1,131 @@
+// Makes up a series of runs on one folder, for the model in auditor.tests.
+import random { Rng }
+
+// The numbers are small and whole, so that results often fall exactly on a limit or a margin.
+pub data Method { name: Text, low: Int?, high: Int?, margin: Int, tolerance: Int }
+
+pub data Plan {
+  seed: Int,
+  lot_size: Int,
+  sample_sizes: List<Int>,
+  clean_lots_to_ease: Int,
+  methods: List<Method>,
+}
+
+// `method` is an index into the plan's. A result of none is printed as "ND".
+pub data Record { line: Int, method: Int, fast: Int?, reference: Int? }
+
+// `records` is the whole input, including any that earlier runs released. If `gives_up`, the
+// reference command fails once a mismatch is saved.
+pub data Run { plan: Plan, input: Text, records: List<Record>, jobs: Int, gives_up: Bool }
+
+const method_names: List<Text> = ["assay", "water", "pH"]
+
+// Each run adds some records to one of two inputs, and some change the plan first.
+pub fn from_seed(seed: u64) -> List<Run> {
+  var rng = random.new(seed), inputs = Map<Text, List<Record>>(), runs = List<Run>()
+  var plan = make_plan(edit rng)
+  for _ in 0..6 {
+    if rng.below(4) == 0 { plan = make_plan(edit rng) }
+    input = if rng.below(3) == 0 { "b" } else { "a" }
+    edit records = inputs.get_or_insert(input, [])
+    percent_wrong = 20 * rng.below(3)
+    for _ in 0..rng.below(16) {
+      records.push(make_record(edit rng, records.size + 1, percent_wrong))
+    }
+
+    runs.push(Run { plan, input, records, jobs: 1 + rng.below(4), gives_up: rng.below(4) == 0 })
+  }
+
+  runs
+}
+
+fn make_plan(edit rng: Rng) -> Plan {
+  var sample_sizes = List<Int>(), size = 0
+  for _ in 0..2 + rng.below(3) {
+    size += 1 + rng.below(2)
+    sample_sizes.push(size)
+  }
+
+  Plan {
+    seed: rng.below(200) - 100,
+    lot_size: size + rng.below(3),
+    sample_sizes,
+    clean_lots_to_ease: 1 + rng.below(3),
+    methods: method_names.map(name => make_method(edit rng, name)),
+  }
+}
+
+fn make_method(edit rng: Rng, name: Str) -> Method {
+  low = rng.below(12) - 6
+  high = low + rng.below(12)
+  Method {
+    name,
+    low: if rng.below(4) == 0 { none } else { low },
+    high: if rng.below(4) == 0 { none } else { high },
+    margin: rng.below(3),
+    tolerance: rng.below(4),
+  }
+}
+
+fn make_record(edit rng: Rng, line: Int, percent_wrong: Int) -> Record {
+  method = rng.below(method_names.size)
+  value = rng.below(30) - 10
+  fast = number_or_word(edit rng, value)
+  is_wrong = rng.below(100) < percent_wrong
+  error = rng.below(9) - 4
+  Record {
+    line,
+    method,
+    fast,
+    reference: if is_wrong { number_or_word(edit rng, value + error) } else { fast },
+  }
+}
+
+fn number_or_word(edit rng: Rng, value: Int) -> Int? {
+  if rng.below(15) == 0 { none } else { value }
+}
+
+pub fn Plan.text(self) -> Text {
+  fields = [
+    "\"seed\": {@seed}",
+    "\"lot_size\": {@lot_size}",
+    "\"sample_sizes\": {@sample_sizes}",
+    "\"clean_lots_to_ease\": {@clean_lots_to_ease}",
+    "\"tests\": \{{@methods.map(method => method.text()).join(", ")}\}",
+  ]
+  "\{{fields.join(", ")}\}"
+}
+
+fn Method.text(self) -> Text {
+  var fields = "\"margin\": {@margin}"
+  if @low is some(low) { fields.add(", \"low\": {low}") }
+  if @high is some(high) { fields.add(", \"high\": {high}") }
+  if @tolerance > 0 { fields.add(", \"tolerance\": {@tolerance}") }
+  "\"{@name}\": \{{fields}\}"
+}
+
+// Ids repeat, as they would for several tests of one sample.
+pub fn Record.id(self) -> Text { "s{@line / 2}" }
+
+// Each record and command spells a number its own way, so a result in the wrong place shows.
+pub fn Record.fast_text(self) -> Text { spell(@fast, 2 * @line) }
+pub fn Record.reference_text(self) -> Text { spell(@reference, 2 * @line + 1) }
+
+fn spell(value: Int?, zeros: Int) -> Text {
+  if value is some(number) { "{number}.{"0".repeat(zeros)}" } else { "ND" }
+}
+
+pub fn input_text(records: [Record]) -> Text {
+  var text = ""
+  for record in records {
+    results = "{record.fast_text()}\t{record.reference_text()}"
+    text.add("{record.id()}\t{method_names[record.method]}\t{results}\n")
+  }
+
+  text
+}
+
+pub fn Run.reference_command(self) -> Str {
+  if @gives_up { "reference-that-gives-up" } else { "reference" }
+}
