@@ -27,7 +27,8 @@ fn is_a_lot_held() -> Bool {
 }
 
 fn calculate(column: Int) -> u8 {
-  for line in io.read_stdin().utf8_lossy().lines() {
+  // This keeps a byte-order mark at the start, as `cut` and `awk` do and `lines` doesn't.
+  for line in io.read_stdin().utf8_lossy().trim_suffix("\n").split('\n') {
     fields = line.split('\t').list()
     if fields[column] == "crash" { return 9 }
     if tasks.sleep(if fields[column] == "slow" { 1h } else { 10ms }) is not :woke { return 1 }

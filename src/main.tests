@@ -67,6 +67,17 @@ test "a bad record holds its lot" with scenarios {
   })
 }
 
+test "two files with byte-order marks can be joined anywhere in a lot" with scenarios {
+  with_laboratory(() => {
+    id = "s{each(2..=5)}"
+    joined = "\u{feff}{laboratory.records("1 2 3 4 5").replace(id, "\u{feff}{id}")}"
+    expect run_command(laboratory.options, input: joined).stderr == ""
+    expect results() == "1 2 3 4* | 5*"
+    expect released().flat_map(lot => lot.rows.map(row => row.id)).join(" ")
+      == "s1 s2 s3 s4 s5".replace(id, "\u{feff}{id}")
+  })
+}
+
 test "an empty input releases nothing" with scenarios {
   with_laboratory(() => { expect check("") == CommandResult {} and results() == "" })
 }

@@ -42,10 +42,16 @@ pub fn parse_answers(records: [Record], output: [u8]) -> List<Reading> {
   claim if succeeds { result.size == records.size }
   claim if succeeds { are_answers(result, records, output) }
 
-  lines = (output.utf8() else fail Problem { message: "its output isn't UTF-8" }).lines()
+  text = output.utf8() else fail Problem { message: "its output isn't UTF-8" }
+  var lines = text.lines()
   if lines.size != records.size {
     given = lines.size.with_noun("answer", "answers")
     fail Problem { message: "it gave {given} for {records.size.with_noun("record", "records")}" }
+  }
+
+  // `lines` drops a byte-order mark at the start, which here may be part of the first id.
+  if records.first() is some(first) and first.id.starts_with("\u{feff}") {
+    lines[0] = text.cut('\n').0
   }
 
   var readings = List<Reading>()
@@ -78,11 +84,15 @@ pub spec fn Record.is_read_from(self, line: Int, bytes: [u8], tests: Map<Text, L
 }
 
 // The output has a line for each record, in order, and each reading is from its own record's line.
+// The first line may be read with or without a byte-order mark that begins it.
 pub spec fn are_answers(readings: [Reading], records: [Record], output: [u8]) -> Bool {
   output.utf8() is some(text)
     and text.lines().size == records.size
     and readings.size == records.size
-    and every at, record in records { is_answer(readings[at], record, text.lines()[at].bytes) }
+    and every at, record in records {
+      is_answer(readings[at], record, text.lines()[at].bytes)
+        or (at == 0 and is_answer(readings[at], record, output.cut('\n').0))
+    }
 }
 
 spec fn is_answer(reading: Reading, record: Record, answer: [u8]) -> Bool {

@@ -33,6 +33,10 @@ test "answers are read in order" {
   expect answers(each("a\t7.0\nb\t< LOQ\n", "a\t  7.0\r\nb\t< LOQ")) == "7.0|< LOQ"
 }
 
+test "a command may begin its output with a byte-order mark" {
+  expect answers("\u{feff}a\t1\nb\t2\n") == "1|2"
+}
+
 test "answers that don't line up with their records are refused" {
   expect answers("") == "it gave 0 answers for 2 records"
   expect answers("a\t1\n") == "it gave 1 answer for 2 records"
