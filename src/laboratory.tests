@@ -31,11 +31,21 @@ fn calculate(column: Int) -> u8 {
   for line in io.read_stdin().utf8_lossy().trim_suffix("\n").split('\n') {
     fields = line.split('\t').list()
     if fields[column] == "crash" { return 9 }
+    if fields[column] == "obstruct" { obstruct_first_hold() }
     if tasks.sleep(if fields[column] == "slow" { 1h } else { 10ms }) is not :woke { return 1 }
     io.write_stdout("{fields[0]}\t{fields[column]}\n")
   }
 
   0
+}
+
+// Makes a save of the first lot's mismatch wait until this command is stopped.
+fn obstruct_first_hold() {
+  path: Path = "out/mismatch-000001.json"
+  io.save_with(path, _ => {
+    _ = tasks.sleep(1h)
+    fail io.error(path, :busy)
+  })
 }
 
 // Each word is a record: "100" if both commands give that, or "100/101" for fast and reference.

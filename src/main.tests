@@ -113,6 +113,26 @@ test "tightened sampling and the count of clean lots carry over to other inputs"
   })
 }
 
+test "an input is known by its file's name, and standard input by a dash" with scenarios {
+  with_laboratory(() => {
+    expect check("1").exit_code == 0
+    write_file("moved/in", laboratory.records("1"))
+    expect run_command("{laboratory.options} moved/in").stdout == "already released: 1 record\n"
+    expect run_command(laboratory.options, input: laboratory.records("1")).exit_code == 0
+    expect released().map(lot => lot.header.input) == ["in", "-"]
+  })
+}
+
+test "other files in the folder aren't taken for lots" with scenarios {
+  with_laboratory(() => {
+    for name in ["lot-1.jsonl", "lot-000000.jsonl", "lot-000001.jsonl.bak"] {
+      write_file("out/{name}", "")
+    }
+
+    expect check("1").exit_code == 0 and results() == "1*"
+  })
+}
+
 test "an input is refused if its released records have changed" with scenarios {
   with_laboratory(() => {
     expect check("1 2 3 4").exit_code == 0
@@ -256,14 +276,32 @@ test "a mismatch that one copy finds is saved, though another is still running" 
   })
 }
 
+test "a mismatch is saved, though the run is stopped during the save" with scenarios {
+  with_laboratory(() => {
+    write_file("in", laboratory.records("95/obstruct 2 3 4/5"))
+    process = start_command("{laboratory.options} --jobs 2 in")
+    wait(1m)
+    expect read_file("out/mismatch-000001.json") is none
+    process.signal(:term)
+    expect process.wait_for_exit(5s) == 143
+    expect check("95 2 3 5").exit_code == 0 and results() == "95* 2* 3* 5*"
+  })
+}
+
 test "a signal stops the run, and releases nothing that's held" with scenarios {
   with_laboratory(() => {
     // The program is waiting for the rest of a lot, or for the reference command.
     process = start_command(laboratory.options)
     process.type_text(laboratory.records(each("1 2 3 4  5 6", "1 2 3 4  5 6 7 8/slow")))
     wait(1m)
-    process.signal(:term)
-    expect process.wait_for_exit(5s) == 143 and results() == "1 2 3 4*"
+    exit_code = each(129, 130, 143)
+    process.signal(match exit_code {
+      129 => :hup
+      130 => :int
+      else => :term
+    })
+
+    expect process.wait_for_exit(5s) == exit_code and results() == "1 2 3 4*"
     expect process.stderr().starts_with("spotcheck: stopped at lot 2: ")
   })
 }

@@ -82,6 +82,10 @@ fn release_next(job: Job, edit source: Input, edit out: Folder) -> Bool {
     }
   }
 
+  // The run goes on to more lines only once it has published those that it read, as one lot.
+  claim Input.next_lines.calls.size <= 1 and Folder.publish.calls.size <= 1
+  claim if succeeds { result == (Folder.publish returned _) }
+
   // A mismatch that an earlier run saved reaches its lot, which keeps its input and its size.
   claim before Folder.publish(into, header, _) {
     last Folder.hold(asked) returned saved

@@ -29,6 +29,7 @@ expect_held() {
 }
 
 expect_held 'no-such-program' 'it exited with 127'
+expect_held 'echo no licence >&2; exit 3' 'no licence'
 expect_held 'cut -f1,3; kill -9 $$' 'it was killed by signal 9'
 expect_held 'cut -f1,3; sleep 30' 'it took too long' 1s
 expect_held 'cut -f1,3; sleep 30 &' 'it left a process running'
