@@ -50,6 +50,7 @@ pub type Folder {
 
 // Creates the folder if it's missing, and keeps other runs out until the result is dropped.
 pub fn Folder.open(path: Path, policy: Policy) -> Folder {
+  claim never uses files except [files.read, io.make_folders, io.lock, io.sync]
   claim if succeeds { result.inspection == policy.resume(left_by(result.headers)) }
   claim if succeeds {
     (any count_lots(from) returned count { from == path and count == result.headers.size })
