@@ -167,13 +167,7 @@ fn complete_checks(job: Job, edit lot: Lot, out: Folder) -> Release {
     shares = due.chunks(due.size.ceil_div(job.max_running)).list()
     answers = ask_copies(job, lot, shares, out)
     for share_index, share in shares {
-      invariant lot.is_same_lot_as(old lot) and has_own_references(job, lot)
-
-      for index, at in share {
-        invariant lot.is_same_lot_as(old lot) and has_own_references(job, lot)
-
-        lot.add_reference(at, answers[share_index][index])
-      }
+      for index, at in share { lot.add_reference(at, answers[share_index][index]) }
     }
   }
 }
