@@ -7,6 +7,7 @@ SPEC.md is a short brief. These are the decisions that its owner is most likely 
 - **Is a result that is far outside its limits "near" one?** No. It is sampled like any other.
 - **What is a mismatch?** A difference above the test's declared tolerance, or any difference that puts the two results on different sides of a limit.
 - **Does tightened sampling outlast a run?** Yes, or a restart would ease it with no clean lots. It lasts as long as the same release folder is used.
+- **Is it a mismatch if the reference command disagrees and then fails?** No. None of a failed command's answers count, so the next run checks that lot afresh.
 
 ## Rules that must always hold
 1. No record leaves before its lot's required checks are complete.

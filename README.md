@@ -48,18 +48,19 @@ Each lot is a file of JSON lines in the `--out` folder, which appears whole or n
 **The folder is also the program's memory, so copy files out of it and don't move them.** After any interruption, run the same command again, and it carries on from the first lot that wasn't released. An input is known by its file's name, or by `--name`. One with a new name continues the folder's lot numbers and its level of sampling. A new folder starts at the lowest level.
 
 ## What's proved, and what's only tested
-Proved, for every input:
-- A lot is cleared for release exactly when the reference has answered for its sample and its results near a limit, or for all of it after a mismatch.
-- A cleared lot has one result for each of its records, in order, and each says truthfully how it was checked. After a mismatch they are all the reference's.
-- A sample has the size that was asked for, or is the whole of a smaller lot.
-- If a result isn't near a limit, and is wrong by no more than the margin, it passes or fails as the true one does.
-- Two different results never agree if they're further apart than the tolerance, or if one passes and the other fails.
-- A mismatch raises the next lot's sample, unless it's at the highest level. Under one plan, sampling eases only after the declared number of consecutive clean lots.
+Proved for every input, with where each proof stops:
+- **Release.** A lot is cleared exactly when the reference has answered for its sample, its results near a limit and those that aren't numbers, or for all of it after a mismatch. Only a cleared lot is saved. Its file has one result for each line that was read for it, in order, and each says truthfully how it was checked. After a mismatch they are all the reference's. Splitting the input into lines, reading it to its end and skipping what earlier runs released are only tested.
+- **The sample.** A saved lot has as many sampled records as its first line declares, or all of a smaller lot. They are the lowest ranked for that line's seed and lot number.
+- **Whose result it is.** Each record is judged by the limits of the test that it names. Each of its results comes from the right command's output, from the line that has its place and its id, however `--jobs` shares the work, and only if the command exited with 0. That the right shell line is run, and that good output is accepted, are only tested.
+- **Limits.** If a result isn't near a limit, and is wrong by no more than the margin, it passes or fails as the true one does. Two results with the same text agree. Others agree exactly when both are numbers, no limit separates them, and they're within the tolerance whatever their digits after the 18th place. No text crashes the reader of numbers, but that it gets their values right is only tested, as is reading the plan.
+- **A mismatch in a run that stops.** When a copy of the reference command ends well and disagrees, the mismatch is saved before its answers are used. A run that finds it saved can release that lot only as a mismatch, and never takes a note that it can't read for no note. If the program is killed before that save, or the save fails, the next run checks the lot afresh.
+- **Tightening and easing.** A mismatch raises the next lot's sample by exactly one level, unless it's at the highest. Sampling eases by one level, and only when the folder's last lots, as many as the plan then declares, were all clean and came after the last easing. That holds whichever runs released them, and neither a restart nor a new plan lowers the sample. The proof starts from the first lines that a run reads from the folder, and a first line's text is proved to read back as it was written. Finding all of the folder's lots is only tested.
 
-Those are about values in memory. Only tested, against examples, a simple model, simulated faults and real processes:
-- Reading the plan, records, numbers and answers, and pairing each answer with its record.
-- That the sample follows the seed and the current level, and that results within the tolerance do agree.
-- Writing the lots, and carrying the level and any mismatch over to the next run, even after a kill, a power loss or a failing disk.
+Checked each time a folder is opened: its lots are numbered without a gap, and each one's sampling could follow from the lots before it under some plan. Otherwise the run stops. The lots that the program saves are proved to follow in that way. The check can't notice that the latest lots were deleted, or an edit that some plan would explain.
+
+Also only tested, against examples, simulated faults, real processes, and a model of every line of the folder over generated plans with three tests each:
+- That saved files are whole, and still there after a kill, a power loss or a failing disk.
+- The command line, what's printed, and the input's name, the commands and the two hashes in a lot's first line.
 - Keeping a second run out of the folder, and stopping the commands along with all that they started.
 
 Memory follows the size of a lot, at about 700 bytes for each short record. With `cut` as both commands, five million records in lots of 1,000 took 24 seconds and 13 MB.
