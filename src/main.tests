@@ -237,6 +237,15 @@ test "nothing passes a lot that's held for a mismatch" with scenarios {
   })
 }
 
+test "a new record can't push one with a mismatch out of its held lot" with scenarios {
+  with_laboratory(() => {
+    expect check("1/crash 2 3 100/80  5 6 7").exit_code == 1
+    write_file("in", "s0\tassay\t0\t0\n{laboratory.records("1 2 3 100/80  5 6 7")}")
+    ended = run_command("{laboratory.options} in")
+    expect results() == "" and ended.exit_code == 1
+  })
+}
+
 test "a saved mismatch reaches its own lot and no other" with scenarios {
   with_laboratory(() => {
     expect check("1 2 3 4  5/crash 6 7 8/9").exit_code == 1
