@@ -246,6 +246,47 @@ test "a new record can't push one with a mismatch out of its held lot" with scen
   })
 }
 
+type Edit = new_data | new_id | new_test | insert | remove | move_to_end
+
+fn edited(input: Str, change: Edit, at: Int) -> Text {
+  var lines = input.lines().map(line => "{line}\n")
+  match change {
+    :new_data => lines[at] = lines[at].replace("\n", "\tcorrected\n")
+    :new_id => lines[at] = "other-{lines[at]}"
+    :new_test => lines[at] = lines[at].replace("assay", "pH")
+    :insert => lines.insert(at, "other\tassay\t0\t0\n")
+    :remove => _ = lines.remove(at)
+    :move_to_end => {
+      moved = lines.remove(at)
+      lines.push(moved)
+    }
+  }
+
+  lines.join("")
+}
+
+test "however the input is edited, a held lot's records leave only together and checked"
+    with scenarios {
+  with_laboratory(() => {
+    write_file("plan", laboratory.plan.replace(`"assay"`, `"pH": {"margin": 0}, "assay"`))
+    expect check("1/crash 2 3 100/80  5 6").exit_code == 1
+
+    corrected = "1 2 3 100/80  5 6"
+    (change, at) = (each(Edit.all), each(0..6))
+    write_file("in", edited(laboratory.records(corrected), change, at))
+    ended = run_command("{laboratory.options} in")
+    if change is :new_data or at >= 4 {
+      expect ended.exit_code == 0
+    } else {
+      expect ended.exit_code == 1 and results() == ""
+      expect check(corrected).exit_code == 0
+    }
+
+    expect released()[0].rows.map(row => row.id).join(" ") == "s1 s2 s3 s4"
+    expect results().starts_with("1* 2* 3* 80* | ")
+  })
+}
+
 test "a saved mismatch reaches its own lot and no other" with scenarios {
   with_laboratory(() => {
     expect check("1 2 3 4  5/crash 6 7 8/9").exit_code == 1
