@@ -20,7 +20,7 @@ SPEC.md is a short brief. These are the decisions that its owner is most likely 
 ## Other rules
 - The sample is drawn from the whole lot, so it may overlap the results that are near a limit.
 - After a mismatch, the reference command gets only the records that it hasn't yet answered for.
-- A mismatch is saved as mismatch-N.json as soon as it's seen, without any results, and that file stays. If the run then stops, lot N keeps its size and needs the reference for all its records, even if they or the commands are corrected. No other input is accepted until it's released.
+- A mismatch is saved as mismatch-N.json as soon as it's seen, without any results, and that file stays. If the run then stops, lot N needs the reference for all its records, even if their data or the commands are corrected. They have to keep their ids, their tests and their order, though a note with no `ids_sha256` fixes only their number. No other input is accepted until the lot is released.
 - An input that the folder already knows has to begin with the records that were released from it. Records that were added at its end make new lots. Standard input is named `-`.
 - The same records under another name are new records, and are released again.
 - A gap in the folder's lot numbers, a lot whose first line is damaged, or one whose sampling couldn't follow from the lots so far under any plan, stops the run. The loss of the latest lots can't be noticed, and nor can an edit that some plan would explain.

@@ -27,8 +27,8 @@ pub data Header {
 pub Header is Json { is_saved = true }
 
 // A note that a lot had a mismatch, at this line of its input. It has no results in it, since it's
-// saved before the lot's checks are complete.
-pub data Hold { input: Text, records: Count, line: Int }
+// saved before the lot's checks are complete. Notes from older builds have no `ids_sha256`.
+pub data Hold { input: Text, records: Count, line: Int, ids_sha256: Text? }
 
 pub Hold is Json { is_saved = true }
 

@@ -1,5 +1,7 @@
 // A lot of records that is held until its checks are complete.
+import codec
 import json { Json }
+import sha256
 import ./inspection { Outcome }
 import ./limits { Reading }
 import ./records { Record }
@@ -44,6 +46,13 @@ pub fn Lot.new(records: [Record], fast: [Reading], sampled: [Bool], had_mismatch
     }),
     had_mismatch,
   }
+}
+
+// Says which records the lot has, by their ids and tests. Correcting their data doesn't change it.
+pub fn Lot.ids_sha256(self) -> Text {
+  var hash = sha256.Sha256.new()
+  for entry in @entries { hash.add("{entry.record.id}\t{entry.record.test}\n") }
+  codec.hex(hash.digest())
 }
 
 pub fn Entry.agrees_with(self, reference: Reading) -> Bool {

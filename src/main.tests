@@ -1,4 +1,5 @@
 // These tests run the real main on the simulated machine of laboratory.tests.
+import codec
 import json
 import sha256
 import sim
@@ -212,8 +213,9 @@ test "after a kill, a power loss or a failing disk, a second run gives the same 
 test "a mismatch isn't forgotten if the run stops and the commands then agree" with scenarios {
   with_laboratory(() => {
     expect check("1/crash 2 3 4/5").exit_code == 1 and results() == ""
+    ids = codec.hex(sha256.sha256("s1\tassay\ns2\tassay\ns3\tassay\ns4\tassay\n"))
     expect read_file("out/mismatch-000001.json")
-      == "\{\"input\":\"in\",\"records\":4,\"line\":4\}\n"
+      == "\{\"input\":\"in\",\"records\":4,\"line\":4,\"ids_sha256\":\"{ids}\"\}\n"
 
     scenarios.power_loss()
     write_file("plan", laboratory.plan.replace(`"lot_size": 4`, `"lot_size": 3`))
@@ -292,6 +294,13 @@ test "a saved mismatch reaches its own lot and no other" with scenarios {
     expect check("1 2 3 4  5/crash 6 7 8/9").exit_code == 1
     expect check("1 2 3 4  5 6 7 9  10 11 12 13").exit_code == 0
     expect results() == "1 2 3 4* | 5* 6* 7* 9* | 10* 11 12* 13"
+  })
+}
+
+test "a mismatch that an older build saved still holds its lot" with scenarios {
+  with_laboratory(() => {
+    write_file("out/mismatch-000001.json", `{"input":"in","records":4,"line":4}`)
+    expect check("1 2 3 4").exit_code == 0 and results() == "1* 2* 3* 4*"
   })
 }
 

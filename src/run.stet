@@ -97,6 +97,12 @@ fn release_next(job: Job, edit source: Input, edit out: Folder) -> Bool {
       })
   }
 
+  // No other records take the place of those that were held.
+  claim before complete_checks(_, lot, _) {
+    last Folder.hold returned saved
+      and (if saved is some(held) and held.ids_sha256 is some(ids) { lot.ids_sha256() == ids })
+  }
+
   hold = out.hold()
   lines = if hold is some(held) {
     held_lines(held, job.input_name, edit source)
@@ -106,6 +112,12 @@ fn release_next(job: Job, edit source: Input, edit out: Folder) -> Bool {
 
   size = Count.of(lines.size) else return false
   var lot = calculate(job, lines, out, had_mismatch: hold is not none)
+  if hold is some(held) and held.ids_sha256 is some(ids) and ids != lot.ids_sha256() {
+    fail Problem {
+      message: "it had a mismatch, so its records must keep their ids, their tests and their order",
+    }
+  }
+
   release = complete_checks(job, edit lot, out)
   header = Header {
     lot: out.next_lot,
@@ -193,6 +205,7 @@ fn ask_reference(job: Job, lot: Lot, positions: [Int], out: Folder) -> List<Read
           into.next_lot == out.next_lot
             and hold.input == job.input_name
             and hold.records == lot.entries.size
+            and hold.ids_sha256 == lot.ids_sha256()
         }
     }
   }
@@ -201,7 +214,12 @@ fn ask_reference(job: Job, lot: Lot, positions: [Int], out: Folder) -> List<Read
   for index, at in positions {
     entry = lot.entries[at]
     if not entry.agrees_with(readings[index]) {
-      hold = Hold { input: job.input_name, records: lot.entries.size, line: entry.record.line }
+      hold = Hold {
+        input: job.input_name,
+        records: lot.entries.size,
+        line: entry.record.line,
+        ids_sha256: lot.ids_sha256(),
+      }
 
       // Another copy of the command may fail meanwhile, which cancels this task.
       as_cleanup(() => out.save_hold(hold)) catch e {
