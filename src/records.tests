@@ -33,6 +33,11 @@ test "answers are read in order" {
   expect answers(each("a\t7.0\nb\t< LOQ\n", "a\t  7.0\r\nb\t< LOQ")) == "7.0|< LOQ"
 }
 
+test "105.3 isn't read as 105 when the output is cut short" {
+  expect answers("a\t7.0\nb\t105")
+    == "its output doesn't end with a newline, so it may be incomplete"
+}
+
 test "a command may begin its output with a byte-order mark" {
   expect answers("\u{feff}a\t1\nb\t2\n") == "1|2"
 }
