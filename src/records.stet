@@ -42,6 +42,9 @@ pub fn parse_answers(records: [Record], output: [u8]) -> List<Reading> {
   claim if succeeds { result.size == records.size }
   claim if succeeds { are_answers(result, records, output) }
 
+  // No answer is taken from a line that the command didn't finish.
+  claim if succeeds and output.last() is some(last) { last == '\n' }
+
   text = output.utf8() else fail Problem { message: "its output isn't UTF-8" }
   var lines = text.lines()
   if lines.size != records.size {
