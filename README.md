@@ -22,7 +22,7 @@ It prints a line for each lot, and both results of each mismatch:
 With no file it reads standard input. `--jobs 4` shares a lot's checks among four copies of the reference command, and `--timeout 10m` limits each run of a command. It exits with 0 if every record was released, even after mismatches, 1 if it had to stop, and 2 for a bad plan or command line.
 
 ## Records and commands
-A record is a line with an id, a tab and the name of a test, and then a tab and any data that the commands need. Each command is a shell line that's started afresh for each group of records. It reads them on standard input, prints `ID<tab>RESULT` for each in the same order, and exits with 0. Otherwise the run stops, and that lot isn't released. A record's result mustn't depend on the other records.
+A record is a line with an id, a tab and the name of a test, and then a tab and any data that the commands need. Each command is a shell line that's started afresh for each group of records. It reads them on standard input, prints `ID<tab>RESULT` and a newline for each in the same order, and exits with 0. Otherwise the run stops, and that lot isn't released. A record's result mustn't depend on the other records.
 
 ## The plan
 See [demo/plan.json](demo/plan.json).

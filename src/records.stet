@@ -45,6 +45,11 @@ pub fn parse_answers(records: [Record], output: [u8]) -> List<Reading> {
   // No answer is taken from a line that the command didn't finish.
   claim if succeeds and output.last() is some(last) { last == '\n' }
 
+  // A shell line such as `calc | tee log` exits with 0 even if calc dies partway through an answer.
+  if not output.is_empty() and not output.ends_with("\n") {
+    fail Problem { message: "its output doesn't end with a newline, so it may be incomplete" }
+  }
+
   text = output.utf8() else fail Problem { message: "its output isn't UTF-8" }
   var lines = text.lines()
   if lines.size != records.size {

@@ -30,7 +30,7 @@ test "a record needs an id and a test that's in the plan" {
 }
 
 test "answers are read in order" {
-  expect answers(each("a\t7.0\nb\t< LOQ\n", "a\t  7.0\r\nb\t< LOQ")) == "7.0|< LOQ"
+  expect answers(each("a\t7.0\nb\t< LOQ\n", "a\t  7.0\r\nb\t< LOQ\r\n")) == "7.0|< LOQ"
 }
 
 test "105.3 isn't read as 105 when the output is cut short" {
@@ -48,5 +48,5 @@ test "answers that don't line up with their records are refused" {
   expect answers("a\t1\nb\t2\nc\t3\n") == "it gave 3 answers for 2 records"
   expect answers(each("b\t2\na\t1\n", "1\n2\n", "a\t\nb\t2\n", "a\t1\tmg\nb\t2\n"))
     == `its answer for line 1 isn't the id "a", a tab and one result`
-  expect answers([0xff]) == "its output isn't UTF-8"
+  expect answers([0xff, '\n']) == "its output isn't UTF-8"
 }
