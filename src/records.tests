@@ -42,6 +42,10 @@ test "a command may begin its output with a byte-order mark" {
   expect answers("\u{feff}a\t1\nb\t2\n") == "1|2"
 }
 
+test "a command may drop a byte-order mark that begins its input" {
+  expect parse_answers([record(4, "\u{feff}a\tpH")], "a\t1\n")[0].text == "1"
+}
+
 test "answers that don't line up with their records are refused" {
   expect answers("") == "it gave 0 answers for 2 records"
   expect answers("a\t1\n") == "it gave 1 answer for 2 records"
