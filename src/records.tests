@@ -46,6 +46,16 @@ test "a command may drop a byte-order mark that begins its input" {
   expect parse_answers([record(4, "\u{feff}a\tpH")], "a\t1\n")[0].text == "1"
 }
 
+fn any_marks() -> Text { "\u{feff}".repeat(each(0..3)) }
+
+test "byte-order marks never decide whether an answer is its record's" {
+  (a, b, first, second) = (any_marks(), any_marks(), any_marks(), any_marks())
+  asked = [record(1, "{a}a\tpH"), record(2, "{b}b\tpH")]
+  readings = parse_answers(asked, "{first}a\t1\n{second}b\t2\n")
+  expect readings.map(reading => reading.text) == ["1", "2"]
+  expect parse_answers(asked, "{first}b\t2\n{second}a\t1\n") fails Problem { .. }
+}
+
 test "answers that don't line up with their records are refused" {
   expect answers("") == "it gave 0 answers for 2 records"
   expect answers("a\t1\n") == "it gave 1 answer for 2 records"
