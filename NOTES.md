@@ -26,7 +26,7 @@ SPEC.md is a short brief. These are the decisions that its owner is most likely 
 - A gap in the folder's lot numbers, a lot whose first line is damaged, or one whose sampling couldn't follow from the lots so far under any plan, stops the run. The loss of the latest lots can't be noticed, and nor can an edit that some plan would explain.
 - The plan may change between runs. That can raise the current sample size, but only clean lots lower it.
 - A plan with an unknown field is refused, and so is a record whose test isn't in the plan.
-- Records are UTF-8. Empty lines are skipped, CR LF and a byte-order mark are accepted, and a last line with no newline is refused, since it may have been cut short. A byte-order mark that begins a later line is part of that record's id.
+- Records are UTF-8. Empty lines are skipped, CR LF and a byte-order mark are accepted, and a last line with no newline is refused, since it may have been cut short. A byte-order mark that begins a later line is part of that record's id, but marks are ignored when an answer's id is compared with it.
 - Ids needn't be unique, but a command that swaps the answers of two records with the same id can't be noticed.
 - Numbers are compared as decimals, so 1.50 equals 15e-1. Digits after the 18th place count against agreement. A result of 10^18 or more counts as not a number, and such results agree only if their texts are the same.
 - A command fails if it leaves a process running, or if its output is longer than its input by more than 4 KiB a record. Its standard error is passed straight through.

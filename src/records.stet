@@ -51,15 +51,10 @@ pub fn parse_answers(records: [Record], output: [u8]) -> List<Reading> {
   }
 
   text = output.utf8() else fail Problem { message: "its output isn't UTF-8" }
-  var lines = text.lines()
+  lines = text.lines()
   if lines.size != records.size {
     given = lines.size.with_noun("answer", "answers")
     fail Problem { message: "it gave {given} for {records.size.with_noun("record", "records")}" }
-  }
-
-  // `lines` drops a byte-order mark at the start, which here may be part of the first id.
-  if records.first() is some(first) and first.id.starts_with("\u{feff}") {
-    lines[0] = text.cut('\n').0
   }
 
   var readings = List<Reading>()
@@ -72,12 +67,17 @@ fn parse_answer(record: Record, answer: Str) -> Reading {
 
   (id, after_id) = answer.cut('\t')
   value = (after_id else "").trim()
-  if id != record.id or value.is_empty() or value.has('\t') {
+  if not is_same_id(id, record.id) or value.is_empty() or value.has('\t') {
     expected = "the id {json.quote(record.id)}, a tab and one result"
     fail Problem { message: "its answer for line {record.line} isn't {expected}" }
   }
 
   Reading.new(value)
+}
+
+// Commands add and drop byte-order marks, and an id has one where two exported files were joined.
+fn is_same_id(a: [u8], b: [u8]) -> Bool {
+  a == b or a.replace("\u{feff}", "") == b.replace("\u{feff}", "")
 }
 
 // The record is that line of the input, and has the limits of the test that the line names.
@@ -92,18 +92,16 @@ pub spec fn Record.is_read_from(self, line: Int, bytes: [u8], tests: Map<Text, L
 }
 
 // The output has a line for each record, in order, and each reading is from its own record's line.
-// The first line may be read with or without a byte-order mark that begins it.
 pub spec fn are_answers(readings: [Reading], records: [Record], output: [u8]) -> Bool {
   output.utf8() is some(text)
     and text.lines().size == records.size
     and readings.size == records.size
-    and every at, record in records {
-      is_answer(readings[at], record, text.lines()[at].bytes)
-        or (at == 0 and is_answer(readings[at], record, output.cut('\n').0))
-    }
+    and every at, record in records { is_answer(readings[at], record, text.lines()[at].bytes) }
 }
 
 spec fn is_answer(reading: Reading, record: Record, answer: [u8]) -> Bool {
   (id, after_id) = answer.cut('\t')
-  id == record.id.bytes and after_id is some(rest) and reading.text.bytes == rest.trim()
+  id.replace("\u{feff}", "") == record.id.bytes.replace("\u{feff}", "")
+    and after_id is some(rest)
+    and reading.text.bytes == rest.trim()
 }
