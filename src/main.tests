@@ -226,6 +226,14 @@ test "a mismatch isn't forgotten if the run stops and the commands then agree" w
   })
 }
 
+test "a mismatch isn't forgotten if the reference command crashes on a later record"
+    with scenarios {
+  with_laboratory(() => {
+    expect check("95/80 2 3 4/crash").exit_code == 1 and results() == ""
+    expect check("95 2 3 4").exit_code == 0 and results() == "95* 2* 3* 4*"
+  })
+}
+
 test "nothing passes a lot that's held for a mismatch" with scenarios {
   with_laboratory(() => {
     expect check("1/crash 2 3 4/5").exit_code == 1
