@@ -234,6 +234,30 @@ test "a mismatch isn't forgotten if the reference command crashes on a later rec
   })
 }
 
+test "however the reference command fails, its lot is held exactly if it had disagreed"
+    with scenarios {
+  with_laboratory(() => {
+    (words, more_options, is_stopped) = each(
+      ("95/ANSWER 2 3 4/crash", "", false),
+      ("95/ANSWER 2 3 4/slow", "--timeout 1m", false),
+      ("95/ANSWER 2 3 4/slow", "", true),
+      ("95/ 95/ANSWER 3 4", "", false),                          // An earlier answer is blank.
+      ("95/ANSWER 95/slow 95/slow 4/crash", "--jobs 2", false),  // The other copy crashes.
+    )
+
+    disagrees = each(true, false)
+    answer = if disagrees { "80" } else { "95.0" }
+    write_file("in", laboratory.records(words.replace("ANSWER", answer)))
+    process = start_command("{laboratory.options} {more_options} in")
+    wait(10s)
+    if is_stopped { process.signal(:term) }
+    expect process.wait_for_exit(2h) == (if is_stopped { 143 } else { 1 }) and results() == ""
+
+    expect check("1 2 3 4").exit_code == 0
+    expect results() == if disagrees { "1* 2* 3* 4*" } else { "1 2 3 4*" }
+  })
+}
+
 test "nothing passes a lot that's held for a mismatch" with scenarios {
   with_laboratory(() => {
     expect check("1/crash 2 3 4/5").exit_code == 1
