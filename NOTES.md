@@ -7,7 +7,7 @@ SPEC.md is a short brief. These are the decisions that its owner is most likely 
 - **Is a result that is far outside its limits "near" one?** No. It is sampled like any other.
 - **What is a mismatch?** A difference above the test's declared tolerance, or any difference that puts the two results on different sides of a limit.
 - **Does tightened sampling outlast a run?** Yes, or a restart would ease it with no clean lots. It lasts as long as the same release folder is used.
-- **Is it a mismatch if the reference command disagrees and then fails?** No. None of a failed command's answers count, so the next run checks that lot afresh.
+- **Is it a mismatch if the reference command disagrees and then fails?** Yes, if that answer is a finished line with the right place and id, though a failed command's answers are never released. So one that prints `ID<tab>ERROR` and then fails also raises sampling.
 
 ## Rules that must always hold
 1. No record leaves before its lot's required checks are complete.
@@ -20,7 +20,7 @@ SPEC.md is a short brief. These are the decisions that its owner is most likely 
 ## Other rules
 - The sample is drawn from the whole lot, so it may overlap the results that are near a limit.
 - After a mismatch, the reference command gets only the records that it hasn't yet answered for.
-- A mismatch is saved as mismatch-N.json as soon as it's seen, without any results, and that file stays. If the run then stops, lot N needs the reference for all its records, even if their data or the commands are corrected. They have to keep their ids, their tests and their order, though a note with no `ids_sha256` fixes only their number. No other input is accepted until the lot is released.
+- A mismatch is saved as mismatch-N.json as soon as that copy of the reference command ends, without any results, and that file stays. If the run then stops, lot N needs the reference for all its records, even if their data or the commands are corrected. They have to keep their ids, their tests and their order, though a note with no `ids_sha256` fixes only their number. No other input is accepted until the lot is released.
 - An input that the folder already knows has to begin with the records that were released from it. Records that were added at its end make new lots. Standard input is named `-`.
 - The same records under another name are new records, and are released again.
 - A gap in the folder's lot numbers, a lot whose first line is damaged, or one whose sampling couldn't follow from the lots so far under any plan, stops the run. The loss of the latest lots can't be noticed, and nor can an edit that some plan would explain.

@@ -1,14 +1,21 @@
 // Runs the fast command or the reference command on some records.
 //
-// Each call starts the command afresh. Its answers count only once it has exited with 0, which a
+// Each call starts the command afresh. Its answers can be released only if it exits with 0, which a
 // process that was kept running between lots couldn't tell us.
 import exec
 import ./limits { Reading }
-import ./problem { Problem }
 import ./records { Record }
 
 // `role` is "fast" or "reference", and `command` is the operator's shell line.
 pub data Calculator { role: Text, command: Text, timeout: Duration }
+
+// `answers` has those that the command did give, by position. They can show a mismatch, but they're
+// never released.
+pub data Failure { message: Text, answers: List<Reading?> }
+
+pub Failure is Shown {
+  fn text(self) -> Text { @message }
+}
 
 // How long a command has to clean up, between SIGTERM and SIGKILL.
 pub const grace = 2s
@@ -22,29 +29,31 @@ pub fn Calculator.calculate(self, asked: [Record]) -> List<Reading> {
 
   // The readings are what this command printed for these records, each on its own record's line.
   claim if succeeds {
-    any Calculator.run(ran, given, _) returned output {
+    any Calculator.run(ran, given, _) returned ended {
       ran == self
         and given == records.to_lines(asked)
+        and ended.output_if_ok() is some(output)
         and records.are_answers(result, asked, output)
     }
   }
 
   input = records.to_lines(asked)
-  output = @run(input, input.size + asked.size * spare_bytes_per_answer)
-  records.parse_answers(asked, output) catch e { fail @problem(e.message) }
+  run = @run(input, input.size + asked.size * spare_bytes_per_answer)
+  output = run.output_if_ok() else fail @failure(describe(run.status), asked, run.unchecked_output)
+  records.parse_answers(asked, output) catch e { fail @failure(e.message, asked, output) }
 }
 
-fn Calculator.run(self, input: Str, max_output_bytes: Int) -> List<u8> {
+fn Calculator.run(self, input: Str, max_output_bytes: Int) -> exec.RunResult {
   // The output counts only if it's whole, and the command exited with 0.
-  claim if succeeds {
+  claim if result.output_if_ok() is some(output) {
     any exec.run(input: given) returned ran {
-      given == input.bytes and ran.status is :exited(0) and ran.output_if_ok() == result
+      given == input.bytes and ran.status is :exited(0) and ran.output_if_ok() == output
     }
   }
 
   // In a tree, all that the command starts ends with it, even if this program is killed.
   start = exec.Start { error: :inherit, group: :tree(0s), input_permit: exec.any_input() }
-  run = exec.run(
+  exec.run(
     exec.any_program("/bin/sh", ["-c", "--", @command]),
     start,
     timeout: @timeout,
@@ -54,12 +63,13 @@ fn Calculator.run(self, input: Str, max_output_bytes: Int) -> List<u8> {
   ) catch e {
     e.result
   }
-
-  copy run.output_if_ok() else fail @problem(describe(run.status))
 }
 
-fn Calculator.problem(self, reason: Str) -> Problem {
-  Problem { message: "the {@role} command failed: {reason}" }
+fn Calculator.failure(self, reason: Str, asked: [Record], output: [u8]) -> Failure {
+  Failure {
+    message: "the {@role} command failed: {reason}",
+    answers: records.finished_answers(asked, output),
+  }
 }
 
 fn describe(status: exec.ExitStatus) -> Text {

@@ -241,8 +241,8 @@ test "however the reference command fails, its lot is held exactly if it had dis
       ("95/ANSWER 2 3 4/crash", "", false),
       ("95/ANSWER 2 3 4/slow", "--timeout 1m", false),
       ("95/ANSWER 2 3 4/slow", "", true),
-      ("95/ 95/ANSWER 3 4", "", false),                          // An earlier answer is blank.
-      ("95/ANSWER 95/slow 95/slow 4/crash", "--jobs 2", false),  // The other copy crashes.
+      ("95/ 95/ANSWER 3 4", "", false),                    // An earlier answer is blank.
+      ("95/ANSWER slow slow 4/crash", "--jobs 2", false),  // The other copy crashes.
     )
 
     disagrees = each(true, false)
@@ -251,7 +251,7 @@ test "however the reference command fails, its lot is held exactly if it had dis
     process = start_command("{laboratory.options} {more_options} in")
     wait(10s)
     if is_stopped { process.signal(:term) }
-    expect process.wait_for_exit(2h) == (if is_stopped { 143 } else { 1 }) and results() == ""
+    expect process.wait_for_exit(4h) == (if is_stopped { 143 } else { 1 }) and results() == ""
 
     expect check("1 2 3 4").exit_code == 0
     expect results() == if disagrees { "1* 2* 3* 4*" } else { "1 2 3 4*" }

@@ -62,6 +62,19 @@ pub fn parse_answers(records: [Record], output: [u8]) -> List<Reading> {
   readings
 }
 
+// Returns what can be read from the output of a command that failed, as far as its last finished
+// line. A line that isn't an answer for the record in its place gives none.
+pub fn finished_answers(records: [Record], output: [u8]) -> List<Reading?> {
+  var answers = List<Reading?>(), rest = output
+  for record in records {
+    (line, some(after)) = rest.cut('\n') else break
+    answers.push(parse_answer(record, line.utf8_lossy()) catch _ { none })
+    rest = after
+  }
+
+  answers
+}
+
 fn parse_answer(record: Record, answer: Str) -> Reading {
   claim if succeeds { is_answer(result, record, answer.bytes) }
 

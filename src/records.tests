@@ -64,3 +64,15 @@ test "answers that don't line up with their records are refused" {
     == `its answer for line 1 isn't the id "a", a tab and one result`
   expect answers([0xff, '\n']) == "its output isn't UTF-8"
 }
+
+test "a failed command's answers are its finished lines that have the right id" {
+  asked = [record(1, "a\tpH"), record(2, "b\tpH")]
+  (output, expected) = each(
+    ("", ""),
+    ("\u{feff}a\t1\r\nb\t10", "1"),
+    ("no licence\nb\t2\nc\t3\n", "-|2"),
+    ("b\t2\na\t1\n", "-|-"),
+  )
+
+  expect finished_answers(asked, output).map(answer => answer?.text else "-").join("|") == expected
+}

@@ -194,26 +194,40 @@ fn ask_copies(job: Job, lot: Lot, shares: [[Int]], out: Folder) -> List<List<Rea
   tasks.map(shares, share => ask_reference(job, lot, share, out))
 }
 
-// A mismatch is saved as soon as it's seen. Otherwise a restart would forget it, and if it didn't
-// happen again, the lot would pass as clean.
+// A mismatch is saved as soon as the command ends, even if it failed. Otherwise a restart would
+// forget it, and if it didn't happen again, the lot would pass as clean.
 fn ask_reference(job: Job, lot: Lot, positions: [Int], out: Folder) -> List<Reading> {
   claim if succeeds { are_references_for(job, result, lot, positions) }
   claim if succeeds {
     every index, at in positions {
-      lot.entries[at].agrees_with(result[index])
-        or any Folder.save_hold(into, hold) returned _ {
-          into.next_lot == out.next_lot
-            and hold.input == job.input_name
-            and hold.records == lot.entries.size
-            and hold.ids_sha256 == lot.ids_sha256()
-        }
+      lot.entries[at].agrees_with(result[index]) or has_saved_hold(job, lot, out)
     }
   }
 
-  readings = job.reference.calculate(positions.map(at => lot.entries[at].record))
-  for index, at in positions {
-    entry = lot.entries[at]
-    if not entry.agrees_with(readings[index]) {
+  claim after Calculator.calculate failed failure {
+    save_any_mismatch(_, lot, positions, failure.answers, _) called
+  }
+
+  readings = job.reference.calculate(positions.map(at => lot.entries[at].record)) catch e {
+    save_any_mismatch(job, lot, positions, e.answers, out)
+    fail e
+  }
+
+  save_any_mismatch(job, lot, positions, readings.map(reading => some(reading)), out)
+  readings
+}
+
+fn save_any_mismatch(job: Job, lot: Lot, positions: [Int], answers: [Reading?], out: Folder) {
+  claim if succeeds {
+    all_agree(answers, lot, positions) or has_saved_hold(job, lot, out)
+  }
+
+  // A lot is never held without a disagreement.
+  claim before Folder.save_hold(_, _) { not all_agree(answers, lot, positions) }
+
+  for index, answer in answers {
+    entry = lot.entries[positions[index]]
+    if answer is some(reading) and not entry.agrees_with(reading) {
       hold = Hold {
         input: job.input_name,
         records: lot.entries.size,
@@ -221,16 +235,14 @@ fn ask_reference(job: Job, lot: Lot, positions: [Int], out: Folder) -> List<Read
         ids_sha256: lot.ids_sha256(),
       }
 
-      // Another copy of the command may fail meanwhile, which cancels this task.
+      // A signal, or another copy of the command that fails, cancels this task.
       as_cleanup(() => out.save_hold(hold)) catch e {
         fail Problem { message: "line {hold.line} has a mismatch, which couldn't be saved: {e}" }
       }
 
-      break
+      return
     }
   }
-
-  readings
 }
 
 fn summary(header: Header, release: Release) -> Text {
@@ -271,5 +283,22 @@ spec fn has_own_references(job: Job, lot: Lot) -> Bool {
 spec fn are_references_for(job: Job, readings: [Reading], lot: Lot, positions: [Int]) -> Bool {
   readings.size == positions.size and every index, at in positions {
     lot.entries.get(at) is some(entry) and job.reference.has_answered(entry.record, readings[index])
+  }
+}
+
+spec fn all_agree(answers: [Reading?], lot: Lot, positions: [Int]) -> Bool {
+  every index, answer in answers {
+    if answer is some(reading) and positions.get(index) is some(at) {
+      lot.entries.get(at) is some(entry) and entry.agrees_with(reading)
+    }
+  }
+}
+
+spec fn has_saved_hold(job: Job, lot: Lot, out: Folder) -> Bool {
+  any Folder.save_hold(into, hold) returned _ {
+    into.next_lot == out.next_lot
+      and hold.input == job.input_name
+      and hold.records == lot.entries.size
+      and hold.ids_sha256 == lot.ids_sha256()
   }
 }
