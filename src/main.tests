@@ -159,6 +159,14 @@ test "a release folder that's been disturbed is refused" with scenarios {
   })
 }
 
+test "a folder whose lots were moved out doesn't start again" with scenarios {
+  with_laboratory(() => {
+    expect check("1 2 3 4  5 6 7 8/9").exit_code == 0
+    for lot in 1..=2 { remove_file("out/lot-00000{lot}.jsonl") }
+    expect check("1 2 3 4  5 6 7 8/9").exit_code == 1 and results() == ""
+  })
+}
+
 test "a folder whose lots aren't one history is refused" with scenarios {
   with_laboratory(() => {
     expect check("1 2 3 4/5  6 7 8 9").exit_code == 0
