@@ -167,6 +167,26 @@ test "a folder whose lots were moved out doesn't start again" with scenarios {
   })
 }
 
+test "a lost lot is noticed whenever any file of a later lot is left" with scenarios {
+  with_laboratory(() => {
+    expect check("1 2 3 4/5  6 7 8 9/10  11/12").exit_code == 0
+    var first_lost = 4, latest_trace = 0
+    for lot in 1..=3 {
+      (keeps_lot, keeps_note) = (each(true, false), each(true, false))
+      if keeps_lot or keeps_note { latest_trace = lot }
+      if not keeps_note { remove_file("out/mismatch-00000{lot}.json") }
+      if not keeps_lot {
+        remove_file("out/lot-00000{lot}.jsonl")
+        first_lost = min(first_lost, lot)
+      }
+    }
+
+    missing = "spotcheck: lot-00000{first_lost}.jsonl is missing from the release folder\n"
+    ended = check("1 2 3 4/5  6 7 8 9/10  11/12")
+    expect ended.stderr == if first_lost < latest_trace { missing } else { "" }
+  })
+}
+
 test "a folder whose lots aren't one history is refused" with scenarios {
   with_laboratory(() => {
     expect check("1 2 3 4/5  6 7 8 9").exit_code == 0
