@@ -23,7 +23,7 @@ SPEC.md is a short brief. These are the decisions that its owner is most likely 
 - A mismatch is saved as mismatch-N.json as soon as that copy of the reference command ends, without any results, and that file stays. If the run then stops, lot N needs the reference for all its records, even if their data or the commands are corrected. They have to keep their ids, their tests and their order, though a note with no `ids_sha256` fixes only their number. No other input is accepted until the lot is released.
 - An input that the folder already knows has to begin with the records that were released from it. Records that were added at its end make new lots. Standard input is named `-`.
 - The same records under another name are new records, and are released again.
-- A gap in the folder's lot numbers, a lot whose first line is damaged, or one whose sampling couldn't follow from the lots so far under any plan, stops the run. The loss of the latest lots can't be noticed, and nor can an edit that some plan would explain.
+- A gap in the folder's lot numbers, a lot whose first line is damaged, or one whose sampling couldn't follow from the lots so far under any plan, stops the run. The loss of the latest lots is noticed only if a later lot's mismatch-N.json is left. An edit that some plan would explain isn't noticed.
 - The plan may change between runs. That can raise the current sample size, but only clean lots lower it.
 - A plan with an unknown field is refused, and so is a record whose test isn't in the plan.
 - Records are UTF-8. Empty lines are skipped, CR LF and a byte-order mark are accepted, and a last line with no newline is refused, since it may have been cut short. A byte-order mark that begins a later line is part of that record's id, but marks are ignored when an answer's id is compared with it.

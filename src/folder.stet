@@ -107,20 +107,26 @@ pub fn lot_file(lot: Count) -> Text { "lot-{lot.zero_pad(6)}.jsonl" }
 
 fn lot_path(folder: Path, lot: Count) -> Path { "{folder}/{lot_file(lot)}" }
 
-fn lot_number(name: Str) -> Count? {
-  lot = try Count.of(try (try (try name.strip_prefix("lot-")).strip_suffix(".jsonl")).to_int())
-  if name == lot_file(lot) { lot } else { none }
+// Returns the lot that `file_of` gives this name to, if there is one.
+fn lot_number(name: Str, file_of: fn(Count) -> Text) -> Count? {
+  (digits, _) = (try name.cut('-').1).cut('.')
+  lot = try Count.of(try digits.to_int())
+  if name == file_of(lot) { lot } else { none }
 }
 
 fn count_lots(path: Path) -> Int {
-  numbers = io.list_names(path).filter_map(name => lot_number(name)).sorted()
-  for at, number in numbers {
-    if number != at + 1 {
-      fail Problem { message: "{lot_file(at + 1)} is missing from the release folder" }
-    }
+  names = io.list_names(path)
+  released = names.filter_map(name => lot_number(name, lot_file)).sorted()
+  var count = 0
+  while count < released.size and released[count] == count + 1 { count += 1 }
+
+  // A note of a lot's mismatch also shows that the lots before it were released.
+  held = names.filter_map(name => lot_number(name, hold_file))
+  if count < released.size or held.any(lot => lot > count + 1) {
+    fail Problem { message: "{lot_file(count + 1)} is missing from the release folder" }
   }
 
-  numbers.size
+  count
 }
 
 pub fn Folder.header(self, lot: Count) -> Header { read_header(@path, lot) }
@@ -177,9 +183,9 @@ fn lot_text(header: Header, rows: [Row]) -> Text {
   text
 }
 
-fn Folder.hold_file(self) -> Text { "mismatch-{@next_lot.zero_pad(6)}.json" }
+fn hold_file(lot: Count) -> Text { "mismatch-{lot.zero_pad(6)}.json" }
 
-fn Folder.hold_path(self) -> Path { "{@path}/{@hold_file()}" }
+fn Folder.hold_path(self) -> Path { "{@path}/{hold_file(@next_lot)}" }
 
 // Returns none unless a mismatch has been found in the next lot.
 pub fn Folder.hold(self) -> Hold? {
@@ -195,7 +201,9 @@ pub fn Folder.hold(self) -> Hold? {
   }
 
   saved = io.read(@hold_path()) catch io.Error { reason: :missing, .. } { return none }
-  json.decode<Hold>(saved) catch e { fail Problem { message: "{@hold_file()} is damaged: {e}" } }
+  json.decode<Hold>(saved) catch e {
+    fail Problem { message: "{hold_file(@next_lot)} is damaged: {e}" }
+  }
 }
 
 // The first mismatch that's saved for a lot stays.
