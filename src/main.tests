@@ -143,6 +143,17 @@ test "an input is refused if its released records have changed" with scenarios {
   })
 }
 
+test "a lot that counts more records than the input has is refused" with scenarios {
+  with_laboratory(() => {
+    expect check("1 2 3 4  5").exit_code == 0
+    var header = copy released()[1].header
+    header.records = each(Int.max_value(), 2)
+    write_file("out/lot-000002.jsonl", "{json.encode(header)}\n")
+    ended = check("1 2 3 4  5")
+    expect ended.exit_code == 1 and ended.stderr.contains("no longer has the records of lot 2")
+  })
+}
+
 test "a release folder that's been disturbed is refused" with scenarios {
   with_laboratory(() => {
     expect check("1 2 3 4 5").exit_code == 0
