@@ -34,6 +34,9 @@ pub fn release_all(job: Job, edit source: Input, edit out: Folder) {
 
 // Reads past the records that earlier runs released from this input, which must be unchanged.
 fn skip_released(input_name: Str, edit source: Input, out: Folder) {
+  // The input still has every record that the folder counts.
+  claim if succeeds { every Input.next_lines(_, count) returned lines { lines.size == count } }
+
   var skipped = 0
   for lot in 1..out.next_lot {
     header = out.header(lot)
