@@ -35,13 +35,16 @@ pub fn release_all(job: Job, edit source: Input, edit out: Folder) {
 // Reads past the records that earlier runs released from this input, which must be unchanged.
 fn skip_released(input_name: Str, edit source: Input, out: Folder) {
   // The input still has every record that the folder counts.
-  claim if succeeds { every Input.next_lines(_, count) returned lines { lines.size == count } }
+  claim if succeeds {
+    every Input.next_lines(_, count) returned lines { lines.size == count }
+  }
 
   var skipped = 0
   for lot in 1..out.next_lot {
     header = out.header(lot)
     if header.input != input_name { continue }
-    if input.digest(source.next_lines(header.records)) != header.records_sha256 {
+    lines = source.next_lines(header.records)
+    if lines.size != header.records or input.digest(lines) != header.records_sha256 {
       changed = "the input {json.quote(input_name)} no longer has the records of lot {lot}"
       fail Problem { message: "{changed}. If these are new records, give them another --name" }
     }
