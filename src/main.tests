@@ -170,6 +170,14 @@ test "a release folder that's been disturbed is refused" with scenarios {
   })
 }
 
+test "whatever interrupts a run, it doesn't call a sound file damaged" with scenarios {
+  with_laboratory(() => {
+    expect check("1 2 3 4  5/crash 6 7 8/9").exit_code == 1
+    ended = simulate(() => run_command("{laboratory.options} in"))
+    expect not ended.stderr.contains("damaged")
+  })
+}
+
 test "a folder whose lots were moved out doesn't start again" with scenarios {
   with_laboratory(() => {
     expect check("1 2 3 4  5 6 7 8/9").exit_code == 0
