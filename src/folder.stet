@@ -140,7 +140,8 @@ fn read_header(path: Path, lot: Count) -> Header {
   }
 
   var file = io.reader(lot_path(path, lot))
-  header = json.decode<Header>(file.read_line() else []) catch e {
+  first_line = file.read_line() else []
+  header = json.decode<Header>(first_line) catch e {
     fail Problem { message: "{lot_file(lot)} is damaged: {e}" }
   }
 
