@@ -34,3 +34,9 @@ expect_held 'cut -f1,3; kill -9 $$' 'it was killed by signal 9'
 expect_held 'cut -f1,3; sleep 30' 'it took too long' 1s
 expect_held 'cut -f1,3; sleep 30 &' 'it left a process running'
 expect_held 'yes' 'it wrote too much'
+
+# If a lot can't be reported, the run stops, and its mismatches go to standard error.
+code=0
+"$PROGRAM" --plan plan --fast 'cut -f1,3' --reference 'cut -f1,4' --out full in > /dev/full 2> err || code=$?
+[ "$code" = 1 ] && grep -qF 'fast "4", reference "40"' err || fail "full: exit code $code: $(cat err)"
+[ ! -e full/lot-000002.jsonl ] || fail "full: the run went on"
