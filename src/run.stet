@@ -1,4 +1,5 @@
 // Takes the lots through their checks one at a time, in input order.
+import io
 import json
 import tasks
 import ./calculator { Calculator }
@@ -22,6 +23,9 @@ pub data Job {
 }
 
 pub fn release_all(job: Job, edit source: Input, edit out: Folder) {
+  // A print that fails has to stop the run, and `Console` doesn't say when one does.
+  claim never uses Console except [io.write_stdout]
+
   skip_released(job.input_name, edit source, out)
   loop {
     has_released = release_next(job, edit source, edit out) catch e {
