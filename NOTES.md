@@ -30,4 +30,5 @@ SPEC.md is a short brief. These are the decisions that its owner is most likely 
 - Ids needn't be unique, but a command that swaps the answers of two records with the same id can't be noticed.
 - Numbers are compared as decimals, so 1.50 equals 15e-1. Digits after the 18th place count against agreement. A result of 10^18 or more counts as not a number, and such results agree only if their texts are the same.
 - A command fails if it leaves a process running, or if its output is longer than its input by more than 4 KiB a record. Its standard error is passed straight through.
+- If standard output can't be written, even to a closed pipe, the lines for the lot that was just released go to standard error, and the run stops with 1.
 - SIGINT, SIGTERM and SIGHUP give the commands two seconds to stop, and then end the program by that signal.

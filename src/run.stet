@@ -57,7 +57,7 @@ fn skip_released(input_name: Str, edit source: Input, out: Folder) {
   }
 
   if skipped > 0 {
-    Console.print("already released: {skipped.with_noun("record", "records")}")
+    print("already released: {skipped.with_noun("record", "records")}\n")
   }
 }
 
@@ -144,8 +144,7 @@ fn release_next(job: Job, edit source: Input, edit out: Folder) -> Bool {
   }
 
   out.publish(header, release)
-  Console.print(summary(header, release))
-  print_mismatches(lot)
+  print("{summary(header, release)}\n{mismatch_lines(lot)}")
   true
 }
 
@@ -255,6 +254,14 @@ fn save_any_mismatch(job: Job, lot: Lot, positions: [Int], answers: [Reading?], 
   }
 }
 
+// A lot that was released is reported even after a signal, and on standard error if need be.
+fn print(lines: Str) {
+  as_cleanup(() => io.write_stdout(lines)) catch e {
+    io.print_error(lines.trim_end())
+    fail e
+  }
+}
+
 fn summary(header: Header, release: Release) -> Text {
   checked = release.rows.count(row => row.source is :reference)
   [
@@ -267,13 +274,16 @@ fn summary(header: Header, release: Release) -> Text {
 
 // The lot's file has no fast result for these records, so this is where an investigation finds
 // them.
-fn print_mismatches(lot: Lot) {
+fn mismatch_lines(lot: Lot) -> Text {
+  var lines = ""
   for entry in lot.entries {
     if entry.reference is some(reference) and not entry.agrees_with(reference) {
       results = "fast {json.quote(entry.fast.text)}, reference {json.quote(reference.text)}"
-      Console.print("  line {entry.record.line}, {json.quote(entry.record.id)}: {results}")
+      lines.add("  line {entry.record.line}, {json.quote(entry.record.id)}: {results}\n")
     }
   }
+
+  lines
 }
 
 // The lot has a record for each line, with its own test's limits and its own fast result.
