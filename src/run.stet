@@ -92,6 +92,9 @@ fn release_next(job: Job, edit source: Input, edit out: Folder) -> Bool {
     }
   }
 
+  // Nothing is printed about a lot until it's released.
+  claim before io.write_stdout(_) { Folder.publish returned _ }
+
   // The run goes on to more lines only once it has published those that it read, as one lot.
   claim Input.next_lines.calls.size <= 1 and Folder.publish.calls.size <= 1
   claim if succeeds { result == (Folder.publish returned _) }
@@ -179,6 +182,9 @@ fn complete_checks(job: Job, edit lot: Lot, out: Folder) -> Release {
 
   // However the work is shared, a record only gets the answer that was given for it.
   claim if succeeds { has_own_references(job, lot) }
+
+  // Every answer comes by way of the code that saves a mismatch.
+  claim never uses Calculator.calculate except [ask_reference]
 
   loop {
     invariant lot.is_same_lot_as(old lot) and has_own_references(job, lot)
