@@ -3,11 +3,15 @@
 ## Open questions
 SPEC.md is a short brief. These are the decisions that its owner is most likely to want another way.
 
-- **What is a lot?** A declared number of consecutive records. The last lot of an input may be short, and still counts as one clean lot.
+- **What is a lot?** A declared number of consecutive records. The last lot of an input may be short, and still counts as one clean lot, so a few inputs of one record each can ease sampling. The alternative is to count only full lots.
 - **Is a result that is far outside its limits "near" one?** No. It is sampled like any other.
 - **What is a mismatch?** A difference above the test's declared tolerance, or any difference that puts the two results on different sides of a limit.
 - **Does tightened sampling outlast a run?** Yes, or a restart would ease it with no clean lots. It lasts as long as the same release folder is used.
 - **Is it a mismatch if the reference command disagrees and then fails?** Yes, if that answer is a finished line with the right place and id, though a failed command's answers are never released. So one that prints `ID<tab>ERROR` and then fails also raises sampling.
+- **May a held lot's data be corrected?** Yes, or a record that crashes the reference would block the folder. So another file with the same name, ids and tests passes for a correction. The alternative is to require the very same records.
+- **Should a lot whose check was cut off count as a mismatch?** It doesn't. After SIGKILL, a power loss or a failed save, a disagreement that wasn't yet saved is found again only if the record is checked again and still disagrees. The alternative is to check every such lot in full.
+- **Should a lot's file keep the fast result that disagreed?** It doesn't, since such a lot is released "only with the reference command's results". That result is only printed, so a kill just after the release loses it.
+- **Must the folder withstand people's changes?** Only partly, as the rules below say. Deleting its latest lots can lower sampling and release records twice, and rows that are lost from a released file aren't noticed. The alternative is a list of the files' hashes, kept somewhere else.
 
 ## Rules that must always hold
 1. No record leaves before its lot's required checks are complete.

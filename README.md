@@ -9,7 +9,7 @@ Build it with `stet build`, which writes tmp/main. The demo's fast command has a
     tmp/main --plan demo/plan.json --out tmp/released \
       --fast 'awk -f demo/fast.awk' --reference 'awk -f demo/reference.awk' tmp/records.tsv
 
-It prints a line for each lot, and both results of each mismatch:
+It prints a line for each lot, and both results of each mismatch. Keep that output, since the lot's file has only the reference's result:
 
     lot-000001.jsonl: 20 records, 4 checked, clean, next sample 2
     lot-000002.jsonl: 20 records, 20 checked, mismatch, next sample 6
@@ -49,14 +49,14 @@ Each lot is a file of JSON lines in the `--out` folder, which appears whole or n
 
 ## What's proved, and what's only tested
 Proved for every input, with where each proof stops:
-- **Release.** A lot is cleared exactly when the reference has answered for its sample, its results near a limit and those that aren't numbers, or for all of it after a mismatch. Only a cleared lot is saved. Its file has one result for each line that was read for it, in order, and each says truthfully how it was checked. After a mismatch they are all the reference's. Splitting the input into lines, reading it to its end and skipping what earlier runs released are only tested.
+- **Release.** A lot is cleared exactly when the reference has answered for its sample, its results near a limit and those that aren't numbers, or for all of it after a mismatch. Only a cleared lot is saved, and nothing about it goes to standard output before that. Its file has one result for each line that was read for it, in order, and each says truthfully how it was checked. After a mismatch they are all the reference's. Splitting the input into lines, reading it to its end and skipping what earlier runs released are only tested.
 - **The sample.** A saved lot has as many sampled records as its first line declares, or all of a smaller lot. They are the lowest ranked for that line's seed and lot number.
-- **Whose result it is.** Each record is judged by the limits of the test that it names. Each of its results comes from the right command's output, from the line that has its place and its id, however `--jobs` shares the work, and only if the command exited with 0. That the right shell line is run, and that good output is accepted, are only tested.
+- **Whose result it is.** Each record is judged by the limits of the test that it names. Each of its results comes from the right command's output, from a finished line that has its place and its id (byte-order marks aside), however `--jobs` shares the work, and only if the command exited with 0. That the right shell line is run, and that good output is accepted, are only tested.
 - **Limits.** If a result isn't near a limit, and is wrong by no more than the margin, it passes or fails as the true one does. Two results with the same text agree. Others agree exactly when both are numbers, no limit separates them, and they're within the tolerance whatever their digits after the 18th place. No text crashes the reader of numbers, but that it gets their values right is only tested, as is reading the plan.
-- **A mismatch in a run that stops.** When a copy of the reference command ends well and disagrees, the mismatch is saved before its answers are used. A run that finds it saved can release that lot only as a mismatch, and never takes a note that it can't read for no note. If the program is killed before that save, or the save fails, the next run checks the lot afresh.
+- **A mismatch in a run that stops.** When a copy of the reference command ends, even by failing, a mismatch in its answers is saved before the run goes on. A run that finds it saved can release that lot only as a mismatch, with the size and the hash of ids and tests that were saved, and never takes a note that it can't read for no note. Finding the answers in a failed command's output, and what goes into that hash, are only tested. If the program is killed before that save, or the save fails, the next run checks the lot afresh.
 - **Tightening and easing.** A mismatch raises the next lot's sample by exactly one level, unless it's at the highest. Sampling eases by one level, and only when the folder's last lots, as many as the plan then declares, were all clean and came after the last easing. That holds whichever runs released them, and neither a restart nor a new plan lowers the sample. The proof starts from the first lines that a run reads from the folder, and a first line's text is proved to read back as it was written. Finding all of the folder's lots is only tested.
 
-Checked each time a folder is opened: its lots are numbered without a gap, and each one's sampling could follow from the lots before it under some plan. Otherwise the run stops. The lots that the program saves are proved to follow in that way. The check can't notice that the latest lots were deleted, or an edit that some plan would explain.
+Checked each time a folder is opened: its lots are numbered without a gap, and each one's sampling could follow from the lots before it under some plan. Otherwise the run stops. The lots that the program saves are proved to follow in that way. The check can't notice that the latest lots were deleted, unless a later lot's mismatch note is left, or an edit that some plan would explain. It reads only each lot's first line.
 
 Also only tested, against examples, simulated faults, real processes, and a model of every line of the folder over generated plans with three tests each:
 - That saved files are whole, and still there after a kill, a power loss or a failing disk.
