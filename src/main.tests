@@ -23,13 +23,13 @@ fn with_laboratory(scene: fn()) {
 
 test "a released lot shows how each result was checked" with scenarios {
   with_laboratory(() => {
-    expect check("100 95.5/95.55 ND 101/101.0")
+    expect check("100 104.5/104.55 ND 101/101.0")
       == CommandResult { stdout: "lot-000001.jsonl: 4 records, 3 checked, clean, next sample 1\n" }
 
     lines = (read_file("out/lot-000001.jsonl") else panic("the lot is released")).lines()
     expect lines[1..] == [
       `{"line":1,"id":"s1","test":"assay","result":"100","source":"fast","checks":[]}`,
-      `{"line":2,"id":"s2","test":"assay","result":"95.55","source":"reference","checks":["near_limit"],"agreed":true}`,
+      `{"line":2,"id":"s2","test":"assay","result":"104.55","source":"reference","checks":["near_limit"],"agreed":true}`,
       `{"line":3,"id":"s3","test":"assay","result":"ND","source":"reference","checks":["not_a_number"],"agreed":true}`,
       `{"line":4,"id":"s4","test":"assay","result":"101.0","source":"reference","checks":["sampled"],"agreed":true}`,
     ]
@@ -86,7 +86,7 @@ test "an empty input releases nothing" with scenarios {
 test "a bad plan or command line exits with 2" with scenarios {
   with_laboratory(() => {
     expect run_command("in").exit_code == 2
-    write_file("plan", laboratory.plan.replace("95", "106"))
+    write_file("plan", laboratory.plan.replace("-5", "106"))
     expect check("1") == CommandResult {
       exit_code: 2,
       stderr: "spotcheck: can't use the plan: test \"assay\": low is above high\n",
@@ -276,8 +276,8 @@ test "a mismatch isn't forgotten if the run stops and the commands then agree" w
 test "a mismatch isn't forgotten if the reference command crashes on a later record"
     with scenarios {
   with_laboratory(() => {
-    expect check("95/80 2 3 4/crash").exit_code == 1 and results() == ""
-    expect check("95 2 3 4").exit_code == 0 and results() == "95* 2* 3* 4*"
+    expect check("105/80 2 3 4/crash").exit_code == 1 and results() == ""
+    expect check("105 2 3 4").exit_code == 0 and results() == "105* 2* 3* 4*"
   })
 }
 
@@ -285,15 +285,15 @@ test "however the reference command fails, its lot is held exactly if it had dis
     with scenarios {
   with_laboratory(() => {
     (words, more_options, is_stopped) = each(
-      ("95/ANSWER 2 3 4/crash", "", false),
-      ("95/ANSWER 2 3 4/slow", "--timeout 1m", false),
-      ("95/ANSWER 2 3 4/slow", "", true),
-      ("95/ 95/ANSWER 3 4", "", false),                    // An earlier answer is blank.
-      ("95/ANSWER slow slow 4/crash", "--jobs 2", false),  // The other copy crashes.
+      ("105/ANSWER 2 3 4/crash", "", false),
+      ("105/ANSWER 2 3 4/slow", "--timeout 1m", false),
+      ("105/ANSWER 2 3 4/slow", "", true),
+      ("105/ 105/ANSWER 3 4", "", false),                   // An earlier answer is blank.
+      ("105/ANSWER slow slow 4/crash", "--jobs 2", false),  // The other copy crashes.
     )
 
     disagrees = each(true, false)
-    answer = if disagrees { "80" } else { "95.0" }
+    answer = if disagrees { "80" } else { "105.0" }
     write_file("in", laboratory.records(words.replace("ANSWER", answer)))
     process = start_command("{laboratory.options} {more_options} in")
     wait(10s)
@@ -404,25 +404,25 @@ test "copies of the reference command share a lot, and may finish in any order" 
 
 test "a mismatch that one copy finds is saved, though another is still running" with scenarios {
   with_laboratory(() => {
-    write_file("in", laboratory.records("95/slow 95/96 95/97 4"))
+    write_file("in", laboratory.records("105/slow 105/106 105/107 4"))
     process = start_command("{laboratory.options} --jobs 4 in")
     wait(1m)
     process.signal(:kill)
     _ = process.wait_for_exit(1m)
     expect results() == ""
-    expect check("95 96 97 4").exit_code == 0 and released()[0].header.outcome == :mismatch
+    expect check("105 106 107 4").exit_code == 0 and released()[0].header.outcome == :mismatch
   })
 }
 
 test "a mismatch is saved, though the run is stopped during the save" with scenarios {
   with_laboratory(() => {
-    write_file("in", laboratory.records("95/obstruct 2 3 4/5"))
+    write_file("in", laboratory.records("105/obstruct 2 3 4/5"))
     process = start_command("{laboratory.options} --jobs 2 in")
     wait(1m)
     expect read_file("out/mismatch-000001.json") is none
     process.signal(:term)
     expect process.wait_for_exit(5s) == 143
-    expect check("95 2 3 5").exit_code == 0 and results() == "95* 2* 3* 5*"
+    expect check("105 2 3 5").exit_code == 0 and results() == "105* 2* 3* 5*"
   })
 }
 
@@ -458,12 +458,12 @@ test "every disagreement in a released lot is printed" with scenarios {
 table Kind         | fast: Str | reference: Str | is_always_checked: Bool | is_mismatch: Bool {
   ordinary         | "100"     | "100.0"        | false                   | false
   within_tolerance | "100.1"   | "100"          | false                   | false
-  far_outside      | "50"      | "50.0"         | false                   | false
-  past_margin      | "96.01"   | "96"           | false                   | false
+  far_outside      | "-50"     | "-50.0"        | false                   | false
+  past_margin      | "-3.99"   | "-4"           | false                   | false
   on_margin        | "104"     | "104.0"        | true                    | false
   word             | "ND"      | "ND"           | true                    | false
   wrong            | "100"     | "100.11"       | false                   | true
-  across_limit     | "95"      | "94.99"        | true                    | true
+  across_limit     | "-5"      | "-5.01"        | true                    | true
 }
 
 // Works out what `results()` should be from the spec's words, with none of the program's code.

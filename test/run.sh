@@ -6,7 +6,7 @@ fail() { echo "$1"; exit 1; }
 
 cat > plan <<'END'
 {"seed": 42, "lot_size": 4, "sample_sizes": [1, 2], "clean_lots_to_ease": 2,
- "tests": {"assay": {"low": 95, "high": 105, "margin": 1}}}
+ "tests": {"assay": {"low": -5, "high": 105, "margin": 1}}}
 END
 printf 's%s\tassay\t%s\t%s\n' 1 1 1  2 2 2  3 3 3  4 4 40  5 5 5  6 6 6  7 7 7  8 8 8 > in
 
