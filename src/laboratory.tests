@@ -11,6 +11,9 @@ import ./lots { Row }
 // 1234. Results from 0 to 103 are well within the limits, so only the sample has them checked.
 pub const plan = `{"seed": 42, "lot_size": 4, "sample_sizes": [1, 2, 3], "clean_lots_to_ease": 2, "tests": {"assay": {"low": -5, "high": 105, "margin": 1, "tolerance": 0.1}}}`
 
+// A plan with a real assay's limits, and a second test that has only a high one.
+pub const narrow_plan = `{"seed": 1, "lot_size": 4, "sample_sizes": [1, 3], "clean_lots_to_ease": 2, "tests": {"assay": {"low": 95, "high": 105, "margin": 0.5}, "water": {"high": 0.5, "margin": 0.05}}}`
+
 pub const options = "--plan plan --out out --fast fast --reference reference"
 
 // The two commands. They exit with 9 at a result of "crash", and take an hour over one of "slow".

@@ -45,6 +45,32 @@ test "a mismatch replaces its lot's results, and tightens sampling for two clean
   })
 }
 
+test "a false failure is caught, though it's far from the limit and not sampled" with scenarios {
+  with_laboratory(() => {
+    write_file("plan", laboratory.narrow_plan)
+    ended = check("9.9/99 100 100 100")
+    expect ended.exit_code == 0
+      and ended.stdout.lines() == [
+        "lot-000001.jsonl: 4 records, 4 checked, mismatch, next sample 3",
+        `  line 1, "s1": fast "9.9", reference "99"`,
+      ]
+  })
+}
+
+test "a failure on which the commands agree is checked, and is no mismatch" with scenarios {
+  with_laboratory(() => {
+    write_file("plan", laboratory.narrow_plan)
+    assays = laboratory.records("120 0.01 100 94.4  3 105.2 100 101")
+    mixed = assays.replace("s2\tassay", "s2\twater").replace("s5\tassay", "s5\twater")
+    ended = run_command(laboratory.options, input: mixed)
+    expect ended.exit_code == 0
+      and ended.stdout.lines() == [
+        "lot-000001.jsonl: 4 records, 3 checked, clean, next sample 1",
+        "lot-000002.jsonl: 4 records, 2 checked, clean, next sample 1",
+      ]
+  })
+}
+
 test "a failing command holds its lot and all that follow" with scenarios {
   with_laboratory(() => {
     (lot, reason) = each(
