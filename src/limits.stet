@@ -23,7 +23,7 @@ fn Limits.side_of(self, number: Number) -> Side {
   :within
 }
 
-spec fn Limits.passes(self, value: Int) -> Bool {
+pub spec fn Limits.passes(self, value: Int) -> Bool {
   (if @low is some(low) { low <= value }) and (if @high is some(high) { value <= high })
 }
 

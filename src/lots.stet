@@ -4,6 +4,7 @@ import json { Json }
 import sha256
 import ./inspection { Outcome }
 import ./limits { Reading }
+import ./numbers
 import ./records { Record }
 
 pub data Entry { record: Record, is_sampled: Bool, fast: Reading, reference: Reading? }
@@ -106,6 +107,15 @@ pub fn Lot.release(self) -> Release? {
     release.rows.size == @entries.size
       and (release.outcome is :mismatch) == @is_suspect()
       and every at, row in release.rows { row.reports(@entries[at], @is_suspect()) }
+  }
+
+  // Only a number within its limits is released on the fast command's word alone.
+  claim if result is some(release) {
+    every at, row in release.rows {
+      if row.source is :fast {
+        numbers.parse(row.result) is some(number) and @entries[at].record.limits.passes(number)
+      }
+    }
   }
 
   // No result of the fast command leaves a lot with a mismatch.
