@@ -4,7 +4,6 @@
 SPEC.md is a short brief. These are the decisions that its owner is most likely to want another way.
 
 - **What is a lot?** A declared number of consecutive records. The last lot of an input may be short, and still counts as one clean lot, so a few inputs of one record each can ease sampling. The alternative is to count only full lots.
-- **Is a result that is far outside its limits "near" one?** No. It is sampled like any other.
 - **What is a mismatch?** A difference above the test's declared tolerance, or any difference that puts the two results on different sides of a limit.
 - **Does tightened sampling outlast a run?** Yes, or a restart would ease it with no clean lots. It lasts as long as the same release folder is used.
 - **Is it a mismatch if the reference command disagrees and then fails?** Yes, if that answer is a finished line with the right place and id, though a failed command's answers are never released. So one that prints `ID<tab>ERROR` and then fails also raises sampling.
@@ -15,14 +14,14 @@ SPEC.md is a short brief. These are the decisions that its owner is most likely 
 
 ## Rules that must always hold
 1. No record leaves before its lot's required checks are complete.
-2. The reference command checks every lot's seeded sample, and every result near a specification limit.
+2. The reference command checks every lot's seeded sample, and every result near a specification limit. No result outside its limits is released on the fast command's word alone.
 3. A lot with a mismatch is released only with the reference command's results.
 4. A mismatch raises sampling for later lots, and sampling eases only after the declared number of consecutive clean lots, counted in input order.
 5. Every released result says truthfully how it was checked.
 6. No record is lost, released twice or given another record's result, even if a run is interrupted.
 
 ## Other rules
-- The sample is drawn from the whole lot, so it may overlap the results that are near a limit.
+- The sample is drawn from the whole lot, so it may overlap the results that are checked for another reason.
 - After a mismatch, the reference command gets only the records that it hasn't yet answered for.
 - A mismatch is saved as mismatch-N.json as soon as that copy of the reference command ends, without any results, and that file stays. If the run then stops, lot N needs the reference for all its records, even if their data or the commands are corrected. They have to keep their ids, their tests and their order, though a note with no `ids_sha256` fixes only their number. No other input is accepted until the lot is released.
 - An input that the folder already knows has to begin with the records that were released from it. Records that were added at its end make new lots. Standard input is named `-`.

@@ -1,6 +1,6 @@
 # spotcheck
 
-Runs laboratory records through a fast command and holds the results in lots. A slow, trusted reference command checks a seeded sample of each lot, and every result near a specification limit. If the two disagree, the whole lot is released with the reference's results, and later lots are sampled more heavily until enough in a row are clean. It runs on Linux.
+Runs laboratory records through a fast command and holds the results in lots. A slow, trusted reference command checks a seeded sample of each lot, and every result near or outside its specification limits. If the two disagree, the whole lot is released with the reference's results, and later lots are sampled more heavily until enough in a row are clean. It runs on Linux.
 
 ## Try it
 Build it with `stet build`, which writes tmp/main. The demo's fast command has a bug that shows in the second lot.
@@ -33,7 +33,7 @@ See [demo/plan.json](demo/plan.json).
 | `sample_sizes` | Two or more rising sizes. Sampling starts at the first, and a lot with a mismatch moves it up one. |
 | `clean_lots_to_ease` | How many clean lots in a row move it down one. |
 | `seed` | A whole number. Record P of lot L, both counted from 1, is ranked by the SHA-256 of `SEED:L:P`, and the lowest are sampled. |
-| `low`, `high` | A test's limits, which are themselves within specification. Either may be left out. |
+| `low`, `high` | A test's limits, which are themselves within specification. Either may be left out. A result outside them is always checked, however far. |
 | `margin` | A result at most this far from a limit, on either side, is always checked. So is one that isn't a number, such as `<LOQ`. |
 | `tolerance` | How far the two commands may differ, 0 by default. Results on different sides of a limit are a mismatch however close they are. |
 
@@ -43,13 +43,13 @@ Each lot is a file of JSON lines in the `--out` folder, which appears whole or n
     {"line":1,"id":"S-001","test":"assay","result":"96.85","source":"fast","checks":[]}
     {"line":27,"id":"S-027","test":"assay","result":"104.69","source":"reference","checks":["near_limit","whole_lot"],"agreed":false}
 
-`checks` says why the reference was asked: `sampled`, `near_limit`, `not_a_number`, or `whole_lot` after a mismatch. Wherever it was asked, its result is the one that's released.
+`checks` says why the reference was asked: `sampled`, `near_limit`, `outside_limit`, `not_a_number`, and `whole_lot` after a mismatch. It has all that apply to the fast result, in that order. Wherever it was asked, its result is the one that's released.
 
 **The folder is also the program's memory, so copy files out of it and don't move them.** After any interruption, run the same command again, and it carries on from the first lot that wasn't released. An input is known by its file's name, or by `--name`. One with a new name continues the folder's lot numbers and its level of sampling. A new folder starts at the lowest level.
 
 ## What's proved, and what's only tested
 Proved for every input, with where each proof stops:
-- **Release.** A lot is cleared exactly when the reference has answered for its sample, its results near a limit and those that aren't numbers, or for all of it after a mismatch. Only a cleared lot is saved, and nothing about it goes to standard output before that. Its file has one result for each line that was read for it, in order, and each says truthfully how it was checked. After a mismatch they are all the reference's. Splitting the input into lines, reading it to its end and skipping what earlier runs released are only tested.
+- **Release.** A lot is cleared exactly when the reference has answered for its sample, its results near or outside their limits and those that aren't numbers, or for all of it after a mismatch. So only a number within its limits is released on the fast command's word alone. Only a cleared lot is saved, and nothing about it goes to standard output before that. Its file has one result for each line that was read for it, in order, and each says truthfully how it was checked. After a mismatch they are all the reference's. Splitting the input into lines, reading it to its end and skipping what earlier runs released are only tested.
 - **The sample.** A saved lot has as many sampled records as its first line declares, or all of a smaller lot. They are the lowest ranked for that line's seed and lot number.
 - **Whose result it is.** Each record is judged by the limits of the test that it names. Each of its results comes from the right command's output, from a finished line that has its place and its id (byte-order marks aside), however `--jobs` shares the work, and only if the command exited with 0. That the right shell line is run, and that good output is accepted, are only tested.
 - **Limits.** If a result isn't near a limit, and is wrong by no more than the margin, it passes or fails as the true one does. Two results with the same text agree. Others agree exactly when both are numbers, no limit separates them, and they're within the tolerance whatever their digits after the 18th place. No text crashes the reader of numbers, but that it gets their values right is only tested, as is reading the plan.

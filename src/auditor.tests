@@ -96,7 +96,11 @@ fn spot_checks(method: Method, record: Record, is_sampled: Bool) -> List<Text> {
   var checks = List<Text>()
   if is_sampled { checks.push("sampled") }
   if record.fast is none { checks.push("not_a_number") }
-  if record.fast is some(fast) and is_near(method, fast) { checks.push("near_limit") }
+  if record.fast is some(fast) {
+    if is_near(method, fast) { checks.push("near_limit") }
+    if verdict(method, fast) != (false, false) { checks.push("outside_limit") }
+  }
+
   checks
 }
 

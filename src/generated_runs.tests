@@ -57,8 +57,8 @@ fn make_plan(edit rng: Rng) -> Plan {
 }
 
 fn make_method(edit rng: Rng, name: Str) -> Method {
-  low = rng.below(12) - 6
-  high = low + rng.below(12)
+  low = rng.below(16) - 10
+  high = low + rng.below(30)
   Method {
     name,
     low: if rng.below(4) == 0 { none } else { low },

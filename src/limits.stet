@@ -1,5 +1,5 @@
-// What a test's specification limits say about a result: whether it's near one, and whether two
-// commands agree on it.
+// What a test's specification limits say about a result: whether it's near one or outside them,
+// and whether two commands agree on it.
 import ./numbers { Number }
 
 pub type Allowance = Number where it >= 0
@@ -32,6 +32,8 @@ spec fn Limits.separates(self, a: Int, b: Int) -> Bool {
   (@low is some(low) and min(a, b) < low <= max(a, b))
     or (@high is some(high) and min(a, b) <= high < max(a, b))
 }
+
+pub fn Limits.is_outside(self, number: Number) -> Bool { @side_of(number) is not :within }
 
 pub fn Limits.is_near(self, number: Number) -> Bool {
   claim result

@@ -18,6 +18,11 @@ test "the margin lies on both sides of each limit, and includes its ends" {
   expect not assay("0").is_near(number(each("0", "94.49", "95.500000000000000000001", "105.51")))
 }
 
+test "a result exactly on a limit isn't outside it" {
+  expect not assay("0").is_outside(number(each("95", "100", "105.000")))
+  expect assay("0").is_outside(number(each("-100", "94.99", "105.000000000000000000001", "1e17")))
+}
+
 test "a limit that isn't given has no margin" {
   impurity = Limits { ..assay("0"), low: none }
   expect not impurity.is_near(number("95")) and impurity.is_near(number("105"))

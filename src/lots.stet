@@ -13,7 +13,7 @@ pub data Entry { record: Record, is_sampled: Bool, fast: Reading, reference: Rea
 pub type Lot { pub readonly entries: List<Entry>, pub readonly had_mismatch: Bool }
 
 // Why the reference command checks a record. `whole_lot` means that its lot had a mismatch.
-pub type Reason = sampled | near_limit | not_a_number | whole_lot
+pub type Reason = sampled | near_limit | outside_limit | not_a_number | whole_lot
 
 pub type Source = fast | reference
 
@@ -73,7 +73,10 @@ fn Entry.reasons(self, lot_has_mismatch: Bool) -> List<Reason> {
   var reasons = List<Reason>()
   if @is_sampled { reasons.push(:sampled) }
   match @fast.number {
-    some(number) => if @record.limits.is_near(number) { reasons.push(:near_limit) }
+    some(number) => {
+      if @record.limits.is_near(number) { reasons.push(:near_limit) }
+      if @record.limits.is_outside(number) { reasons.push(:outside_limit) }
+    }
     none => reasons.push(:not_a_number)
   }
 
@@ -167,7 +170,10 @@ pub spec fn Lot.is_same_lot_as(self, other: Lot) -> Bool {
 }
 
 spec fn Entry.needs_spot_check(self) -> Bool {
-  @is_sampled or (if @fast.number is some(number) { @record.limits.is_near(number) })
+  @is_sampled
+    or (if @fast.number is some(number) {
+      @record.limits.is_near(number) or not @record.limits.passes(number)
+    })
 }
 
 spec fn Lot.is_suspect(self) -> Bool {
@@ -192,6 +198,8 @@ spec fn Row.reports(self, entry: Entry, lot_has_mismatch: Bool) -> Bool {
     and has_true_source
     and @checks.has(:sampled) == entry.is_sampled
     and @checks.has(:near_limit) == (entry.fast.number is some(number) and limits.is_near(number))
+    and @checks.has(:outside_limit)
+      == (entry.fast.number is some(number) and not limits.passes(number))
     and @checks.has(:not_a_number) == (entry.fast.number is none)
     and @checks.has(:whole_lot) == lot_has_mismatch
 }

@@ -29,11 +29,11 @@ fn summary(release: Release) -> List<Text> {
   )
 }
 
-test "a clean lot is held until its sample and its results near a limit are checked" {
+test "a clean lot is held until its sample and its results near or past a limit are checked" {
   var lot = lot_of(["1", "2", "9", "ND", "50"])
-  expect lot.unchecked() == [0, 2, 3] and lot.release() is none
+  expect lot.unchecked() == [0, 2, 3, 4] and lot.release() is none
 
-  answer(edit lot, ["1.0", "", "9.0", "ND", ""])
+  answer(edit lot, ["1.0", "", "9.0", "ND", "50.0"])
   release = lot.release() else panic("the checks are complete")
   expect release.outcome == :clean and lot.unchecked().is_empty()
   expect summary(release) == [
@@ -41,7 +41,7 @@ test "a clean lot is held until its sample and its results near a limit are chec
     "2 fast ",
     "9.0 reference near_limit",
     "ND reference not_a_number",
-    "50 fast ",
+    "50.0 reference outside_limit",
   ]
 }
 
@@ -59,6 +59,16 @@ test "a mismatch holds the lot until the reference command has done all of it" {
     "2.0 reference whole_lot",
     "9.5 reference near_limit+whole_lot",
     "5 reference whole_lot",
+  ]
+}
+
+test "a result has every reason that applies, in a fixed order" {
+  var lot = lot_of(["10.5", "10", "ND"])
+  answer(edit lot, ["10.5", "10", "1"])
+  expect summary(lot.release() else panic("the checks are complete")) == [
+    "10.5 reference sampled+near_limit+outside_limit+whole_lot",
+    "10 reference near_limit+whole_lot",
+    "1 reference not_a_number+whole_lot",
   ]
 }
 

@@ -484,7 +484,7 @@ test "every disagreement in a released lot is printed" with scenarios {
 table Kind         | fast: Str | reference: Str | is_always_checked: Bool | is_mismatch: Bool {
   ordinary         | "100"     | "100.0"        | false                   | false
   within_tolerance | "100.1"   | "100"          | false                   | false
-  far_outside      | "-50"     | "-50.0"        | false                   | false
+  far_outside      | "-50"     | "-50.0"        | true                    | false
   past_margin      | "-3.99"   | "-4"           | false                   | false
   on_margin        | "104"     | "104.0"        | true                    | false
   word             | "ND"      | "ND"           | true                    | false
