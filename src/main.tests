@@ -140,6 +140,29 @@ test "tightened sampling and the count of clean lots carry over to other inputs"
   })
 }
 
+test "inputs of one record each don't ease sampling" with scenarios {
+  with_laboratory(() => {
+    expect check("1 2 3 4/5").exit_code == 0 and check("6", "--name b").exit_code == 0
+    expect check("7", "--name c")
+      == CommandResult { stdout: "lot-000003.jsonl: 1 record, 1 checked, clean, next sample 2\n" }
+  })
+}
+
+test "a lot that's smaller than its sample doesn't break a run of clean lots" with scenarios {
+  with_laboratory(() => {
+    write_file("plan", laboratory.narrow_plan)
+    expect check("100 100 100/98 100  99 100 101 102  97 98").stdout.lines() == [
+      "lot-000001.jsonl: 4 records, 4 checked, mismatch, next sample 3",
+      `  line 3, "s3": fast "100", reference "98"`,
+      "lot-000002.jsonl: 4 records, 3 checked, clean, next sample 3",
+      "lot-000003.jsonl: 2 records, 2 checked, clean, next sample 3",
+    ]
+
+    expect check("99 100 101", "--name b")
+      == CommandResult { stdout: "lot-000004.jsonl: 3 records, 3 checked, clean, next sample 1\n" }
+  })
+}
+
 test "an input is known by its file's name, and standard input by a dash" with scenarios {
   with_laboratory(() => {
     expect check("1").exit_code == 0
