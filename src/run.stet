@@ -81,6 +81,14 @@ fn release_next(job: Job, edit source: Input, edit out: Folder) -> Bool {
       })
   }
 
+  // A lot eases sampling, or brings that closer, only if it fills its sample or is a full lot.
+  claim before Folder.publish(_, header, _) {
+    if header.next_inspection.sample_size < header.inspection.sample_size
+        or header.next_inspection.clean_lots > header.inspection.clean_lots {
+      header.records >= min(header.inspection.sample_size, job.plan.lot_size)
+    }
+  }
+
   // What's published is the lines that were just read, with each command's answers for those lines.
   claim before Folder.publish(_, header, release) {
     last Input.next_lines returned lines and any complete_checks(_, checked, _) returned cleared {
