@@ -3,7 +3,6 @@
 ## Open questions
 SPEC.md is a short brief. These are the decisions that its owner is most likely to want another way.
 
-- **What is a lot?** A declared number of consecutive records. The last lot of an input may be short, and still counts as one clean lot, so a few inputs of one record each can ease sampling. The alternative is to count only full lots.
 - **What is a mismatch?** A difference above the test's declared tolerance, or any difference that puts the two results on different sides of a limit.
 - **Does tightened sampling outlast a run?** Yes, or a restart would ease it with no clean lots. It lasts as long as the same release folder is used.
 - **Is it a mismatch if the reference command disagrees and then fails?** Yes, if that answer is a finished line with the right place and id, though a failed command's answers are never released. So one that prints `ID<tab>ERROR` and then fails also raises sampling.
@@ -16,7 +15,7 @@ SPEC.md is a short brief. These are the decisions that its owner is most likely 
 1. No record leaves before its lot's required checks are complete.
 2. The reference command checks every lot's seeded sample, and every result near a specification limit. No result outside its limits is released on the fast command's word alone.
 3. A lot with a mismatch is released only with the reference command's results.
-4. A mismatch raises sampling for later lots, and sampling eases only after the declared number of consecutive clean lots, counted in input order.
+4. A mismatch raises sampling for later lots, and sampling eases only after the declared number of lots that count, in input order, with no mismatch among or between them, whichever runs released them. A clean lot counts if it has at least as many records as its sample size, or is a full lot of the plan's `lot_size`.
 5. Every released result says truthfully how it was checked.
 6. No record is lost, released twice or given another record's result, even if a run is interrupted.
 
@@ -28,6 +27,7 @@ SPEC.md is a short brief. These are the decisions that its owner is most likely 
 - The same records under another name are new records, and are released again.
 - A gap in the folder's lot numbers, a lot whose first line is damaged, or one whose sampling couldn't follow from the lots so far under any plan, stops the run. The loss of the latest lots is noticed only if a later lot's mismatch-N.json is left. An edit that some plan would explain isn't noticed.
 - The plan may change between runs. That can raise the current sample size, but only clean lots lower it.
+- A folder keeps the count of clean lots that it has, even if an older build counted a lot that was too small.
 - A plan with an unknown field is refused, and so is a record whose test isn't in the plan.
 - Records are UTF-8. Empty lines are skipped, CR LF and a byte-order mark are accepted, and a last line with no newline is refused, since it may have been cut short. A byte-order mark that begins a later line is part of that record's id, but marks are ignored when an answer's id is compared with it.
 - Ids needn't be unique, but a command that swaps the answers of two records with the same id can't be noticed.

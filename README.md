@@ -29,9 +29,9 @@ See [demo/plan.json](demo/plan.json).
 
 | Field | Meaning |
 |-|-|
-| `lot_size` | How many consecutive records make a lot. |
+| `lot_size` | How many consecutive records make a lot. An input's last lot may be short. |
 | `sample_sizes` | Two or more rising sizes. Sampling starts at the first, and a lot with a mismatch moves it up one. |
-| `clean_lots_to_ease` | How many clean lots in a row move it down one. |
+| `clean_lots_to_ease` | How many clean lots in a row move it down one. A clean lot counts if it's full, or has at least as many records as its sample size. Any other clean lot neither adds to the run nor breaks it. |
 | `seed` | A whole number. Record P of lot L, both counted from 1, is ranked by the SHA-256 of `SEED:L:P`, and the lowest are sampled. |
 | `low`, `high` | A test's limits, which are themselves within specification. Either may be left out. A result outside them is always checked, however far. |
 | `margin` | A result at most this far from a limit, on either side, is always checked. So is one that isn't a number, such as `<LOQ`. |
@@ -54,7 +54,7 @@ Proved for every input, with where each proof stops:
 - **Whose result it is.** Each record is judged by the limits of the test that it names. Each of its results comes from the right command's output, from a finished line that has its place and its id (byte-order marks aside), however `--jobs` shares the work, and only if the command exited with 0. That the right shell line is run, and that good output is accepted, are only tested.
 - **Limits.** If a result isn't near a limit, and is wrong by no more than the margin, it passes or fails as the true one does. Two results with the same text agree. Others agree exactly when both are numbers, no limit separates them, and they're within the tolerance whatever their digits after the 18th place. No text crashes the reader of numbers, but that it gets their values right is only tested, as is reading the plan.
 - **A mismatch in a run that stops.** When a copy of the reference command ends, even by failing, a mismatch in its answers is saved before the run goes on. A run that finds it saved can release that lot only as a mismatch, with the size and the hash of ids and tests that were saved, and never takes a note that it can't read for no note. Finding the answers in a failed command's output, and what goes into that hash, are only tested. If the program is killed before that save, or the save fails, the next run checks the lot afresh.
-- **Tightening and easing.** A mismatch raises the next lot's sample by exactly one level, unless it's at the highest. Sampling eases by one level, and only when the folder's last lots, as many as the plan then declares, were all clean and came after the last easing. That holds whichever runs released them, and neither a restart nor a new plan lowers the sample. The proof starts from the first lines that a run reads from the folder, and a first line's text is proved to read back as it was written. Finding all of the folder's lots is only tested.
+- **Tightening and easing.** A mismatch raises the next lot's sample by exactly one level, unless it's at the highest. Sampling eases by one level, and only when as many clean lots as the plan then declares have counted since the last mismatch or easing. That holds whichever runs released them, and neither a restart nor a new plan lowers the sample. A new clean lot counts exactly when it's full or has at least as many records as its sample size. The proof starts from the first lines that a run reads from the folder, taking their word for which earlier lots counted, and a first line's text is proved to read back as it was written. Finding all of the folder's lots is only tested.
 
 Checked each time a folder is opened: its lots are numbered without a gap, and each one's sampling could follow from the lots before it under some plan. Otherwise the run stops. The lots that the program saves are proved to follow in that way. The check can't notice that the latest lots were deleted, unless a later lot's mismatch note is left, or an edit that some plan would explain. It reads only each lot's first line.
 

@@ -50,7 +50,10 @@ fn Auditor.release(edit self, run: Run, records: [Record]) -> Bool {
   @released_by_input.get_or_insert(run.input, 0) += records.size
   @sample_size = sample_size
   inspection = @inspection()
-  @count_lot(plan, has_mismatch)
+  if has_mismatch or records.size >= sample_size or records.size == plan.lot_size {
+    @count_lot(plan, has_mismatch)
+  }
+
   var lines: List<Text> = [
     object([
       ("lot", "{lot}"),

@@ -46,7 +46,7 @@ pub type Folder {
 }
   claim @next_lot == @headers.size + 1
   claim is_unbroken(@headers) and @inspection.resumes(left_by(@headers))
-  claim end_with_clean_lots(@headers, @inspection.clean_lots)
+  claim @inspection.clean_lots <= counted_lots(@headers)
 
 // Creates the folder if it's missing, and keeps other runs out until the result is dropped.
 pub fn Folder.open(path: Path, policy: Policy) -> Folder {
@@ -92,7 +92,7 @@ pub fn Folder.open(path: Path, policy: Policy) -> Folder {
 
 // Earlier lots may have had other plans, so this asks only what holds under all of them.
 fn Header.follows(self, earlier: Inspection) -> Bool {
-  @inspection.resumes(earlier) and @inspection.can_lead_to(@outcome, @next_inspection)
+  @inspection.resumes(earlier) and @inspection.can_lead_to(@records, @outcome, @next_inspection)
 }
 
 fn Folder.count(edit self, header: Header) {
@@ -243,12 +243,11 @@ spec fn is_unbroken(headers: [Header]) -> Bool {
   }
 }
 
-// The last `count` lots were all clean, and none of them has already eased sampling.
-pub spec fn end_with_clean_lots(headers: [Header], count: Int) -> Bool {
-  count <= headers.size and every at, header in headers {
-    if at >= headers.size - count {
-      header.outcome is :clean
-        and header.next_inspection.sample_size == header.inspection.sample_size
-    }
-  }
+// How many lots were counted toward easing, since the last one that had a mismatch or eased.
+pub spec fn counted_lots(headers: [Header]) -> Int {
+  last = headers.last() else return 0
+  (now, next) = (last.inspection, last.next_inspection)
+  if last.outcome is :mismatch or next.sample_size != now.sample_size { return 0 }
+  earlier = counted_lots(headers[..headers.size - 1])
+  if next.clean_lots > now.clean_lots { earlier + 1 } else { earlier }
 }

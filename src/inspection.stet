@@ -8,12 +8,12 @@ pub type Levels = List<Count>
   where it.size >= 2 and (every i in 1..it.size { it[i - 1] < it[i] }),
     "must have at least two sizes, each larger than the one before"
 
-pub data Policy { sample_sizes: Levels, clean_lots_to_ease: Count }
+pub data Policy { lot_size: Count, sample_sizes: Levels, clean_lots_to_ease: Count }
 
 pub type Outcome = clean | mismatch
 
 // This keeps a size and not an index into the levels, so that editing the plan between two runs
-// can't lower sampling. `clean_lots` counts those since the last mismatch or the last easing.
+// can't lower sampling. `clean_lots` is how many have counted since the last mismatch or easing.
 pub data Inspection { sample_size: Count, clean_lots: Tally }
 
 pub fn Policy.start(self) -> Inspection {
@@ -35,7 +35,12 @@ pub fn Policy.resume(self, earlier: Inspection) -> Inspection {
   Inspection { ..earlier, sample_size: max(earlier.sample_size, @sample_sizes[0]) }
 }
 
-pub fn Policy.after(self, now: Inspection, outcome: Outcome) -> Inspection {
+// A full lot can be smaller than its sample, if an earlier plan had larger lots.
+fn Policy.is_large_enough(self, now: Inspection, records: Count) -> Bool {
+  records >= now.sample_size or records >= @lot_size
+}
+
+pub fn Policy.after(self, now: Inspection, records: Count, outcome: Outcome) -> Inspection {
   claim never panics
   claim result.sample_size == now.sample_size or @sample_sizes.has(result.sample_size)
 
@@ -48,11 +53,15 @@ pub fn Policy.after(self, now: Inspection, outcome: Outcome) -> Inspection {
       })
   }
 
-  claim if outcome is :clean and now.clean_lots + 1 < @clean_lots_to_ease {
+  // A clean lot that's too small neither adds to the run of clean lots nor breaks it.
+  spec counts = records >= min(now.sample_size, @lot_size)
+  claim if outcome is :clean and not counts { result == now }
+
+  claim if outcome is :clean and counts and now.clean_lots + 1 < @clean_lots_to_ease {
     result.sample_size == now.sample_size and result.clean_lots == now.clean_lots + 1
   }
 
-  claim if outcome is :clean and now.clean_lots + 1 >= @clean_lots_to_ease {
+  claim if outcome is :clean and counts and now.clean_lots + 1 >= @clean_lots_to_ease {
     result.clean_lots == 0
       and result.sample_size <= now.sample_size
       and (every size in @sample_sizes {
@@ -65,6 +74,7 @@ pub fn Policy.after(self, now: Inspection, outcome: Outcome) -> Inspection {
     return Inspection { sample_size: larger.min() else now.sample_size, clean_lots: 0 }
   }
 
+  if not @is_large_enough(now, records) { return now }
   if now.clean_lots < @clean_lots_to_ease - 1 {
     return Inspection { ..now, clean_lots: now.clean_lots + 1 }
   }
@@ -78,50 +88,59 @@ pub fn Inspection.resumes(self, earlier: Inspection) -> Bool {
   @sample_size >= earlier.sample_size and @clean_lots == earlier.clean_lots
 }
 
-// Whether a lot with this inspection and outcome could have left `next`, under some plan.
-pub fn Inspection.can_lead_to(self, outcome: Outcome, next: Inspection) -> Bool {
+// Whether a lot with this inspection, size and outcome could have left `next`, under some plan.
+pub fn Inspection.can_lead_to(self, records: Count, outcome: Outcome, next: Inspection) -> Bool {
   if outcome is :mismatch {
     return next.clean_lots == 0 and next.sample_size >= @sample_size
   }
 
+  if records < @sample_size and next == self { return true }
   if next.clean_lots == 0 { return next.sample_size <= @sample_size }
   next.clean_lots - 1 == @clean_lots and next.sample_size == @sample_size
 }
 
-// In any history of lots, sampling eases only if the declared number of lots just before were all
-// clean. `states[i]` is the inspection that lot i had.
+// In any history of lots, sampling eases only after the declared number of large enough lots, with
+// no mismatch among or between them. Each lot is its size and its outcome, and `states[i]` is the
+// inspection that lot i had.
 pub proof fn eases_only_after_clean_lots(
   policy: Policy,
-  outcomes: [Outcome],
+  lots: [(Count, Outcome)],
   states: [Inspection],
   lot: Int,
 ) {
-  require states.size == outcomes.size + 1 and states[0].clean_lots == 0
-  require every i, outcome in outcomes { states[i + 1] == policy.after(states[i], outcome) }
-  require 0 <= lot < outcomes.size
+  require states.size == lots.size + 1 and states[0].clean_lots == 0
+  require every i, each in lots { states[i + 1] == policy.after(states[i], each.0, each.1) }
+  require 0 <= lot < lots.size
   claim if states[lot + 1].sample_size < states[lot].sample_size {
-    are_clean_before(outcomes, lot + 1, policy.clean_lots_to_ease)
+    large_lots_since_mismatch(policy, lots, states, lot + 1) >= policy.clean_lots_to_ease
   }
 
-  counted_lots_were_clean(policy, outcomes, states, lot)
+  counted_lots_were_clean(policy, lots, states, lot)
 }
 
-spec fn are_clean_before(outcomes: [Outcome], end: Int, count: Int) -> Bool {
-  count <= end and every i, outcome in outcomes {
-    if end - count <= i < end { outcome is :clean }
-  }
+// Looks only at the lots before `end`.
+spec fn large_lots_since_mismatch(
+  policy: Policy,
+  lots: [(Count, Outcome)],
+  states: [Inspection],
+  end: Int,
+) -> Int {
+  some((records, :clean)) = lots.get(end - 1) else return 0
+  state = states.get(end - 1) else return 0
+  earlier = large_lots_since_mismatch(policy, lots, states, end - 1)
+  if records >= min(state.sample_size, policy.lot_size) { earlier + 1 } else { earlier }
 }
 
 proof fn counted_lots_were_clean(
   policy: Policy,
-  outcomes: [Outcome],
+  lots: [(Count, Outcome)],
   states: [Inspection],
   lot: Int,
 ) {
-  require states.size == outcomes.size + 1 and states[0].clean_lots == 0
-  require every i, outcome in outcomes { states[i + 1] == policy.after(states[i], outcome) }
-  require 0 <= lot <= outcomes.size
-  claim are_clean_before(outcomes, lot, states[lot].clean_lots)
+  require states.size == lots.size + 1 and states[0].clean_lots == 0
+  require every i, each in lots { states[i + 1] == policy.after(states[i], each.0, each.1) }
+  require 0 <= lot <= lots.size
+  claim large_lots_since_mismatch(policy, lots, states, lot) >= states[lot].clean_lots
 
-  if lot > 0 { counted_lots_were_clean(policy, outcomes, states, lot - 1) }
+  if lot > 0 { counted_lots_were_clean(policy, lots, states, lot - 1) }
 }

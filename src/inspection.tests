@@ -1,10 +1,15 @@
-const policy = Policy { sample_sizes: [2, 5, 10], clean_lots_to_ease: 3 }
+const policy = Policy { lot_size: 20, sample_sizes: [2, 5, 10], clean_lots_to_ease: 3 }
 
-// Returns the sample size after each lot, where "." is a clean lot and "x" has a mismatch.
+// Returns the sample size after each lot, where "." is a clean lot and "x" has a mismatch. Both
+// are full, and a digit is a clean lot of that many records.
 fn sizes_after(lots: Str) -> Text {
   var now = policy.start(), sizes = List<Text>()
   for lot in lots.bytes {
-    now = policy.after(now, if lot == 'x' { :mismatch } else { :clean })
+    now = policy.after(
+      now,
+      Int(lot.to_digit(10) else 20),
+      if lot == 'x' { :mismatch } else { :clean },
+    )
     sizes.push("{now.sample_size}")
   }
 
@@ -24,9 +29,24 @@ test "clean lots from before a mismatch don't count" {
   expect sizes_after("xx..x...") == "5 10 10 10 10 10 10 5"
 }
 
+test "a clean lot that's smaller than its sample neither counts nor breaks the run" {
+  expect sizes_after("x4444") == "5 5 5 5 5"
+  expect sizes_after("x5.415") == "5 5 5 5 5 2"
+}
+
+test "a mismatch counts in a lot of any size" {
+  expect policy.after(Inspection { sample_size: 5, clean_lots: 2 }, 1, :mismatch)
+    == Inspection { sample_size: 10, clean_lots: 0 }
+}
+
+test "under any plan, only a lot that's smaller than its sample leaves the count as it was" {
+  now = Inspection { sample_size: 5, clean_lots: 1 }
+  expect now.can_lead_to(4, :clean, now) and not now.can_lead_to(5, :clean, now)
+}
+
 test "a new plan can raise the sample at once, but can't lower it" {
   expect policy.resume(Inspection { sample_size: 1, clean_lots: 0 }).sample_size == 2
   high = policy.resume(Inspection { sample_size: 50, clean_lots: 2 })
-  expect high.sample_size == 50 and policy.after(high, :mismatch).sample_size == 50
-  expect policy.after(high, :clean).sample_size == 10
+  expect high.sample_size == 50 and policy.after(high, 20, :mismatch).sample_size == 50
+  expect policy.after(high, 20, :clean).sample_size == 10
 }

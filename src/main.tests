@@ -163,6 +163,39 @@ test "a lot that's smaller than its sample doesn't break a run of clean lots" wi
   })
 }
 
+test "a full lot counts, though an earlier plan left a sample that's larger" with scenarios {
+  with_laboratory(() => {
+    // An older build wrote these two files.
+    lines = [
+      `{"lot":1,"input":"a.tsv","records":4,"records_sha256":"3c0484c2c84f905633e94f6b1341875197edbc0901ba9fabec10a362e063a7b2","plan_sha256":"178e0ea5608558a9b013066aeae9595092064f32fd4666eecb6309ab20c8ab56","seed":1,"fast_command":"cut -f1,3","reference_command":"cut -f1,4","inspection":{"sample_size":1,"clean_lots":0},"outcome":"mismatch","next_inspection":{"sample_size":3,"clean_lots":0}}`,
+      `{"line":1,"id":"a1","test":"assay","result":"100","source":"reference","checks":["whole_lot"],"agreed":true}`,
+      `{"line":2,"id":"a2","test":"assay","result":"100","source":"reference","checks":["whole_lot"],"agreed":true}`,
+      `{"line":3,"id":"a3","test":"assay","result":"98","source":"reference","checks":["sampled","whole_lot"],"agreed":false}`,
+      `{"line":4,"id":"a4","test":"assay","result":"100","source":"reference","checks":["whole_lot"],"agreed":true}`,
+    ]
+    write_file("out/lot-000001.jsonl", "{lines.join("\n")}\n")
+    note = `{"input":"a.tsv","records":4,"line":3,"ids_sha256":"dfdd4fe4e32dce6699dceca164d2621c73d5dd1bb8895e888cf2dcf579e662e2"}`
+    write_file("out/mismatch-000001.json", "{note}\n")
+
+    smaller_lots = laboratory.narrow_plan.replace(`"lot_size": 4`, `"lot_size": 2`)
+    write_file("plan", smaller_lots.replace("[1, 3]", "[1, 2]"))
+    expect check("99 100 101 102").stdout.lines() == [
+      "lot-000002.jsonl: 2 records, 2 checked, clean, next sample 3",
+      "lot-000003.jsonl: 2 records, 2 checked, clean, next sample 2",
+    ]
+  })
+}
+
+test "a tiny lot that an older build counted stays counted" with scenarios {
+  with_laboratory(() => {
+    expect check("1 2 3 4/5  6").exit_code == 0
+    saved = read_file("out/lot-000002.jsonl") else panic("it's released")
+    write_file("out/lot-000002.jsonl", saved.replace(`"clean_lots":0}}`, `"clean_lots":1}}`))
+    expect check("7 8", "--name b")
+      == CommandResult { stdout: "lot-000003.jsonl: 2 records, 2 checked, clean, next sample 1\n" }
+  })
+}
+
 test "an input is known by its file's name, and standard input by a dash" with scenarios {
   with_laboratory(() => {
     expect check("1").exit_code == 0
@@ -297,11 +330,11 @@ test "two runs can't use one folder at once" with scenarios {
 test "after a kill, a power loss or a failing disk, a second run gives the same lots"
     with scenarios {
   with_laboratory(() => {
-    write_file("in", laboratory.records("1/2 3 4 5/6  7 8 9 10  11"))
+    write_file("in", laboratory.records("1/2 3 4 5/6  7 8 9 10  11 12"))
     _ = simulate(() => run_command("{laboratory.options} --jobs 2 in"))
-    expect "2* 3* 4* 6* | 7 8 9* 10* | 11*".starts_with(results())
+    expect "2* 3* 4* 6* | 7 8 9* 10* | 11* 12*".starts_with(results())
     expect run_command("{laboratory.options} in").exit_code == 0
-    expect results() == "2* 3* 4* 6* | 7 8 9* 10* | 11*"
+    expect results() == "2* 3* 4* 6* | 7 8 9* 10* | 11* 12*"
     expect released().map(lot => lot.header.next_inspection.sample_size) == [2, 2, 1]
   })
 }

@@ -7,7 +7,7 @@ import ./limits { Allowance, Limits }
 import ./numbers { Number }
 import ./problem { Problem }
 
-pub data Plan { seed: Int, lot_size: Count, policy: Policy, tests: Map<Text, Limits>, sha256: Text }
+pub data Plan { seed: Int, policy: Policy, tests: Map<Text, Limits>, sha256: Text }
 
 data PlanFile is Json {
   seed: Int,
@@ -36,8 +36,11 @@ pub fn parse(text: [u8]) -> Plan {
 
   Plan {
     seed: file.seed,
-    lot_size: file.lot_size,
-    policy: Policy { sample_sizes: file.sample_sizes, clean_lots_to_ease: file.clean_lots_to_ease },
+    policy: Policy {
+      lot_size: file.lot_size,
+      sample_sizes: file.sample_sizes,
+      clean_lots_to_ease: file.clean_lots_to_ease,
+    },
     tests,
     sha256: codec.hex(sha256.sha256(text)),
   }

@@ -7,8 +7,8 @@ fn refusal(part: Str, replacement: Str) -> Text {
 
 test "a plan is read" {
   plan = parse(example)
-  expect plan.seed == 7 and plan.lot_size == 10
-  expect plan.policy == Policy { sample_sizes: [2, 5], clean_lots_to_ease: 3 }
+  expect plan.seed == 7
+  expect plan.policy == Policy { lot_size: 10, sample_sizes: [2, 5], clean_lots_to_ease: 3 }
   assay = plan.tests["assay"]
   expect assay.low == numbers.parse("95") and assay.high == numbers.parse("105")
   expect assay.margin == numbers.parse("0.5") and assay.tolerance == numbers.parse("0.01")

@@ -66,18 +66,19 @@ fn release_next(job: Job, edit source: Input, edit out: Folder) -> Bool {
   // Each lot is released with the inspection that the one before it left, and leaves the next its
   // own.
   claim before Folder.publish(_, header, release) {
-    header.next_inspection == job.plan.policy.after(header.inspection, release.outcome)
+    header.next_inspection
+      == job.plan.policy.after(header.inspection, header.records, release.outcome)
   }
 
-  // Sampling eases only after the declared number of consecutive clean lots in the folder,
-  // whichever runs released them. Neither a restart nor a new plan lowers it.
+  // Sampling eases only after the declared number of counted lots with no mismatch among or between
+  // them, whichever runs released them. Neither a restart nor a new plan lowers it.
   claim before Folder.publish(into, header, _) {
     (if into.headers.last() is some(previous) {
       header.inspection.sample_size >= previous.next_inspection.sample_size
     })
       and (if header.next_inspection.sample_size < header.inspection.sample_size {
         header.outcome is :clean
-          and folder.end_with_clean_lots(into.headers, job.plan.policy.clean_lots_to_ease - 1)
+          and folder.counted_lots(into.headers) + 1 >= job.plan.policy.clean_lots_to_ease
       })
   }
 
@@ -85,7 +86,7 @@ fn release_next(job: Job, edit source: Input, edit out: Folder) -> Bool {
   claim before Folder.publish(_, header, _) {
     if header.next_inspection.sample_size < header.inspection.sample_size
         or header.next_inspection.clean_lots > header.inspection.clean_lots {
-      header.records >= min(header.inspection.sample_size, job.plan.lot_size)
+      header.records >= min(header.inspection.sample_size, job.plan.policy.lot_size)
     }
   }
 
@@ -128,7 +129,7 @@ fn release_next(job: Job, edit source: Input, edit out: Folder) -> Bool {
   lines = if hold is some(held) {
     held_lines(held, job.input_name, edit source)
   } else {
-    source.next_lines(job.plan.lot_size)
+    source.next_lines(job.plan.policy.lot_size)
   }
 
   size = Count.of(lines.size) else return false
@@ -151,7 +152,7 @@ fn release_next(job: Job, edit source: Input, edit out: Folder) -> Bool {
     reference_command: job.reference.command,
     inspection: out.inspection,
     outcome: release.outcome,
-    next_inspection: job.plan.policy.after(out.inspection, release.outcome),
+    next_inspection: job.plan.policy.after(out.inspection, size, release.outcome),
   }
 
   out.publish(header, release)
