@@ -206,6 +206,37 @@ test "an input is known by its file's name, and standard input by a dash" with s
   })
 }
 
+test "a copy of a released file is refused, and --name carries that file on" with scenarios {
+  with_laboratory(() => {
+    write_file("plan", laboratory.narrow_plan)
+    words = "100 100 100/98 100  99 100 101 102  97 98"
+    expect check(words).exit_code == 0 and check("99 100 101", "--name b").exit_code == 0
+
+    write_file("copy", laboratory.records(words))
+    ended = run_command("{laboratory.options} {each("copy", "")}", input: laboratory.records(words))
+    expect ended == CommandResult {
+      exit_code: 1,
+      stderr: "spotcheck: stopped at lot 5: its records were already released in lot-000001.jsonl, from the input \"in\". --name \"in\" carries that input on\n",
+    }
+
+    longer = laboratory.records("{words} 100")
+    expect run_command("{laboratory.options} --name in", input: longer) == CommandResult {
+      stdout: "already released: 10 records\nlot-000005.jsonl: 1 record, 1 checked, clean, next sample 1\n",
+    }
+  })
+}
+
+test "a repeated lot reaches neither command, and the lots before it stay released" with scenarios {
+  with_laboratory(() => {
+    expect check("1 2 3 4  slow").exit_code == 0
+    started = Clock.monotonic()
+    ended = check("5 6 7 8  slow", "--name b")
+    expect ended.exit_code == 1 and ended.stderr.contains("released in lot-000002.jsonl")
+    expect Clock.monotonic() - started < 1h
+    expect results() == "1 2 3 4* | slow* | 5 6 7* 8"
+  })
+}
+
 test "other files in the folder aren't taken for lots" with scenarios {
   with_laboratory(() => {
     for name in ["lot-1.jsonl", "lot-000000.jsonl", "lot-000001.jsonl.bak"] {
