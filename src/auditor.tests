@@ -7,8 +7,11 @@ import ./generated_runs { Method, Plan, Record, Run }
 // A lot that had a mismatch, and wasn't released.
 data Held { input: Text, size: Int }
 
+data Contents { input: Text, records: List<Record> }
+
 pub type Auditor {
   pub readonly lots: List<List<Text>> = [],
+  contents: List<Contents> = [],
   released_by_input: Map<Text, Int> = Map(),
   held: Held? = none,
   sample_size: Int = 0,
@@ -27,8 +30,11 @@ pub fn Auditor.follow(edit self, run: Run) -> Int {
   }
 }
 
-// Returns false if the lot is held.
+// Returns false if the lot is held or refused.
 fn Auditor.release(edit self, run: Run, records: [Record]) -> Bool {
+  is_repeat = @contents.any(earlier => earlier.input != run.input and earlier.records == records)
+  if is_repeat and @held is none { return false }
+
   plan = run.plan
   lot = @lots.size + 1
   sample_size = max(@sample_size, plan.sample_sizes[0])
@@ -75,6 +81,7 @@ fn Auditor.release(edit self, run: Run, records: [Record]) -> Bool {
   }
 
   @lots.push(lines)
+  @contents.push(Contents { input: run.input, records })
   true
 }
 

@@ -21,7 +21,8 @@ pub data Run { plan: Plan, input: Text, records: List<Record>, jobs: Int, gives_
 
 const method_names: List<Text> = ["assay", "water", "pH"]
 
-// Each run adds some records to one of two inputs, and some change the plan first.
+// Each run adds some records to one of two inputs, and some change the plan first. Some are
+// followed by a run on a copy of their input.
 pub fn from_seed(seed: u64) -> List<Run> {
   var rng = random.new(seed), inputs = Map<Text, List<Record>>(), runs = List<Run>()
   var plan = make_plan(edit rng)
@@ -35,6 +36,9 @@ pub fn from_seed(seed: u64) -> List<Run> {
     }
 
     runs.push(Run { plan, input, records, jobs: 1 + rng.below(4), gives_up: rng.below(4) == 0 })
+    if rng.below(4) == 0 {
+      runs.push(Run { plan, input: "copy-of-{input}", records, jobs: 1, gives_up: false })
+    }
   }
 
   runs

@@ -119,6 +119,15 @@ fn release_next(job: Job, edit source: Input, edit out: Folder) -> Bool {
       })
   }
 
+  // No lot repeats one of another input, unless it was already held.
+  claim before Folder.publish(into, header, _) {
+    last Folder.hold returned saved and every earlier in into.headers {
+      if saved is none and earlier.input != header.input {
+        earlier.records_sha256 != header.records_sha256
+      }
+    }
+  }
+
   // No other records take the place of those that were held.
   claim before complete_checks(_, lot, _) {
     last Folder.hold returned saved
