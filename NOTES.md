@@ -18,13 +18,13 @@ SPEC.md is a short brief. These are the decisions that its owner is most likely 
 4. A mismatch raises sampling for later lots, and sampling eases only after the declared number of lots that count, in input order, with no mismatch among or between them, whichever runs released them. A clean lot counts if it has at least as many records as its sample size, or is a full lot of the plan's `lot_size`.
 5. Every released result says truthfully how it was checked.
 6. No record is lost, released twice or given another record's result, even if a run is interrupted.
+7. No new lot repeats a lot of another input, unless it was already held.
 
 ## Other rules
 - The sample is drawn from the whole lot, so it may overlap the results that are checked for another reason.
 - After a mismatch, the reference command gets only the records that it hasn't yet answered for.
 - A mismatch is saved as mismatch-N.json as soon as that copy of the reference command ends, without any results, and that file stays. If the run then stops, lot N needs the reference for all its records, even if their data or the commands are corrected. They have to keep their ids, their tests and their order, though a note with no `ids_sha256` fixes only their number. No other input is accepted until the lot is released.
 - An input that the folder already knows has to begin with the records that were released from it. Records that were added at its end make new lots. Standard input is named `-`.
-- The same records under another name are new records, and are released again.
 - A gap in the folder's lot numbers, a lot whose first line is damaged, or one whose sampling couldn't follow from the lots so far under any plan, stops the run. The loss of the latest lots is noticed only if a later lot's mismatch-N.json is left. An edit that some plan would explain isn't noticed.
 - The plan may change between runs. That can raise the current sample size, but only clean lots lower it.
 - A folder keeps the count of clean lots that it has, even if an older build counted a lot that was too small.

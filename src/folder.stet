@@ -37,9 +37,14 @@ const before_first_lot = Inspection { sample_size: 1, clean_lots: 0 }
 
 // `inspection` is what the lot numbered `next_lot` gets. `headers` has the first line of every lot
 // so far, whichever run released it.
+//
+// This run releases from `input_name`. `other_lots` finds the other inputs' lots by the hash of
+// their records. It leaves out this input's, so memory doesn't grow as they're released.
 pub type Folder {
   path: Path,
   lock: io.Lock,
+  pub readonly input_name: Text,
+  other_lots: Map<Text, Count>,
   pub readonly next_lot: Count,
   pub readonly inspection: Inspection,
   pub readonly headers: ProofOnly<List<Header>>,
@@ -47,10 +52,19 @@ pub type Folder {
   claim @next_lot == @headers.size + 1
   claim is_unbroken(@headers) and @inspection.resumes(left_by(@headers))
   claim @inspection.clean_lots <= counted_lots(@headers)
+  claim every header in @headers {
+    if header.input != @input_name {
+      @other_lots.get(header.records_sha256) is some(first) and first <= header.lot
+    }
+  }
+  claim every records_sha256, lot in @other_lots {
+    @headers.get(lot - 1) is some(header) and header.is_repeated_by(@input_name, records_sha256)
+  }
 
 // Creates the folder if it's missing, and keeps other runs out until the result is dropped.
-pub fn Folder.open(path: Path, policy: Policy) -> Folder {
+pub fn Folder.open(path: Path, policy: Policy, input_name: Str) -> Folder {
   claim never uses files except [files.read, io.make_folders, io.lock, io.sync]
+  claim if succeeds { result.input_name == input_name }
   claim if succeeds { result.inspection == policy.resume(left_by(result.headers)) }
   claim if succeeds {
     (any count_lots(from) returned count { from == path and count == result.headers.size })
@@ -70,6 +84,8 @@ pub fn Folder.open(path: Path, policy: Policy) -> Folder {
   var opened = Folder {
     path,
     lock,
+    input_name,
+    other_lots: Map(),
     next_lot: 1,
     inspection: before_first_lot,
     headers: proof_only([]),
@@ -98,9 +114,28 @@ fn Header.follows(self, earlier: Inspection) -> Bool {
 fn Folder.count(edit self, header: Header) {
   proved require header.lot == @next_lot and header.follows(@inspection)
 
+  if header.input != @input_name and not @other_lots.has(header.records_sha256) {
+    @other_lots[header.records_sha256] = header.lot
+  }
+
   @next_lot += 1
   @inspection = header.next_inspection
   @headers = proof_only(@headers + [header])
+}
+
+// Returns the first lot that has these records from an input of another name.
+pub fn Folder.repeated_lot(self, records_sha256: Str) -> Count? {
+  claim every header in @headers {
+    if header.is_repeated_by(@input_name, records_sha256) {
+      result is some(first) and first <= header.lot
+    }
+  }
+
+  claim if result is some(lot) {
+    @headers.get(lot - 1) is some(header) and header.is_repeated_by(@input_name, records_sha256)
+  }
+
+  @other_lots.get(records_sha256)
 }
 
 pub fn lot_file(lot: Count) -> Text { "lot-{lot.zero_pad(6)}.jsonl" }
@@ -230,6 +265,10 @@ spec fn Header.is_true_of(self, release: Release) -> Bool {
     and every row in rows {
       if row.checks.has(:sampled) or @outcome is :mismatch { row.source is :reference }
     }
+}
+
+pub spec fn Header.is_repeated_by(self, input_name: Str, records_sha256: Str) -> Bool {
+  @input != input_name and @records_sha256 == records_sha256
 }
 
 spec fn left_by(headers: [Header]) -> Inspection {

@@ -134,7 +134,7 @@ test "a second run carries on where the first stopped" with scenarios {
 test "tightened sampling and the count of clean lots carry over to other inputs" with scenarios {
   with_laboratory(() => {
     expect check("1 2 3 4/5").exit_code == 0
-    for name in ["b", "c", "d"] { expect check("1 2 3 4", "--name {name}").exit_code == 0 }
+    for at, name in ["b", "c", "d"] { expect check("{at} 2 3 4", "--name {name}").exit_code == 0 }
     expect released().map(lot => lot.header.inspection.sample_size) == [1, 2, 2, 1]
     expect released().map(lot => lot.header.input) == ["in", "b", "c", "d"]
   })
@@ -201,7 +201,7 @@ test "an input is known by its file's name, and standard input by a dash" with s
     expect check("1").exit_code == 0
     write_file("moved/in", laboratory.records("1"))
     expect run_command("{laboratory.options} moved/in").stdout == "already released: 1 record\n"
-    expect run_command(laboratory.options, input: laboratory.records("1")).exit_code == 0
+    expect run_command(laboratory.options, input: laboratory.records("2")).exit_code == 0
     expect released().map(lot => lot.header.input) == ["in", "-"]
   })
 }
@@ -234,6 +234,30 @@ test "a repeated lot reaches neither command, and the lots before it stay releas
     expect ended.exit_code == 1 and ended.stderr.contains("released in lot-000002.jsonl")
     expect Clock.monotonic() - started < 1h
     expect results() == "1 2 3 4* | slow* | 5 6 7* 8"
+  })
+}
+
+test "a lot may repeat one of its own input, in the same run or a later one" with scenarios {
+  with_laboratory(() => {
+    lot = laboratory.records("1 2 3 4")
+    for count in 2..=3 {
+      expect run_command(laboratory.options, input: lot.repeat(count)).exit_code == 0
+      expect released().size == count
+    }
+  })
+}
+
+test "a held lot may repeat another input's, and a later repeat names the first such lot"
+    with scenarios {
+  with_laboratory(() => {
+    expect check("1 2 3 4").exit_code == 0 and check("1/crash 2 3 4/5", "--name b").exit_code == 1
+    expect check("1 2 3 4", "--name b").exit_code == 0
+
+    (name, first_lot) = each(("in", 2), ("b", 1), ("c", 1))
+    twice = laboratory.records("1 2 3 4").repeat(2)
+    ended = run_command("{laboratory.options} --name {name}", input: twice)
+    expect ended.exit_code == 1 and ended.stderr.contains("in lot-00000{first_lot}.jsonl")
+    expect results() == "1 2 3 4* | 1* 2* 3* 4*"
   })
 }
 

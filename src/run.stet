@@ -23,6 +23,8 @@ pub data Job {
 }
 
 pub fn release_all(job: Job, edit source: Input, edit out: Folder) {
+  proved require out.input_name == job.input_name
+
   // A print that fails has to stop the run, and `Console` doesn't say when one does.
   claim never uses Console except [io.write_stdout]
 
@@ -63,6 +65,8 @@ fn skip_released(input_name: Str, edit source: Input, out: Folder) {
 
 // Returns false at the end of the input.
 fn release_next(job: Job, edit source: Input, edit out: Folder) -> Bool {
+  proved require out.input_name == job.input_name
+
   // Each lot is released with the inspection that the one before it left, and leaves the next its
   // own.
   claim before Folder.publish(_, header, release) {
@@ -142,6 +146,8 @@ fn release_next(job: Job, edit source: Input, edit out: Folder) -> Bool {
   }
 
   size = Count.of(lines.size) else return false
+  records_sha256 = input.digest(lines)
+  if hold is none { refuse_repeat(records_sha256, out) }
   var lot = calculate(job, lines, out, had_mismatch: hold is not none)
   if hold is some(held) and held.ids_sha256 is some(ids) and ids != lot.ids_sha256() {
     fail Problem {
@@ -154,7 +160,7 @@ fn release_next(job: Job, edit source: Input, edit out: Folder) -> Bool {
     lot: out.next_lot,
     input: job.input_name,
     records: size,
-    records_sha256: input.digest(lines),
+    records_sha256,
     plan_sha256: job.plan.sha256,
     seed: job.plan.seed,
     fast_command: job.fast.command,
@@ -178,6 +184,15 @@ fn held_lines(hold: Hold, input_name: Str, edit source: Input) -> List<Line> {
 
   held = "{hold.records.with_noun("record", "records")} of {json.quote(hold.input)}"
   fail Problem { message: "it had a mismatch, so its {held} must be released first" }
+}
+
+fn refuse_repeat(records_sha256: Str, out: Folder) {
+  claim fails == any header in out.headers { header.is_repeated_by(out.input_name, records_sha256) }
+
+  lot = out.repeated_lot(records_sha256) else return
+  name = json.quote(out.header(lot).input)
+  released = "its records were already released in {folder.lot_file(lot)}, from the input {name}"
+  fail Problem { message: "{released}. --name {name} carries that input on" }
 }
 
 fn calculate(job: Job, lines: [Line], out: Folder, had_mismatch: Bool) -> Lot {
