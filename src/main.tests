@@ -307,6 +307,19 @@ test "a release folder that's been disturbed is refused" with scenarios {
   })
 }
 
+test "a lot whose file was cut down isn't called released" with scenarios {
+  with_laboratory(() => {
+    write_file("plan", laboratory.narrow_plan)
+    expect check("99 100 101 102").exit_code == 0
+    lines = (read_file("out/lot-000001.jsonl") else panic("it's released")).lines()
+    write_file("out/lot-000001.jsonl", "{lines[0]}\n{lines[1]}\n")
+    expect check("99 100 101 102") == CommandResult {
+      exit_code: 1,
+      stderr: "spotcheck: lot-000001.jsonl is damaged: it has 1 result for 4 records\n",
+    }
+  })
+}
+
 test "whatever interrupts a run, it doesn't call a sound file damaged" with scenarios {
   with_laboratory(() => {
     expect check("1 2 3 4  5/crash 6 7 8/9").exit_code == 1
