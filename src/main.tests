@@ -320,6 +320,29 @@ test "a lot whose file was cut down isn't called released" with scenarios {
   })
 }
 
+test "a lot is skipped only if its file is neither cut short nor added to" with scenarios {
+  with_laboratory(() => {
+    expect check("1 2 3 4/5  6 7").exit_code == 0
+    name = "lot-00000{each(1, 2)}.jsonl"
+    whole = read_file("out/{name}") else panic("it's released")
+
+    // The file ends just before, at or just after the end of any line, or of one that was added.
+    lines = "{whole}\n{whole.lines()[1]}\n".lines()
+    line_end = lines[..each(1..=lines.size)].sum(line => line.size + 1)
+    changed = "{lines.join("\n")}\n?".first_bytes(line_end + each(-1, 0, 1))
+    write_file("out/{name}", changed)
+
+    ended = check("1 2 3 4/5  6 7  8")
+    if changed == whole {
+      expect ended.exit_code == 0 and ended.stdout.starts_with("already released: 6 records\n")
+    } else {
+      expect ended.exit_code == 1 and ended.stdout == ""
+      expect ended.stderr.starts_with("spotcheck: {name} is damaged")
+      expect read_file("out/lot-000003.jsonl") is none
+    }
+  })
+}
+
 test "whatever interrupts a run, it doesn't call a sound file damaged" with scenarios {
   with_laboratory(() => {
     expect check("1 2 3 4  5/crash 6 7 8/9").exit_code == 1
