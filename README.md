@@ -45,7 +45,7 @@ Each lot is a file of JSON lines in the `--out` folder, which appears whole or n
 
 `checks` says why the reference was asked: `sampled`, `near_limit`, `outside_limit`, `not_a_number`, and `whole_lot` after a mismatch. It has all that apply to the fast result, in that order. Wherever it was asked, its result is the one that's released.
 
-**The folder is also the program's memory, so copy files out of it and don't move them.** After any interruption, run the same command again, and it carries on from the first lot that wasn't released. An input is known by its file's name, or by `--name`. One with a new name continues the folder's lot numbers and its level of sampling. A new folder starts at the lowest level.
+**The folder is also the program's memory, so copy files out of it and don't move them.** After any interruption, run the same command again, and it carries on from the first lot that wasn't released. It stops if the file of a lot that it skips doesn't end with a newline, or doesn't have exactly one line for each record after its first. An input is known by its file's name, or by `--name`. One with a new name continues the folder's lot numbers and its level of sampling. A new folder starts at the lowest level.
 
 If a new lot has exactly the records of a lot from an input of another name, in the same order, the run stops before either command gets them. It names that lot and its input, which `--name` carries on. That doesn't apply to a lot that's held for a mismatch, or to repeats within one input. **Records that overlap in any other way go unnoticed, and are released again,** as when a copy has a line added at its top, or `lot_size` has changed.
 
@@ -60,6 +60,8 @@ Proved for every input, with where each proof stops:
 - **Tightening and easing.** A mismatch raises the next lot's sample by exactly one level, unless it's at the highest. Sampling eases by one level, and only when as many clean lots as the plan then declares have counted since the last mismatch or easing. That holds whichever runs released them, and neither a restart nor a new plan lowers the sample. A new clean lot counts exactly when it's full or has at least as many records as its sample size. The proof starts from the first lines that a run reads from the folder, taking their word for which earlier lots counted, and a first line's text is proved to read back as it was written. Finding all of the folder's lots is only tested.
 
 Checked each time a folder is opened: its lots are numbered without a gap, and each one's sampling could follow from the lots before it under some plan. Otherwise the run stops. The lots that the program saves are proved to follow in that way. The check can't notice that the latest lots were deleted, unless a later lot's mismatch note is left, or an edit that some plan would explain. It reads only each lot's first line.
+
+Checked each time a lot is skipped as already released: its file ends with a newline and has the right number of lines. What those lines say isn't checked, and nor are other inputs' files.
 
 Also only tested, against examples, simulated faults, real processes, and a model of every line of the folder over generated plans with three tests each:
 - That saved files are whole, and still there after a kill, a power loss or a failing disk.

@@ -187,6 +187,29 @@ fn read_header(path: Path, lot: Count) -> Header {
   header
 }
 
+// Fails if the lot's file has lost or gained lines. It doesn't look at what they say.
+pub fn Folder.check_whole(self, header: Header) {
+  claim succeeds == any io.read(path, _) returned saved {
+    path == lot_path(@path, header.lot)
+      and saved.last() == '\n'
+      and saved.count(byte => byte == '\n') == 1 + header.records
+  }
+
+  saved = io.read(lot_path(@path, header.lot))
+  damaged = "{lot_file(header.lot)} is damaged"
+  if not saved.ends_with("\n") {
+    fail Problem { message: "{damaged}: it doesn't end with a newline" }
+  }
+
+  rows = saved.count(byte => byte == '\n') - 1
+  if rows != header.records {
+    records = header.records.with_noun("record", "records")
+    fail Problem {
+      message: "{damaged}: it has {rows.with_noun("result", "results")} for {records}",
+    }
+  }
+}
+
 pub fn Folder.publish(edit self, header: Header, release: Release) {
   proved require header.lot == @next_lot and header.inspection == @inspection
   proved require header.follows(@inspection) and header.is_true_of(release)

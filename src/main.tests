@@ -343,6 +343,14 @@ test "a lot is skipped only if its file is neither cut short nor added to" with 
   })
 }
 
+test "another input's lot is read no further than its first line" with scenarios {
+  with_laboratory(() => {
+    expect check("1 2 3 4").exit_code == 0
+    write_file("out/lot-000001.jsonl", "{json.encode(released()[0].header)}\n")
+    expect check("5", "--name b").exit_code == 0
+  })
+}
+
 test "whatever interrupts a run, it doesn't call a sound file damaged" with scenarios {
   with_laboratory(() => {
     expect check("1 2 3 4  5/crash 6 7 8/9").exit_code == 1

@@ -45,6 +45,13 @@ fn skip_released(input_name: Str, edit source: Input, out: Folder) {
     every Input.next_lines(_, count) returned lines { lines.size == count }
   }
 
+  // The run goes on only if the file of each lot that it skips is whole.
+  claim if succeeds {
+    after Folder.header returned header {
+      if header.input == input_name { Folder.check_whole(_, header) returned _ }
+    }
+  }
+
   var skipped = 0
   for lot in 1..out.next_lot {
     header = out.header(lot)
@@ -55,6 +62,7 @@ fn skip_released(input_name: Str, edit source: Input, out: Folder) {
       fail Problem { message: "{changed}. If these are new records, give them another --name" }
     }
 
+    out.check_whole(header)
     skipped += header.records
   }
 
