@@ -1,15 +1,7 @@
 # Notes
 
 ## Open questions
-SPEC.md is a short brief. These are the decisions that its owner is most likely to want another way.
-
-- **What is a mismatch?** A difference above the test's declared tolerance, or any difference that puts the two results on different sides of a limit.
-- **Does tightened sampling outlast a run?** Yes, or a restart would ease it with no clean lots. It lasts as long as the same release folder is used.
-- **Is it a mismatch if the reference command disagrees and then fails?** Yes, if that answer is a finished line with the right place and id, though a failed command's answers are never released. So one that prints `ID<tab>ERROR` and then fails also raises sampling.
-- **May a held lot's data be corrected?** Yes, or a record that crashes the reference would block the folder. So another file with the same name, ids and tests passes for a correction. The alternative is to require the very same records.
-- **Should a lot whose check was cut off count as a mismatch?** It doesn't. After SIGKILL, a power loss or a failed save, a disagreement that wasn't yet saved is found again only if the record is checked again and still disagrees. The alternative is to check every such lot in full.
-- **Should a lot's file keep the fast result that disagreed?** It doesn't, since such a lot is released "only with the reference command's results". That result is only printed, so a kill just after the release loses it.
-- **Must the folder withstand people's changes?** Only partly, as the rules below say. Deleting its latest lots can lower sampling and release records twice, and rows that are lost from a released file aren't noticed. The alternative is a list of the files' hashes, kept somewhere else.
+- **How should a true repeat be released?** If two days' files each end in a lot with just the same control record, the second is refused as a copy, and `--name` doesn't help. For now its records have to differ, as by a date in their data. The alternative is an option that allows the repeat.
 
 ## Rules that must always hold
 1. No record leaves before its lot's required checks are complete.
@@ -21,10 +13,16 @@ SPEC.md is a short brief. These are the decisions that its owner is most likely 
 7. No new lot repeats a lot of another input, unless it was already held.
 
 ## Other rules
+- A mismatch is a difference above the test's declared tolerance, or any difference that puts the two results on different sides of a limit. A failure on which the commands agree isn't one.
+- It's a mismatch even if the reference command then fails, so long as that answer is a finished line with the right place and id. So one that prints `ID<tab>ERROR` and then fails raises sampling. A failed command's answers are never released.
+- Tightened sampling outlasts a run, for as long as the same release folder is used.
 - The sample is drawn from the whole lot, so it may overlap the results that are checked for another reason.
 - After a mismatch, the reference command gets only the records that it hasn't yet answered for.
-- A mismatch is saved as mismatch-N.json as soon as that copy of the reference command ends, without any results, and that file stays. If the run then stops, lot N needs the reference for all its records, even if their data or the commands are corrected. They have to keep their ids, their tests and their order, though a note with no `ids_sha256` fixes only their number. No other input is accepted until the lot is released.
+- A mismatch is saved as mismatch-N.json as soon as that copy of the reference command ends, without any results, and that file stays. If the run then stops, lot N needs the reference for all its records, even if their data or the commands are corrected. They have to keep their ids, their tests and their order, though a note with no `ids_sha256` fixes only their number. So another file with the same name, ids and tests passes for a correction. No other input is accepted until the lot is released.
+- A lot whose check was cut off is checked afresh. After SIGKILL, a power loss or a failed save, a disagreement that wasn't yet saved counts only if it's found again.
+- A lot's file doesn't keep a fast result that disagreed. That result is only printed, so a kill just after the release loses it.
 - An input that the folder already knows has to begin with the records that were released from it. Records that were added at its end make new lots. Standard input is named `-`.
+- If a released lot's records have changed in the input, and its file has lost or gained lines too, the run reports the changed input.
 - A gap in the folder's lot numbers, a lot whose first line is damaged, or one whose sampling couldn't follow from the lots so far under any plan, stops the run. The loss of the latest lots is noticed only if a later lot's mismatch-N.json is left. An edit that some plan would explain isn't noticed.
 - The plan may change between runs. That can raise the current sample size, but only clean lots lower it.
 - A folder keeps the count of clean lots that it has, even if an older build counted a lot that was too small.

@@ -24,6 +24,8 @@ With no file it reads standard input. `--jobs 4` shares a lot's checks among fou
 ## Records and commands
 A record is a line with an id, a tab and the name of a test, and then a tab and any data that the commands need. Each command is a shell line that's started afresh for each group of records. It reads them on standard input, prints `ID<tab>RESULT` and a newline for each in the same order, and exits with 0. Otherwise the run stops, and that lot isn't released. A record's result mustn't depend on the other records.
 
+Ids needn't be unique, but **a command that reorders records with one id can swap their results** without being noticed.
+
 ## The plan
 See [demo/plan.json](demo/plan.json).
 
@@ -45,7 +47,9 @@ Each lot is a file of JSON lines in the `--out` folder, which appears whole or n
 
 `checks` says why the reference was asked: `sampled`, `near_limit`, `outside_limit`, `not_a_number`, and `whole_lot` after a mismatch. It has all that apply to the fast result, in that order. Wherever it was asked, its result is the one that's released.
 
-**The folder is also the program's memory, so copy files out of it and don't move them.** After any interruption, run the same command again, and it carries on from the first lot that wasn't released. It stops if the file of a lot that it skips doesn't end with a newline, or doesn't have exactly one line for each record after its first. An input is known by its file's name, or by `--name`. One with a new name continues the folder's lot numbers and its level of sampling. A new folder starts at the lowest level.
+**The folder is also the program's memory, so copy files out of it and don't move them.** The loss of the latest lots can go unnoticed, which can lower sampling and release their records twice.
+
+After any interruption, run the same command again, and it carries on from the first lot that wasn't released. It stops if the file of a lot that it skips doesn't end with a newline, or doesn't have exactly one line for each record after its first. An input is known by its file's name, or by `--name`. One with a new name continues the folder's lot numbers and its level of sampling. A new folder starts at the lowest level.
 
 If a new lot has exactly the records of a lot from an input of another name, in the same order, the run stops before either command gets them. It names that lot and its input, which `--name` carries on. That doesn't apply to a lot that's held for a mismatch, or to repeats within one input. **Records that overlap in any other way go unnoticed, and are released again,** as when a copy has a line added at its top, or `lot_size` has changed.
 
@@ -56,7 +60,7 @@ Proved for every input, with where each proof stops:
 - **Whose result it is.** Each record is judged by the limits of the test that it names. Each of its results comes from the right command's output, from a finished line that has its place and its id (byte-order marks aside), however `--jobs` shares the work, and only if the command exited with 0. That the right shell line is run, and that good output is accepted, are only tested.
 - **Limits.** If a result isn't near a limit, and is wrong by no more than the margin, it passes or fails as the true one does. Two results with the same text agree. Others agree exactly when both are numbers, no limit separates them, and they're within the tolerance whatever their digits after the 18th place. No text crashes the reader of numbers, but that it gets their values right is only tested, as is reading the plan.
 - **A mismatch in a run that stops.** When a copy of the reference command ends, even by failing, a mismatch in its answers is saved before the run goes on. A run that finds it saved can release that lot only as a mismatch, with the size and the hash of ids and tests that were saved, and never takes a note that it can't read for no note. Finding the answers in a failed command's output, and what goes into that hash, are only tested. If the program is killed before that save, or the save fails, the next run checks the lot afresh.
-- **Repeats.** Unless it was already held, no lot is saved with the same hash of records as another input's lot in the folder. The search for such a lot finds the first, and finds none if there's none. That the run stops before either command starts, and what goes into the hash, are only tested.
+- **Repeats.** Unless it was already held, no lot is saved with the same hash of records as another input's lot in the folder. The search for such a lot finds the first, and finds none if there's none. That the run stops before either command starts, what it then says, and what goes into the hash, are only tested.
 - **Tightening and easing.** A mismatch raises the next lot's sample by exactly one level, unless it's at the highest. Sampling eases by one level, and only when as many clean lots as the plan then declares have counted since the last mismatch or easing. That holds whichever runs released them, and neither a restart nor a new plan lowers the sample. A new clean lot counts exactly when it's full or has at least as many records as its sample size. The proof starts from the first lines that a run reads from the folder, taking their word for which earlier lots counted, and a first line's text is proved to read back as it was written. Finding all of the folder's lots is only tested.
 
 Checked each time a folder is opened: its lots are numbered without a gap, and each one's sampling could follow from the lots before it under some plan. Otherwise the run stops. The lots that the program saves are proved to follow in that way. The check can't notice that the latest lots were deleted, unless a later lot's mismatch note is left, or an edit that some plan would explain. It reads only each lot's first line.
@@ -65,7 +69,8 @@ Checked each time a lot is skipped as already released: its file ends with a new
 
 Also only tested, against examples, simulated faults, real processes, and a model of every line of the folder over generated plans with three tests each:
 - That saved files are whole, and still there after a kill, a power loss or a failing disk.
+- The order of a row's `checks`.
 - The command line, what's printed, and the input's name, the commands and the two hashes in a lot's first line.
 - Keeping a second run out of the folder, and stopping the commands along with all that they started.
 
-Memory follows the size of a lot, at about 700 bytes for each short record. With `cut` as both commands, five million records in lots of 1,000 took 24 seconds and 13 MB.
+Memory follows the size of a lot, at about 700 bytes for each short record. A run also keeps a hash for each lot of the folder's other inputs, and took 16 MB with 100,000 of those. With `cut` as both commands, five million records in lots of 1,000 took 24 seconds and 13 MB.
