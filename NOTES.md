@@ -1,7 +1,8 @@
 # Notes
 
 ## Open questions
-- **How should a true repeat be released?** If two days' files each end in a lot with just the same control record, the second is refused as a copy, and `--name` doesn't help. For now its records have to differ, as by a date in their data. The alternative is an option that allows the repeat.
+- **Should a watch start before a lot is released under it?** For now a test's sampling is saved only in released lots. So if a plan first watches a test, or raises its size, and is changed back before any lot leaves, nothing of that remains, even if a lot was held meanwhile. The lot's own sample size is treated the same way. The alternative is to save it in mismatch-N.json too.
+- **Should a watch that no lot can count for ever end?** If the plan drops the whole test, or `lot_size` falls below the test's size, no lot has enough of its records. For now it stays watched at that size until a later plan lets lots count again.
 
 ## Rules that must always hold
 1. No record leaves before its lot's required checks are complete.
@@ -11,20 +12,24 @@
 5. Every released result says truthfully how it was checked.
 6. No record is lost, released twice or given another record's result, even if a run is interrupted.
 7. No new lot repeats a lot of another input, unless it was already held.
+8. No lot leaves before the reference has checked every watched test's own sample.
+9. A test's sampling eases or ends only after the declared number of lots that count for it, with no mismatch among or between them, whichever runs and plans released them. A clean lot counts for a test only if it has at least as many records of that test as the test's size, however full the lot is.
 
 ## Other rules
 - A mismatch is a difference above the test's declared tolerance, or any difference that puts the two results on different sides of a limit. A failure on which the commands agree isn't one.
 - It's a mismatch even if the reference command then fails, so long as that answer is a finished line with the right place and id. So one that prints `ID<tab>ERROR` and then fails raises sampling. A failed command's answers are never released.
 - Tightened sampling outlasts a run, for as long as the same release folder is used.
-- The sample is drawn from the whole lot, so it may overlap the results that are checked for another reason.
+- The lot's sample is drawn from the whole lot, and a watched test's from that test's records by the same ranks. So they may overlap each other, and the results that are checked for another reason.
+- Any mismatch returns every watched test's count to 0. A test moves up one size if any of its records disagreed, or if an earlier run held the lot and the test has a record in it. A test whose `sample_sizes` were dropped has no larger size, so it stays where it is.
+- A test that's given `sample_sizes` again carries on from its size and count if it's still watched, and starts afresh if its watch had ended. A test's `sample_sizes` can't be null.
 - After a mismatch, the reference command gets only the records that it hasn't yet answered for.
 - A mismatch is saved as mismatch-N.json as soon as that copy of the reference command ends, without any results, and that file stays. If the run then stops, lot N needs the reference for all its records, even if their data or the commands are corrected. They have to keep their ids, their tests and their order, though a note with no `ids_sha256` fixes only their number. So another file with the same name, ids and tests passes for a correction. No other input is accepted until the lot is released.
 - A lot whose check was cut off is checked afresh. After SIGKILL, a power loss or a failed save, a disagreement that wasn't yet saved counts only if it's found again.
 - A lot's file doesn't keep a fast result that disagreed. That result is only printed, so a kill just after the release loses it.
 - An input that the folder already knows has to begin with the records that were released from it. Records that were added at its end make new lots. Standard input is named `-`.
 - If a released lot's records have changed in the input, and its file has lost or gained lines too, the run reports the changed input.
-- A gap in the folder's lot numbers, a lot whose first line is damaged, or one whose sampling couldn't follow from the lots so far under any plan, stops the run. The loss of the latest lots is noticed only if a later lot's mismatch-N.json is left. An edit that some plan would explain isn't noticed.
-- The plan may change between runs. That can raise the current sample size, but only clean lots lower it.
+- A gap in the folder's lot numbers, a lot whose first line is damaged, or one whose sampling or any test's couldn't follow from the lots so far under any plan, stops the run. That's judged from first lines alone, which don't say how many of a lot's records each test had. The loss of the latest lots is noticed only if a later lot's mismatch-N.json is left. An edit that some plan would explain isn't noticed.
+- The plan may change between runs. That can raise the current sample size or a test's, but only clean lots lower one or end a watch.
 - A folder keeps the count of clean lots that it has, even if an older build counted a lot that was too small.
 - A plan with an unknown field is refused, and so is a record whose test isn't in the plan.
 - Records are UTF-8. Empty lines are skipped, CR LF and a byte-order mark are accepted, and a last line with no newline is refused, since it may have been cut short. A byte-order mark that begins a later line is part of that record's id, but marks are ignored when an answer's id is compared with it.
