@@ -8,7 +8,13 @@ pub type Levels = List<Count>
   where it.size >= 2 and (every i in 1..it.size { it[i - 1] < it[i] }),
     "must have at least two sizes, each larger than the one before"
 
-pub data Policy { lot_size: Count, sample_sizes: Levels, clean_lots_to_ease: Count }
+// `test_sample_sizes` has the levels of each test that declares its own.
+pub data Policy {
+  lot_size: Count,
+  sample_sizes: Levels,
+  clean_lots_to_ease: Count,
+  test_sample_sizes: Map<Text, Levels> = Map(),
+}
 
 pub type Outcome = clean | mismatch
 

@@ -14,22 +14,32 @@ data PlanFile is Json {
   lot_size: Count,
   sample_sizes: Levels,
   clean_lots_to_ease: Count,
-  tests: Map<Text, LimitsFile>,
+  tests: Map<Text, TestFile>,
 }
 
-// The numbers are kept as they were written, so that none is rounded.
-data LimitsFile is Json { low: RawJson?, high: RawJson?, margin: RawJson, tolerance: RawJson? }
+// The values are kept as they were written, so that none is rounded, and a refusal can name its
+// test.
+data TestFile is Json {
+  low: RawJson?,
+  high: RawJson?,
+  margin: RawJson,
+  tolerance: RawJson?,
+  sample_sizes: RawJson?,
+}
 
 // An unknown field is refused, since a misspelled limit would otherwise turn checks off.
 pub fn parse(text: [u8]) -> Plan {
   file = json.decode_strict<PlanFile>(text) catch e { fail Problem { message: "{e}" } }
-  if file.sample_sizes.any(size => size > file.lot_size) {
-    fail Problem { message: "a sample size is larger than lot_size" }
-  }
+  check_fit(file.sample_sizes, file.lot_size)
 
-  var tests = Map<Text, Limits>()
+  var tests = Map<Text, Limits>(), test_sample_sizes = Map<Text, Levels>()
   for name, written in file.tests {
-    tests[name] = read_limits(written) catch e {
+    {
+      tests[name] = read_limits(written)
+      if written.sample_sizes is some(sizes) {
+        test_sample_sizes[name] = read_levels(sizes, file.lot_size)
+      }
+    } catch e {
       fail Problem { message: "test {json.quote(name)}: {e.message}" }
     }
   }
@@ -40,13 +50,26 @@ pub fn parse(text: [u8]) -> Plan {
       lot_size: file.lot_size,
       sample_sizes: file.sample_sizes,
       clean_lots_to_ease: file.clean_lots_to_ease,
+      test_sample_sizes,
     },
     tests,
     sha256: codec.hex(sha256.sha256(text)),
   }
 }
 
-fn read_limits(written: LimitsFile) -> Limits {
+fn read_levels(written: RawJson, lot_size: Count) -> Levels {
+  levels = written.decode<Levels>() catch e { fail Problem { message: "sample_sizes: {e}" } }
+  check_fit(levels, lot_size)
+  levels
+}
+
+fn check_fit(levels: Levels, lot_size: Count) {
+  if levels.any(size => size > lot_size) {
+    fail Problem { message: "a sample size is larger than lot_size" }
+  }
+}
+
+fn read_limits(written: TestFile) -> Limits {
   low = written.low.map(value => read_number("low", value))
   high = written.high.map(value => read_number("high", value))
   if low is some(lowest) and high is some(highest) and lowest > highest {

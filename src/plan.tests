@@ -23,6 +23,18 @@ test "sampling has to be able to tighten and to ease" {
   expect refusal(`ease": 3`, `ease": 0`).contains("clean_lots_to_ease")
 }
 
+test "a test may have its own sample sizes" {
+  plan = parse(example.replace(`"high": 2`, `"high": 2, "sample_sizes": [1, 10]`))
+  expect plan.policy.test_sample_sizes.keys() == ["water"]
+  expect plan.policy.test_sample_sizes["water"] == [1, 10]
+}
+
+test "a test's sample sizes follow the plan's rules, and a refusal names the test" {
+  sizes = each("[]", "[2]", "[5, 2]", "[2, 2]", "[0, 5]", "[2, 11]", "[1, 2.5]", "2", "null")
+  expect refusal(`"high": 2`, "\"high\": 2, \"sample_sizes\": {sizes}")
+    .starts_with(`test "water": `)
+}
+
 test "a misspelled, missing or repeated field is refused" {
   expect refusal(`"low"`, `"lwo"`).contains("lwo")
   expect refusal(`"margin": 0.5, `, "").contains("margin")
