@@ -75,18 +75,24 @@ pub fn Policy.after(self, now: Inspection, records: Count, outcome: Outcome) -> 
       })
   }
 
-  if outcome is :mismatch {
-    larger = @sample_sizes.filter(size => size > now.sample_size)
-    return Inspection { sample_size: larger.min() else now.sample_size, clean_lots: 0 }
-  }
-
+  if outcome is :mismatch { return now.tightened(@sample_sizes) }
   if not @is_large_enough(now, records) { return now }
-  if now.clean_lots < @clean_lots_to_ease - 1 {
-    return Inspection { ..now, clean_lots: now.clean_lots + 1 }
+  now.counted(@sample_sizes, @clean_lots_to_ease)
+}
+
+pub fn Inspection.tightened(self, levels: [Count]) -> Inspection {
+  larger = levels.filter(size => size > @sample_size)
+  Inspection { sample_size: larger.min() else @sample_size, clean_lots: 0 }
+}
+
+// Counts one more clean lot, and eases if that makes enough.
+pub fn Inspection.counted(self, levels: [Count], clean_lots_to_ease: Count) -> Inspection {
+  if @clean_lots < clean_lots_to_ease - 1 {
+    return Inspection { ..self, clean_lots: @clean_lots + 1 }
   }
 
-  smaller = @sample_sizes.filter(size => size < now.sample_size)
-  Inspection { sample_size: smaller.max() else now.sample_size, clean_lots: 0 }
+  smaller = levels.filter(size => size < @sample_size)
+  Inspection { sample_size: smaller.max() else @sample_size, clean_lots: 0 }
 }
 
 // Whether a run could have carried on with this from `earlier`, under some plan.
