@@ -8,6 +8,7 @@ import ./inspection { Count, Inspection, Outcome, Policy }
 import ./lots { Release, Row }
 import ./problem { Problem }
 import ./sample
+import ./watches { Watches }
 
 // The first line of a lot's file. The results follow it, one to a line.
 pub data Header {
@@ -22,9 +23,14 @@ pub data Header {
   inspection: Inspection,
   outcome: Outcome,
   next_inspection: Inspection,
+  test_inspection: Watches = Map(),
+  next_test_inspection: Watches = Map(),
 }
 
-pub Header is Json { is_saved = true }
+pub Header is Json {
+  is_saved = true
+  omits_defaults = true
+}
 
 // A note that a lot had a mismatch, at this line of its input. It has no results in it, since it's
 // saved before the lot's checks are complete. Notes from older builds have no `ids_sha256`.
@@ -35,8 +41,9 @@ pub Hold is Json { is_saved = true }
 // Resuming from this gives any plan's first level.
 const before_first_lot = Inspection { sample_size: 1, clean_lots: 0 }
 
-// `inspection` is what the lot numbered `next_lot` gets. `headers` has the first line of every lot
-// so far, whichever run released it.
+// `inspection` is what the lot numbered `next_lot` gets. `watched` is what the latest lot left for
+// the watched tests, before this run's plan applies. `headers` has the first line of every lot so
+// far, whichever run released it.
 //
 // This run releases from `input_name`. `other_lots` finds the other inputs' lots by the hash of
 // their records. It leaves out this input's, so memory doesn't grow as they're released.
@@ -47,6 +54,7 @@ pub type Folder {
   other_lots: Map<Text, Count>,
   pub readonly next_lot: Count,
   pub readonly inspection: Inspection,
+  pub readonly watched: Watches,
   pub readonly headers: ProofOnly<List<Header>>,
 }
   claim @next_lot == @headers.size + 1
@@ -88,6 +96,7 @@ pub fn Folder.open(path: Path, policy: Policy, input_name: Str) -> Folder {
     other_lots: Map(),
     next_lot: 1,
     inspection: before_first_lot,
+    watched: Map(),
     headers: proof_only([]),
   }
 
@@ -120,6 +129,7 @@ fn Folder.count(edit self, header: Header) {
 
   @next_lot += 1
   @inspection = header.next_inspection
+  @watched = header.next_test_inspection
   @headers = proof_only(@headers + [header])
 }
 

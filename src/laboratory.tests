@@ -14,6 +14,10 @@ pub const plan = `{"seed": 42, "lot_size": 4, "sample_sizes": [1, 2, 3], "clean_
 // A plan with a real assay's limits, and a second test that has only a high one.
 pub const narrow_plan = `{"seed": 1, "lot_size": 4, "sample_sizes": [1, 3], "clean_lots_to_ease": 2, "tests": {"assay": {"low": 95, "high": 105, "margin": 0.5}, "water": {"high": 0.5, "margin": 0.05}}}`
 
+// Water and Zinc are watched. Lots 1 to 3 rank their records in the orders 632154, 165243 and
+// 436512.
+pub const watching_plan = `{"seed": 1, "lot_size": 6, "sample_sizes": [1, 2], "clean_lots_to_ease": 2, "tests": {"assay": {"low": 95, "high": 105, "margin": 0.5}, "water": {"high": 0.5, "margin": 0.05, "sample_sizes": [1, 2, 3]}, "Zinc": {"high": 10, "margin": 1, "sample_sizes": [1, 2]}}}`
+
 pub const options = "--plan plan --out out --fast fast --reference reference"
 
 // The two commands. They exit with 9 at a result of "crash", and take an hour over one of "slow".
@@ -52,11 +56,18 @@ fn obstruct_first_hold() {
 }
 
 // Each word is a record: "100" if both commands give that, or "100/101" for fast and reference.
-pub fn records(words: Str) -> Text {
+// It's an assay unless it names its test, as "water=0.3" does. Ids begin with `prefix`.
+pub fn records(words: Str, prefix: Str = "s") -> Text {
   var text = ""
   for at, word in words.words().list() {
-    (fast, reference) = word.cut('/')
-    text.add("s{at + 1}\tassay\t{fast}\t{reference else fast}\n")
+    (name, results) = if word.cut('=') is (named, some(rest)) {
+      (named, rest)
+    } else {
+      ("assay", word)
+    }
+
+    (fast, reference) = results.cut('/')
+    text.add("{prefix}{at + 1}\t{name}\t{fast}\t{reference else fast}\n")
   }
 
   text

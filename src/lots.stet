@@ -6,14 +6,22 @@ import ./inspection { Outcome }
 import ./limits { Reading }
 import ./numbers
 import ./records { Record }
+import ./watches { Evidence, Findings }
 
-pub data Entry { record: Record, is_sampled: Bool, fast: Reading, reference: Reading? }
+// `is_sampled` is for the lot's sample, and `is_test_sampled` for that of the record's own test.
+pub data Entry {
+  record: Record,
+  is_sampled: Bool,
+  is_test_sampled: Bool,
+  fast: Reading,
+  reference: Reading?,
+}
 
 // `had_mismatch` says that an earlier run found one in this lot, and stopped before releasing it.
 pub type Lot { pub readonly entries: List<Entry>, pub readonly had_mismatch: Bool }
 
 // Why the reference command checks a record. `whole_lot` means that its lot had a mismatch.
-pub type Reason = sampled | near_limit | outside_limit | not_a_number | whole_lot
+pub type Reason = sampled | test_sampled | near_limit | outside_limit | not_a_number | whole_lot
 
 pub type Source = fast | reference
 
@@ -31,19 +39,33 @@ pub data Row is Json {
 // Only `Lot.release` can make one.
 pub type Release { pub readonly outcome: Outcome, pub readonly rows: List<Row> }
 
-pub fn Lot.new(records: [Record], fast: [Reading], sampled: [Bool], had_mismatch: Bool) -> Lot {
+pub fn Lot.new(
+  records: [Record],
+  fast: [Reading],
+  sampled: [Bool],
+  test_sampled: [Bool],
+  had_mismatch: Bool,
+) -> Lot {
   require fast.size == records.size and sampled.size == records.size
+  require test_sampled.size == records.size
   claim result.entries.size == records.size and result.had_mismatch == had_mismatch
   claim every at, entry in result.entries {
     entry.record == records[at]
       and entry.fast == fast[at]
       and entry.is_sampled == sampled[at]
+      and entry.is_test_sampled == test_sampled[at]
       and entry.reference is none
   }
 
   Lot {
     entries: List.filled_by(records.size, at => {
-      Entry { record: records[at], is_sampled: sampled[at], fast: fast[at], reference: none }
+      Entry {
+        record: records[at],
+        is_sampled: sampled[at],
+        is_test_sampled: test_sampled[at],
+        fast: fast[at],
+        reference: none,
+      }
     }),
     had_mismatch,
   }
@@ -72,6 +94,7 @@ pub fn Lot.has_mismatch(self) -> Bool {
 fn Entry.reasons(self, lot_has_mismatch: Bool) -> List<Reason> {
   var reasons = List<Reason>()
   if @is_sampled { reasons.push(:sampled) }
+  if @is_test_sampled { reasons.push(:test_sampled) }
   match @fast.number {
     some(number) => {
       if @record.limits.is_near(number) { reasons.push(:near_limit) }
@@ -156,6 +179,18 @@ fn Entry.row(self, lot_has_mismatch: Bool) -> Row {
   }
 }
 
+pub fn Release.evidence(self, was_held: Bool) -> Evidence {
+  var tests = Map<Text, Findings>()
+  for row in @rows {
+    edit found = tests.get_or_insert(row.test, Findings {})
+    found.records += 1
+    if row.source is :reference { found.checked += 1 }
+    if row.agreed == false { found.disagreed += 1 }
+  }
+
+  Evidence { outcome: @outcome, was_held, tests }
+}
+
 // The rest of this file defines the claims' terms, apart from the code that they judge.
 
 // The two differ at most in their reference results.
@@ -165,12 +200,14 @@ pub spec fn Lot.is_same_lot_as(self, other: Lot) -> Bool {
     and every at, entry in @entries {
       entry.record == other.entries[at].record
         and entry.is_sampled == other.entries[at].is_sampled
+        and entry.is_test_sampled == other.entries[at].is_test_sampled
         and entry.fast == other.entries[at].fast
     }
 }
 
 spec fn Entry.needs_spot_check(self) -> Bool {
   @is_sampled
+    or @is_test_sampled
     or (if @fast.number is some(number) {
       @record.limits.is_near(number) or not @record.limits.passes(number)
     })
@@ -197,6 +234,7 @@ spec fn Row.reports(self, entry: Entry, lot_has_mismatch: Bool) -> Bool {
   is_this_record
     and has_true_source
     and @checks.has(:sampled) == entry.is_sampled
+    and @checks.has(:test_sampled) == entry.is_test_sampled
     and @checks.has(:near_limit) == (entry.fast.number is some(number) and limits.is_near(number))
     and @checks.has(:outside_limit)
       == (entry.fast.number is some(number) and not limits.passes(number))

@@ -2,7 +2,7 @@ import ./limits { Limits }
 import ./numbers
 
 // The first record is sampled, and results from 9 to 11 are near the limit.
-fn lot_of(fast: [Str], had_mismatch: Bool = false) -> Lot {
+fn lot_of(fast: [Str], had_mismatch: Bool = false, test_sample: [Int] = []) -> Lot {
   one = numbers.parse("1") else panic("that's a number")
   limits = Limits { low: none, high: 10 * one, margin: one, tolerance: 0 }
   Lot.new(
@@ -15,6 +15,7 @@ fn lot_of(fast: [Str], had_mismatch: Bool = false) -> Lot {
     }),
     fast.map(text => Reading.new(text)),
     List.filled_by(fast.size, at => at == 0),
+    List.filled_by(fast.size, at => test_sample.has(at)),
     had_mismatch,
   )
 }
@@ -69,6 +70,21 @@ test "a result has every reason that applies, in a fixed order" {
     "10.5 reference sampled+near_limit+outside_limit+whole_lot",
     "10 reference near_limit+whole_lot",
     "1 reference not_a_number+whole_lot",
+  ]
+}
+
+test "a lot is held until its tests' own samples are checked, and those can find a mismatch" {
+  var lot = lot_of(["9", "2", "3"], test_sample: [0, 2])
+  expect lot.unchecked() == [0, 2]
+
+  answer(edit lot, ["9", "", "4"])
+  answer(edit lot, ["", "2", ""])
+  release = lot.release() else panic("the checks are complete")
+  expect release.evidence(false).about("water") == Findings { records: 3, checked: 3, disagreed: 1 }
+  expect summary(release) == [
+    "9 reference sampled+test_sampled+near_limit+whole_lot",
+    "2 reference whole_lot",
+    "4 reference test_sampled+whole_lot",
   ]
 }
 

@@ -635,6 +635,22 @@ test "every disagreement in a released lot is printed" with scenarios {
   })
 }
 
+test "a watched test's sample is checked, and its sampling is saved for the next run"
+    with scenarios {
+  with_laboratory(() => {
+    write_file("plan", laboratory.watching_plan)
+    expect check("Zinc=4 100 100 water=0.21/0.30 water=0.21/0.30 100").exit_code == 0
+    expect check("100 water=0.3 water=0.3 water=0.3 100 100", "--name b").exit_code == 0
+
+    lines = (read_file("out/lot-000002.jsonl") else panic("it's released")).lines()
+    expect lines[0].ends_with(
+      `"test_inspection":{"Zinc":{"sample_size":1,"clean_lots":0},"water":{"sample_size":2,"clean_lots":0}},"next_test_inspection":{"Zinc":{"sample_size":1,"clean_lots":0},"water":{"sample_size":2,"clean_lots":1}}}`
+    )
+    expect released()[1].rows.map(row => row.checks.map(reason => reason.name).join("+"))
+      == ["sampled", "test_sampled", "", "test_sampled", "", "sampled"]
+  })
+}
+
 // The kinds of record, with what the plan in laboratory.tests should make of each.
 table Kind         | fast: Str | reference: Str | is_always_checked: Bool | is_mismatch: Bool {
   ordinary         | "100"     | "100.0"        | false                   | false

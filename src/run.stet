@@ -12,6 +12,7 @@ import ./plan { Plan }
 import ./problem { Problem }
 import ./records
 import ./sample
+import ./watches { Watches }
 
 // `max_running` is how many copies of the reference command may run at once.
 pub data Job {
@@ -156,7 +157,8 @@ fn release_next(job: Job, edit source: Input, edit out: Folder) -> Bool {
   size = Count.of(lines.size) else return false
   records_sha256 = input.digest(lines)
   if hold is none { refuse_repeat(records_sha256, out) }
-  var lot = calculate(job, lines, out, had_mismatch: hold is not none)
+  watched = watches.resume(job.plan.policy, out.watched)
+  var lot = calculate(job, lines, out, watched, had_mismatch: hold is not none)
   if hold is some(held) and held.ids_sha256 is some(ids) and ids != lot.ids_sha256() {
     fail Problem {
       message: "it had a mismatch, so its records must keep their ids, their tests and their order",
@@ -164,6 +166,7 @@ fn release_next(job: Job, edit source: Input, edit out: Folder) -> Bool {
   }
 
   release = complete_checks(job, edit lot, out)
+  evidence = release.evidence(was_held: hold is not none)
   header = Header {
     lot: out.next_lot,
     input: job.input_name,
@@ -176,6 +179,8 @@ fn release_next(job: Job, edit source: Input, edit out: Folder) -> Bool {
     inspection: out.inspection,
     outcome: release.outcome,
     next_inspection: job.plan.policy.after(out.inspection, size, release.outcome),
+    test_inspection: watched,
+    next_test_inspection: watches.after(job.plan.policy, watched, evidence),
   }
 
   out.publish(header, release)
@@ -203,7 +208,7 @@ fn refuse_repeat(records_sha256: Str, out: Folder) {
   fail Problem { message: "{released}. --name {name} carries that input on" }
 }
 
-fn calculate(job: Job, lines: [Line], out: Folder, had_mismatch: Bool) -> Lot {
+fn calculate(job: Job, lines: [Line], out: Folder, watched: Watches, had_mismatch: Bool) -> Lot {
   claim if succeeds { is_calculated_from(job, result, lines) }
 
   parsed = lines.map(line => records.parse(line.number, line.bytes, job.plan.tests))
@@ -213,7 +218,9 @@ fn calculate(job: Job, lines: [Line], out: Folder, had_mismatch: Bool) -> Lot {
     parsed.size,
     min(out.inspection.sample_size, parsed.size),
   )
-  Lot.new(parsed, job.fast.calculate(parsed), sampled, had_mismatch)
+  tests = parsed.map(record => record.test[..])
+  test_sampled = sample.draw_by_test(job.plan.seed, out.next_lot, tests, watched)
+  Lot.new(parsed, job.fast.calculate(parsed), sampled, test_sampled, had_mismatch)
 }
 
 // This takes one round for a clean lot. A mismatch makes the rest of the lot due, in a second.

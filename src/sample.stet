@@ -33,7 +33,7 @@ pub fn draw(seed: Int, lot: Int, lot_size: Size, sample_size: Size) -> List<Bool
 
 // Says for each of a lot's records whether it's in its own test's sample. `tests` has each record's
 // test, and the ranks are those of `draw`.
-pub fn draw_by_test(seed: Int, lot: Int, tests: [Text], watched: Watches) -> List<Bool> {
+pub fn draw_by_test(seed: Int, lot: Int, tests: [Str], watched: Watches) -> List<Bool> {
   positions = List.filled_by(tests.size, at => at).filter(at => watched.has(tests[at]))
   ranked = positions.map(at => (rank(seed, lot, at), at)).sorted_by(each => each.0[..])
   var sampled = List.filled(tests.size, false), taken = Map<Text, Int>()

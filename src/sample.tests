@@ -27,7 +27,7 @@ test "every position is sampled about as often as the others" {
 
 // Each letter is a record's test, and those that their test's sample takes become capitals.
 fn drawn_by_test(letters: Str, sizes: [(Text, Int)]) -> Text {
-  tests: List<Text> = letters.char_list().map(letter => "{letter}")
+  tests = List.filled_by(letters.size, at => letters[at..at + 1])
   watched =
     Map.of(sizes, ((name, sample_size)) => (name, Inspection { sample_size, clean_lots: 0 }))
   sampled = draw_by_test(42, 5, tests, watched)
