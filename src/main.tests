@@ -651,6 +651,128 @@ test "a watched test's sample is checked, and its sampling is saved for the next
   })
 }
 
+// Releases these lots from an input whose ids begin with its name, and returns what's printed.
+fn printed_for(name: Str, lots: [Str]) -> List<Text> {
+  write_file(name, laboratory.records(lots.join(" "), name))
+  ended = run_command("{laboratory.options} {name}")
+  expect ended.exit_code == 0
+  ended.stdout.lines().map(line => "{line}")
+}
+
+test "a watched test tightens when it disagrees, and eases by the lots that count for it"
+    with scenarios {
+  with_laboratory(() => {
+    write_file("plan", laboratory.watching_plan)
+    expect printed_for("a", ["Zinc=4 100 100 water=0.21/0.30 water=0.21/0.30 100"]) == [
+      "lot-000001.jsonl: 6 records, 6 checked, mismatch, next sample 2",
+      `  test "Zinc": 1 record, 1 checked, 0 disagreed, next sample 1`,
+      `  test "water": 2 records, 2 checked, 2 disagreed, next sample 2`,
+      `  line 4, "a4": fast "0.21", reference "0.30"`,
+      `  line 5, "a5": fast "0.21", reference "0.30"`,
+    ]
+
+    printed = printed_for("b", [
+      "100 water=0.30 water=0.21/0.30 water=0.30 100 100",
+      "water=0.30 100 100 100 100 100",
+    ])
+    expect printed == [
+      "lot-000002.jsonl: 6 records, 4 checked, clean, next sample 2",
+      `  test "water": 3 records, 2 checked, 0 disagreed, next sample 2`,
+      "lot-000003.jsonl: 6 records, 3 checked, clean, next sample 1",
+      `  test "water": 1 record, 1 checked, 0 disagreed, next sample 2`,
+    ]
+
+    expect printed_for("c", ["water=0.30 100 water=0.48 100 Zinc=4 water=0.30"]) == [
+      "lot-000004.jsonl: 6 records, 5 checked, clean, next sample 1",
+      `  test "Zinc": 1 record, 1 checked, 0 disagreed, next sample 1`,
+      `  test "water": 3 records, 3 checked, 0 disagreed, next sample 1`,
+    ]
+  })
+}
+
+test "any mismatch restarts a test's count, and a dropped watch ends only when it would ease"
+    with scenarios {
+  with_laboratory(() => {
+    write_file("plan", laboratory.watching_plan)
+    var printed = printed_for("a", [
+      "100 100 100 water=0.21/0.30 water=0.30 100/98",
+      "100 100 water=0.30 water=0.30 100 100",
+      "water=0.30 water=0.30 100 100/98 100 100",
+      "water=0.30 100 100 100 100 water=0.30",
+    ])
+    expect printed == [
+      "lot-000001.jsonl: 6 records, 6 checked, mismatch, next sample 2",
+      `  test "water": 2 records, 2 checked, 1 disagreed, next sample 2`,
+      `  line 4, "a4": fast "0.21", reference "0.30"`,
+      `  line 6, "a6": fast "100", reference "98"`,
+      "lot-000002.jsonl: 6 records, 4 checked, clean, next sample 2",
+      `  test "water": 2 records, 2 checked, 0 disagreed, next sample 2`,
+      "lot-000003.jsonl: 6 records, 6 checked, mismatch, next sample 2",
+      `  test "water": 2 records, 2 checked, 0 disagreed, next sample 2`,
+      `  line 16, "a16": fast "100", reference "98"`,
+      "lot-000004.jsonl: 6 records, 4 checked, clean, next sample 2",
+      `  test "water": 2 records, 2 checked, 0 disagreed, next sample 2`,
+    ]
+
+    no_water = laboratory.watching_plan.replace(`, "sample_sizes": [1, 2, 3]`, "")
+    write_file("plan", no_water.replace(`[1, 2]}`, `[2, 3]}`))
+    printed = printed_for("b", [
+      "water=0.30 Zinc=4 Zinc=4 Zinc=4 water=0.30 water=0.30",
+      "100 100 100 water=0.21/0.30 100 100",
+    ])
+    expect printed == [
+      "lot-000005.jsonl: 6 records, 4 checked, clean, next sample 1",
+      `  test "Zinc": 3 records, 2 checked, 0 disagreed, next sample 2`,
+      `  test "water": 3 records, 2 checked, 0 disagreed, next sample 0`,
+      "lot-000006.jsonl: 6 records, 1 checked, clean, next sample 1",
+    ]
+  })
+}
+
+test "a held lot tightens every watched test that has a record in it, whatever they now say"
+    with scenarios {
+  with_laboratory(() => {
+    write_file("plan", laboratory.watching_plan)
+    write_file("a", laboratory.records("100/crash 100 100 water=0.30 water=0.30 100/98", "a"))
+    ended = run_command("{laboratory.options} a")
+    expect ended.exit_code == 1 and ended.stdout == "" and ended.stderr.contains("reference")
+    printed = printed_for("a", [
+      "100 100 100 water=0.30 water=0.30 100",
+      "Zinc=4 100 Zinc=4 water=0.30 water=0.30 water=0.30",
+    ])
+    expect printed == [
+      "lot-000001.jsonl: 6 records, 6 checked, mismatch, next sample 2",
+      `  test "water": 2 records, 2 checked, 0 disagreed, next sample 2`,
+      "lot-000002.jsonl: 6 records, 3 checked, clean, next sample 2",
+      `  test "Zinc": 2 records, 1 checked, 0 disagreed, next sample 1`,
+      `  test "water": 3 records, 2 checked, 0 disagreed, next sample 2`,
+    ]
+  })
+}
+
+test "a test's bad sample sizes exit with 2, and name it" with scenarios {
+  with_laboratory(() => {
+    write_file("plan", laboratory.watching_plan.replace("[1, 2, 3]", "[1, 7]"))
+    expect check("100 100 100 water=0.30 water=0.30 100") == CommandResult {
+      exit_code: 2,
+      stderr: "spotcheck: can't use the plan: test \"water\": a sample size is larger than lot_size\n",
+    }
+  })
+}
+
+test "a test that leaves the plan is still watched when it comes back" with scenarios {
+  with_laboratory(() => {
+    write_file("plan", laboratory.watching_plan)
+    expect check("water=0.21/0.30").exit_code == 0
+    write_file("plan", laboratory.plan)
+    expect check("1 2 3 4  5 6 7 8  9 10 11 12", "--name b").exit_code == 0
+
+    write_file("plan", laboratory.narrow_plan)
+    expect printed_for("c", ["water=0.3 water=0.3 water=0.3 water=0.3"])[1..]
+      == [`  test "water": 4 records, 2 checked, 0 disagreed, next sample 2`]
+  })
+}
+
 // The kinds of record, with what the plan in laboratory.tests should make of each.
 table Kind         | fast: Str | reference: Str | is_always_checked: Bool | is_mismatch: Bool {
   ordinary         | "100"     | "100.0"        | false                   | false

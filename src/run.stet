@@ -12,7 +12,7 @@ import ./plan { Plan }
 import ./problem { Problem }
 import ./records
 import ./sample
-import ./watches { Watches }
+import ./watches { Evidence, Watches }
 
 // `max_running` is how many copies of the reference command may run at once.
 pub data Job {
@@ -184,7 +184,7 @@ fn release_next(job: Job, edit source: Input, edit out: Folder) -> Bool {
   }
 
   out.publish(header, release)
-  print("{summary(header, release)}\n{mismatch_lines(lot)}")
+  print("{summary(header, release)}\n{test_lines(header, evidence)}{mismatch_lines(lot)}")
   true
 }
 
@@ -324,6 +324,23 @@ fn summary(header: Header, release: Release) -> Text {
     header.outcome.name,
     "next sample {header.next_inspection.sample_size}",
   ].join(", ")
+}
+
+// The header has its watched tests in byte order of their names.
+fn test_lines(header: Header, evidence: Evidence) -> Text {
+  var lines = ""
+  for name, _ in header.test_inspection {
+    found = evidence.tests.get(name) else continue
+    facts = [
+      found.records.with_noun("record", "records"),
+      "{found.checked} checked",
+      "{found.disagreed} disagreed",
+      "next sample {header.next_test_inspection.get(name)?.sample_size else 0}",
+    ]
+    lines.add("  test {json.quote(name)}: {facts.join(", ")}\n")
+  }
+
+  lines
 }
 
 // The lot's file has no fast result for these records, so this is where an investigation finds
