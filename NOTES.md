@@ -28,7 +28,7 @@
 - A lot's file doesn't keep a fast result that disagreed. That result is only printed, so a kill just after the release loses it.
 - An input that the folder already knows has to begin with the records that were released from it. Records that were added at its end make new lots. Standard input is named `-`.
 - If a released lot's records have changed in the input, and its file has lost or gained lines too, the run reports the changed input.
-- A gap in the folder's lot numbers, a lot whose first line is damaged, or one whose sampling or any test's couldn't follow from the lots so far under any plan, stops the run. That's judged from first lines alone, which don't say how many of a lot's records each test had. The loss of the latest lots is noticed only if a later lot's mismatch-N.json is left. An edit that some plan would explain isn't noticed.
+- A gap in the folder's lot numbers, a lot whose first line is damaged, or one whose sampling or any test's couldn't follow from the lots so far under any plan, stops the run. That's judged from first lines alone, which don't give the plan's `lot_size`, or how many of a lot's records each test had. The loss of the latest lots is noticed only if a later lot's mismatch-N.json is left. An edit that some plan would explain isn't noticed.
 - The plan may change between runs. That can raise the current sample size or a test's, but only clean lots lower one or end a watch.
 - A folder keeps the count of clean lots that it has, even if an older build counted a lot that was too small.
 - A plan with an unknown field is refused, and so is a record whose test isn't in the plan.

@@ -102,7 +102,7 @@ pub fn Folder.open(path: Path, policy: Policy, input_name: Str) -> Folder {
 
   for _ in 0..count_lots(path) {
     header = read_header(path, opened.next_lot)
-    if not header.follows(opened.inspection) {
+    if not header.follows(opened.inspection) or not header.tests_follow(opened.watched) {
       fail Problem {
         message: "the sampling in {lot_file(header.lot)} doesn't follow from the lots so far",
       }
@@ -118,6 +118,36 @@ pub fn Folder.open(path: Path, policy: Policy, input_name: Str) -> Folder {
 // Earlier lots may have had other plans, so this asks only what holds under all of them.
 fn Header.follows(self, earlier: Inspection) -> Bool {
   @inspection.resumes(earlier) and @inspection.can_lead_to(@records, @outcome, @next_inspection)
+}
+
+// The same for the watched tests, which share the lot's records and its plan.
+fn Header.tests_follow(self, earlier: Watches) -> Bool {
+  (now, next) = (@test_inspection, @next_test_inspection)
+  earlier.all((name, _) => now.has(name))
+    and next.all((name, _) => now.has(name))
+    and now.all(
+      (name, watch) => watches.can_follow(earlier.get(name), watch, @outcome, next.get(name))
+    )
+    and now.keys().sum(name => i128(watches.records_needed(now[name], @outcome, next.get(name))))
+      <= @records
+    and (@outcome is :mismatch or @eases_alike())
+}
+
+// A plan has one `clean_lots_to_ease`, so whatever a clean lot eased had a higher count than
+// whatever it only counted for.
+fn Header.eases_alike(self) -> Bool {
+  // Each is the count before the lot, and whether the lot completed it.
+  var counts = @test_inspection.filter_map((name, now) => {
+    next = @next_test_inspection.get(name)
+    if next == now { none } else { (now.clean_lots, (next?.clean_lots else 0) == 0) }
+  })
+
+  if @next_inspection != @inspection or @records >= @inspection.sample_size {
+    counts.push((@inspection.clean_lots, @next_inspection.clean_lots == 0))
+  }
+
+  lowest_completed = counts.filter(count => count.1).map(count => count.0).min() else return true
+  counts.all(count => count.1 or count.0 < lowest_completed)
 }
 
 fn Folder.count(edit self, header: Header) {

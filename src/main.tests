@@ -773,6 +773,32 @@ test "a test that leaves the plan is still watched when it comes back" with scen
   })
 }
 
+test "a folder in which a test's sampling isn't one history is refused" with scenarios {
+  with_laboratory(() => {
+    write_file("plan", laboratory.watching_plan)
+    expect check("water=0.21/0.30 100 100 100 100 100  water=0.3 water=0.3").exit_code == 0
+    var header = copy released()[1].header
+    fresh = Inspection { sample_size: 1, clean_lots: 0 }
+    match each(1..=6) {
+      1 => header.test_inspection["water"] = fresh       // It forgets the mismatch.
+      2 => header.next_test_inspection["water"] = fresh  // It eases before the lot's own would.
+      3 => header.next_test_inspection["water"].clean_lots = 2
+      4 => header.next_test_inspection["Zinc"].clean_lots = 1  // Water had both records.
+      5 => header.next_test_inspection["assay"] = fresh
+      else => {
+        header.test_inspection.clear()
+        header.next_test_inspection.clear()
+      }
+    }
+
+    write_file("out/lot-000002.jsonl", "{json.encode(header)}\n")
+    expect check("100", "--name b") == CommandResult {
+      exit_code: 1,
+      stderr: "spotcheck: the sampling in lot-000002.jsonl doesn't follow from the lots so far\n",
+    }
+  })
+}
+
 // The kinds of record, with what the plan in laboratory.tests should make of each.
 table Kind         | fast: Str | reference: Str | is_always_checked: Bool | is_mismatch: Bool {
   ordinary         | "100"     | "100.0"        | false                   | false

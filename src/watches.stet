@@ -12,6 +12,9 @@ pub data Findings { records: Tally = 0, checked: Tally = 0, disagreed: Tally = 0
 // that have no records in it.
 pub data Evidence { outcome: Outcome, was_held: Bool, tests: Map<Text, Findings> }
 
+// Resuming from this gives a test its first size.
+const unwatched = Inspection { sample_size: 1, clean_lots: 0 }
+
 pub fn Evidence.about(self, name: Str) -> Findings { @tests.get(name) else Findings {} }
 
 // Returns a lot's watches, in byte order of their names. The lot before it left `earlier`, perhaps
@@ -19,7 +22,7 @@ pub fn Evidence.about(self, name: Str) -> Findings { @tests.get(name) else Findi
 pub fn resume(policy: Policy, earlier: Watches) -> Watches {
   var watches = Watches()
   for name in (earlier.keys() + policy.test_sample_sizes.keys()).sorted() {
-    watch = earlier.get(name) else Inspection { sample_size: 1, clean_lots: 0 }
+    watch = earlier.get(name) else unwatched
     first = policy.test_sample_sizes.get(name)?.first() else watch.sample_size
     watches[name] = Inspection { ..watch, sample_size: max(watch.sample_size, first) }
   }
@@ -50,4 +53,33 @@ fn watch_after(policy: Policy, name: Str, now: Inspection, lot: Evidence) -> Ins
   if found.records < now.sample_size { return now }
   next = now.counted(levels, policy.clean_lots_to_ease)
   if levels.is_empty() and next.clean_lots == 0 { none } else { next }
+}
+
+// Whether a test could have come to a lot with `earlier`, had `now` in it and left it with `next`,
+// under some plan and with enough records.
+pub fn can_follow(
+  earlier: Inspection?,
+  now: Inspection,
+  outcome: Outcome,
+  next: Inspection?,
+) -> Bool {
+  if not now.resumes(earlier else unwatched) { return false }
+  if outcome is :mismatch {
+    return next is some(left) and left.clean_lots == 0 and left.sample_size >= now.sample_size
+  }
+
+  // A plan that starts a watch or raises it has no smaller size for it.
+  can_fall = now.sample_size == earlier?.sample_size
+  left = next else return can_fall
+  if left.sample_size < now.sample_size { return can_fall and left.clean_lots == 0 }
+  left.sample_size == now.sample_size
+    and (left == now or left.clean_lots == 0 or left.clean_lots - 1 == now.clean_lots)
+}
+
+// How many of a test's records a lot must have had, to take it from `now` to `next`.
+pub fn records_needed(now: Inspection, outcome: Outcome, next: Inspection?) -> Tally {
+  match outcome {
+    :mismatch => if next?.sample_size == now.sample_size { 0 } else { 1 }
+    :clean => if next == now { 0 } else { now.sample_size }
+  }
 }
