@@ -9,19 +9,25 @@ data Held { input: Text, size: Int }
 
 data Contents { input: Text, records: List<Record> }
 
+data Watch { size: Int, clean_lots: Int }
+
+// `test_lines` is what the latest run should have printed about watched tests.
 pub type Auditor {
   pub readonly lots: List<List<Text>> = [],
+  pub readonly test_lines: List<Text> = [],
   contents: List<Contents> = [],
   released_by_input: Map<Text, Int> = Map(),
   held: Held? = none,
   sample_size: Int = 0,
   clean_lots: Int = 0,
+  watches: Map<Text, Watch> = Map(),
 }
 
 pub fn Auditor.new() -> Auditor { Auditor {} }
 
 // Adds the lots that the run should release, and returns the code that it should exit with.
 pub fn Auditor.follow(edit self, run: Run) -> Int {
+  @test_lines.clear()
   if @held is some(held) and held.input != run.input { return 1 }
   loop {
     rest = run.records[(@released_by_input.get(run.input) else 0)..]
@@ -39,14 +45,19 @@ fn Auditor.release(edit self, run: Run, records: [Record]) -> Bool {
   lot = @lots.size + 1
   sample_size = max(@sample_size, plan.sample_sizes[0])
   ranks = List.filled_by(records.size, at => hash("{plan.seed}:{lot}:{at + 1}"))
-  var checks = List<List<Text>>(), has_mismatch = @held is not none
+  watches = @watches_under(plan)
+  was_held = @held is not none
+  var checks = List<List<Text>>(), has_mismatch = was_held
   for at, record in records {
     method = plan.methods[record.method]
-    checks.push(spot_checks(method, record, ranks.count(rank => rank < ranks[at]) < sample_size))
+    lower = List.filled_by(records.size, other => other).filter(other => ranks[other] < ranks[at])
+    lower_of_test = lower.count(other => records[other].method == record.method)
+    is_test_sampled = watches.get(method.name) is some(watch) and lower_of_test < watch.size
+    checks.push(spot_checks(method, record, lower.size < sample_size, is_test_sampled))
     if not checks[at].is_empty() and not agrees(method, record) { has_mismatch = true }
   }
 
-  asks_again = @held is not none or (has_mismatch and checks.any(reasons => reasons.is_empty()))
+  asks_again = was_held or (has_mismatch and checks.any(reasons => reasons.is_empty()))
   if asks_again and run.gives_up {
     @held = Held { input: run.input, size: records.size }
     return false
@@ -60,23 +71,31 @@ fn Auditor.release(edit self, run: Run, records: [Record]) -> Bool {
     @count_lot(plan, has_mismatch)
   }
 
-  var lines: List<Text> = [
-    object([
-      ("lot", "{lot}"),
-      ("input", quoted(run.input)),
-      ("records", "{records.size}"),
-      ("records_sha256", quoted(hash(generated_runs.input_text(records)))),
-      ("plan_sha256", quoted(hash(plan.text()))),
-      ("seed", "{plan.seed}"),
-      ("fast_command", quoted("fast")),
-      ("reference_command", quoted(run.reference_command())),
-      ("inspection", inspection),
-      ("outcome", quoted(if has_mismatch { "mismatch" } else { "clean" })),
-      ("next_inspection", @inspection()),
-    ]),
+  if has_mismatch {
+    for edit reasons in checks { reasons.push("whole_lot") }
+  }
+
+  @watches = watches
+  @follow_tests(plan, records, checks, has_mismatch, was_held)
+
+  var first_line: List<(Text, Text)> = [
+    ("lot", "{lot}"),
+    ("input", quoted(run.input)),
+    ("records", "{records.size}"),
+    ("records_sha256", quoted(hash(generated_runs.input_text(records)))),
+    ("plan_sha256", quoted(hash(plan.text()))),
+    ("seed", "{plan.seed}"),
+    ("fast_command", quoted("fast")),
+    ("reference_command", quoted(run.reference_command())),
+    ("inspection", inspection),
+    ("outcome", quoted(if has_mismatch { "mismatch" } else { "clean" })),
+    ("next_inspection", @inspection()),
   ]
+  if not watches.is_empty() { first_line.push(("test_inspection", by_test(watches))) }
+  if not @watches.is_empty() { first_line.push(("next_test_inspection", by_test(@watches))) }
+
+  var lines: List<Text> = [object(first_line)]
   for at, record in records {
-    if has_mismatch { checks[at].push("whole_lot") }
     lines.push(row(plan.methods[record.method], record, checks[at]))
   }
 
@@ -98,13 +117,90 @@ fn Auditor.count_lot(edit self, plan: Plan, has_mismatch: Bool) {
   }
 }
 
-fn Auditor.inspection(self) -> Text {
-  object([("sample_size", "{@sample_size}"), ("clean_lots", "{@clean_lots}")])
+fn Auditor.watches_under(self, plan: Plan) -> Map<Text, Watch> {
+  var watches = copy @watches
+  for method in plan.methods {
+    first = method.sample_sizes.first() else continue
+    edit watch = watches.get_or_insert(method.name, Watch { size: first, clean_lots: 0 })
+    if first > watch.size { watch.size = first }
+  }
+
+  watches
 }
 
-fn spot_checks(method: Method, record: Record, is_sampled: Bool) -> List<Text> {
+fn Auditor.follow_tests(
+  edit self,
+  plan: Plan,
+  records: [Record],
+  checks: [List<Text>],
+  has_mismatch: Bool,
+  was_held: Bool,
+) {
+  for method in plan.methods.sorted_by(method => method.name[..]) {
+    watch = @watches.get(method.name) else continue
+    own = List
+      .filled_by(records.size, at => at)
+      .filter(at => plan.methods[records[at].method] == method)
+    checked = own.filter(at => not checks[at].is_empty())
+    disagreed = checked.count(at => not agrees(method, records[at]))
+    if has_mismatch {
+      @tighten_test(method, moves_up: disagreed > 0 or (was_held and own.size > 0))
+    } else if own.size >= watch.size {
+      @count_for_test(method, plan.clean_lots_to_ease)
+    }
+
+    if own.is_empty() { continue }
+    found =
+      "{own.size.with_noun("record", "records")}, {checked.size} checked, {disagreed} disagreed"
+    next = @watches.get(method.name)?.size else 0
+    @test_lines.push("  test {quoted(method.name)}: {found}, next sample {next}")
+  }
+}
+
+fn Auditor.tighten_test(edit self, method: Method, moves_up: Bool) {
+  edit watch = @watches[method.name]
+  now = watch.size
+  watch.clean_lots = 0
+  if moves_up {
+    watch.size = method.sample_sizes.first_where(size => size > now) else now
+  }
+}
+
+fn Auditor.count_for_test(edit self, method: Method, clean_lots_to_ease: Int) {
+  now = @watches[method.name]
+  if now.clean_lots + 1 < clean_lots_to_ease {
+    @watches[method.name].clean_lots += 1
+  } else if method.sample_sizes.is_empty() {
+    @watches.swap_remove(method.name)
+  } else {
+    smaller = method.sample_sizes.last_where(size => size < now.size) else now.size
+    @watches[method.name] = Watch { size: smaller, clean_lots: 0 }
+  }
+}
+
+fn Auditor.inspection(self) -> Text { sampling(@sample_size, @clean_lots) }
+
+fn by_test(watches: Map<Text, Watch>) -> Text {
+  object(
+    watches.keys()
+      .sorted()
+      .map(name => (name, sampling(watches[name].size, watches[name].clean_lots)))
+  )
+}
+
+fn sampling(sample_size: Int, clean_lots: Int) -> Text {
+  object([("sample_size", "{sample_size}"), ("clean_lots", "{clean_lots}")])
+}
+
+fn spot_checks(
+  method: Method,
+  record: Record,
+  is_sampled: Bool,
+  is_test_sampled: Bool,
+) -> List<Text> {
   var checks = List<Text>()
   if is_sampled { checks.push("sampled") }
+  if is_test_sampled { checks.push("test_sampled") }
   if record.fast is none { checks.push("not_a_number") }
   if record.fast is some(fast) {
     if is_near(method, fast) { checks.push("near_limit") }

@@ -2,7 +2,15 @@
 import random { Rng }
 
 // The numbers are small and whole, so that results often fall exactly on a limit or a margin.
-pub data Method { name: Text, low: Int?, high: Int?, margin: Int, tolerance: Int }
+// `sample_sizes` is empty if the test has none of its own.
+pub data Method {
+  name: Text,
+  low: Int?,
+  high: Int?,
+  margin: Int,
+  tolerance: Int,
+  sample_sizes: List<Int>,
+}
 
 pub data Plan {
   seed: Int,
@@ -51,16 +59,19 @@ fn make_plan(edit rng: Rng) -> Plan {
     sample_sizes.push(size)
   }
 
+  lot_size = size + rng.below(3)
   Plan {
     seed: rng.below(200) - 100,
-    lot_size: size + rng.below(3),
+    lot_size,
     sample_sizes,
     clean_lots_to_ease: 1 + rng.below(3),
-    methods: method_names.map(name => make_method(edit rng, name)),
+    methods: method_names.map(name => make_method(edit rng, name, lot_size)),
   }
 }
 
-fn make_method(edit rng: Rng, name: Str) -> Method {
+fn make_method(edit rng: Rng, name: Str, lot_size: Int) -> Method {
+  first = if rng.below(4) == 0 { 2 } else { 1 }
+  sizes = [first, first + 1, first + 3].filter(size => size <= lot_size)
   low = rng.below(16) - 10
   high = low + rng.below(30)
   Method {
@@ -69,6 +80,7 @@ fn make_method(edit rng: Rng, name: Str) -> Method {
     high: if rng.below(4) == 0 { none } else { high },
     margin: rng.below(3),
     tolerance: rng.below(4),
+    sample_sizes: if sizes.size >= 2 and rng.below(2) == 0 { sizes } else { [] },
   }
 }
 
@@ -106,6 +118,7 @@ fn Method.text(self) -> Text {
   if @low is some(low) { fields.add(", \"low\": {low}") }
   if @high is some(high) { fields.add(", \"high\": {high}") }
   if @tolerance > 0 { fields.add(", \"tolerance\": {@tolerance}") }
+  if not @sample_sizes.is_empty() { fields.add(", \"sample_sizes\": {@sample_sizes}") }
   "\"{@name}\": \{{fields}\}"
 }
 

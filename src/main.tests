@@ -860,6 +860,8 @@ test "every line of the folder is what an auditor works out, over many plans and
       ended = run_command("--plan plan --out out {commands} inbox/{each_run.input}")
       exit_code = expected.follow(each_run)
       expect ended.exit_code == exit_code
+      expect ended.stdout.lines().filter(line => line.starts_with("  test ")).join("\n")
+        == expected.test_lines.join("\n")
       expect released().size == expected.lots.size
       for at, lines in expected.lots {
         expect read_file("out/lot-{(at + 1).zero_pad(6)}.jsonl") == "{lines.join("\n")}\n"
