@@ -8,7 +8,7 @@ import ./inspection { Count, Inspection, Outcome, Policy }
 import ./lots { Release, Row }
 import ./problem { Problem }
 import ./sample
-import ./watches { Watches }
+import ./watches { Evidence, Watches }
 
 // The first line of a lot's file. The results follow it, one to a line.
 pub data Header {
@@ -60,6 +60,12 @@ pub type Folder {
   claim @next_lot == @headers.size + 1
   claim is_unbroken(@headers) and @inspection.resumes(left_by(@headers))
   claim @inspection.clean_lots <= counted_lots(@headers)
+  claim if @headers.last() is some(last) {
+    identical(@watched, last.next_test_inspection)
+  } else {
+    @watched.is_empty()
+  }
+  claim every name, watch in @watched { watch.clean_lots <= counted_lots_for(name, @headers) }
   claim every header in @headers {
     if header.input != @input_name {
       @other_lots.get(header.records_sha256) is some(first) and first <= header.lot
@@ -136,6 +142,10 @@ fn Header.tests_follow(self, earlier: Watches) -> Bool {
 // A plan has one `clean_lots_to_ease`, so whatever a clean lot eased had a higher count than
 // whatever it only counted for.
 fn Header.eases_alike(self) -> Bool {
+  claim every needed: Int {
+    if @eases_at(needed) { result }
+  }
+
   // Each is the count before the lot, and whether the lot completed it.
   var counts = @test_inspection.filter_map((name, now) => {
     next = @next_test_inspection.get(name)
@@ -146,12 +156,19 @@ fn Header.eases_alike(self) -> Bool {
     counts.push((@inspection.clean_lots, @next_inspection.clean_lots == 0))
   }
 
+  prove every needed: Int {
+    if @eases_at(needed) {
+      every count in counts { count.1 == (count.0 + 1 >= needed) }
+    }
+  }
+
   lowest_completed = counts.filter(count => count.1).map(count => count.0).min() else return true
   counts.all(count => count.1 or count.0 < lowest_completed)
 }
 
 fn Folder.count(edit self, header: Header) {
   proved require header.lot == @next_lot and header.follows(@inspection)
+  proved require header.tests_follow(@watched)
 
   if header.input != @input_name and not @other_lots.has(header.records_sha256) {
     @other_lots[header.records_sha256] = header.lot
@@ -253,6 +270,7 @@ pub fn Folder.check_whole(self, header: Header) {
 pub fn Folder.publish(edit self, header: Header, release: Release) {
   proved require header.lot == @next_lot and header.inspection == @inspection
   proved require header.follows(@inspection) and header.is_true_of(release)
+  proved require header.tests_follow(@watched) and header.has_test_samples_in(release)
   claim if succeeds {
     @next_lot == old @next_lot + 1 and @inspection == header.next_inspection
   }
@@ -330,6 +348,27 @@ spec fn Header.is_true_of(self, release: Release) -> Bool {
     }
 }
 
+// Whatever this clean lot counted for went back to 0 exactly if it reached the count that's needed.
+spec fn Header.eases_at(self, needed: Int) -> Bool {
+  (if @next_inspection != @inspection or @records >= @inspection.sample_size {
+    (@next_inspection.clean_lots == 0) == (@inspection.clean_lots + 1 >= needed)
+  })
+    and every name, now in @test_inspection {
+      next = @next_test_inspection.get(name)
+      next == now or ((next?.clean_lots else 0) == 0) == (now.clean_lots + 1 >= needed)
+    }
+}
+
+// The reference checked the sample that the first line declares for each watched test.
+spec fn Header.has_test_samples_in(self, release: Release) -> Bool {
+  rows = release.rows
+  sampled = rows.map(row => row.checks.has(:test_sampled))
+  sample.is_drawn_by_test(sampled, @seed, @lot, rows.map(row => row.test), @test_inspection)
+    and every row in rows {
+      if row.checks.has(:test_sampled) { row.source is :reference }
+    }
+}
+
 pub spec fn Header.is_repeated_by(self, input_name: Str, records_sha256: Str) -> Bool {
   @input != input_name and @records_sha256 == records_sha256
 }
@@ -352,4 +391,63 @@ pub spec fn counted_lots(headers: [Header]) -> Int {
   if last.outcome is :mismatch or next.sample_size != now.sample_size { return 0 }
   earlier = counted_lots(headers[..headers.size - 1])
   if next.clean_lots > now.clean_lots { earlier + 1 } else { earlier }
+}
+
+// How many lots were counted for this test, since the last one that had a mismatch, eased it or
+// didn't watch it.
+pub spec fn counted_lots_for(name: Str, headers: [Header]) -> Int {
+  claim result >= 0
+
+  last = headers.last() else return 0
+  now = last.test_inspection.get(name) else return 0
+  next = last.next_test_inspection.get(name) else return 0
+  if last.outcome is :mismatch or next.sample_size != now.sample_size { return 0 }
+  earlier = counted_lots_for(name, headers[..headers.size - 1])
+  if next.clean_lots > now.clean_lots { earlier + 1 } else { earlier }
+}
+
+// What the program works out for the watched tests always passes a later run's check.
+pub proof fn saved_tests_follow(
+  header: Header,
+  policy: Policy,
+  earlier: Watches,
+  release: Release,
+  lot: Evidence,
+) {
+  require header.records == release.rows.size and header.outcome == lot.outcome
+  require every name: Text { lots.is_found_in(lot.about(name), name, release.rows) }
+  require header.next_inspection == policy.after(header.inspection, header.records, header.outcome)
+  require identical(header.test_inspection, watches.resume(policy, earlier))
+  require identical(header.next_test_inspection, watches.after(policy, header.test_inspection, lot))
+  claim header.tests_follow(earlier)
+
+  now = header.test_inspection
+  next = header.next_test_inspection
+  rows = release.rows
+  prove every name, watch in now {
+    watches.can_follow(earlier.get(name), watch, header.outcome, next.get(name))
+  }
+
+  prove every name: Text { lot.about(name).disagreed <= lot.about(name).records }
+  prove every name, watch in now {
+    watches.records_needed(watch, header.outcome, next.get(name))
+      <= rows.count(row => row.test == name)
+  }
+
+  tests_share_rows(now.keys(), rows)
+  prove now.keys()
+      .sum(name => i128(watches.records_needed(now[name], header.outcome, next.get(name))))
+    <= now.keys().sum(name => rows.count(row => row.test == name))
+  prove header.outcome is :mismatch or header.eases_at(policy.clean_lots_to_ease)
+}
+
+proof fn tests_share_rows(names: [Text], rows: [Row]) {
+  require every j in 0..names.size {
+    every i in 0..j { names[i] != names[j] }
+  }
+
+  claim names.sum(name => rows.count(row => row.test == name))
+    == rows.count(row => names.has(row.test))
+
+  if names.size > 0 { tests_share_rows(names[..names.size - 1], rows) }
 }

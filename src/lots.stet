@@ -180,8 +180,15 @@ fn Entry.row(self, lot_has_mismatch: Bool) -> Row {
 }
 
 pub fn Release.evidence(self, was_held: Bool) -> Evidence {
+  claim result.outcome == @outcome and result.was_held == was_held
+  claim every name: Text { is_found_in(result.about(name), name, @rows) }
+
   var tests = Map<Text, Findings>()
-  for row in @rows {
+  for at, row in @rows {
+    invariant every name: Text {
+      is_found_in(tests.get(name) else Findings {}, name, @rows[..at])
+    }
+
     edit found = tests.get_or_insert(row.test, Findings {})
     found.records += 1
     if row.source is :reference { found.checked += 1 }
@@ -240,4 +247,10 @@ spec fn Row.reports(self, entry: Entry, lot_has_mismatch: Bool) -> Bool {
       == (entry.fast.number is some(number) and not limits.passes(number))
     and @checks.has(:not_a_number) == (entry.fast.number is none)
     and @checks.has(:whole_lot) == lot_has_mismatch
+}
+
+pub spec fn is_found_in(found: Findings, name: Str, rows: [Row]) -> Bool {
+  found.records == rows.count(row => row.test == name)
+    and found.checked == rows.count(row => row.test == name and row.source is :reference)
+    and found.disagreed == rows.count(row => row.test == name and row.agreed == false)
 }

@@ -103,6 +103,49 @@ fn release_next(job: Job, edit source: Input, edit out: Folder) -> Bool {
     }
   }
 
+  // A lot watches each test that the plan declares or the lot before it left, at no smaller size.
+  claim before Folder.publish(into, header, _) {
+    (every name, sizes in job.plan.policy.test_sample_sizes {
+      header.test_inspection.get(name) is some(watch) and watch.sample_size >= sizes[0]
+    })
+      and (if into.headers.last() is some(previous) {
+        every name, left in previous.next_test_inspection {
+          header.test_inspection.get(name) is some(watch) and watch.resumes(left)
+        }
+      })
+  }
+
+  // Only the plan changes them before a lot, and only its results and any hold change them after.
+  claim before Folder.publish(into, header, release) {
+    last Folder.hold returned saved
+      and header.test_inspection == watches.resume(job.plan.policy, into.watched)
+      and header.next_test_inspection == watches.after(
+        job.plan.policy,
+        header.test_inspection,
+        release.evidence(saved is not none),
+      )
+  }
+
+  // A test's sampling eases or ends only after the declared number of lots were counted for it,
+  // with no mismatch among or between them, whichever runs and plans released them.
+  claim before Folder.publish(into, header, _) {
+    every name, now in header.test_inspection {
+      if (header.next_test_inspection.get(name)?.sample_size else 0) < now.sample_size {
+        header.outcome is :clean
+          and folder.counted_lots_for(name, into.headers) + 1 >= job.plan.policy.clean_lots_to_ease
+      }
+    }
+  }
+
+  // A clean lot changes nothing for a test unless it has enough records to fill that test's sample.
+  claim before Folder.publish(_, header, release) {
+    every name, now in header.test_inspection {
+      if header.outcome is :clean and header.next_test_inspection.get(name) != now {
+        release.rows.count(row => row.test == name) >= now.sample_size
+      }
+    }
+  }
+
   // What's published is the lines that were just read, with each command's answers for those lines.
   claim before Folder.publish(_, header, release) {
     last Input.next_lines returned lines and any complete_checks(_, checked, _) returned cleared {
@@ -165,7 +208,18 @@ fn release_next(job: Job, edit source: Input, edit out: Folder) -> Bool {
     }
   }
 
+  spec drawn = lot.entries
   release = complete_checks(job, edit lot, out)
+  prove release.rows.map(row => row.checks.has(:sampled)) == drawn.map(entry => entry.is_sampled)
+  prove release.rows.count(row => row.checks.has(:sampled))
+    == drawn.count(entry => entry.is_sampled)
+  prove release.rows.map(row => row.checks.has(:test_sampled))
+    == drawn.map(entry => entry.is_test_sampled)
+  prove release.rows.map(row => row.test) == drawn.map(entry => entry.record.test)
+  prove every row in release.rows {
+    if row.checks.has(:test_sampled) { row.source is :reference }
+  }
+
   evidence = release.evidence(was_held: hold is not none)
   header = Header {
     lot: out.next_lot,
@@ -183,6 +237,7 @@ fn release_next(job: Job, edit source: Input, edit out: Folder) -> Bool {
     next_test_inspection: watches.after(job.plan.policy, watched, evidence),
   }
 
+  proof folder.saved_tests_follow(header, job.plan.policy, out.watched, release, evidence)
   out.publish(header, release)
   print("{summary(header, release)}\n{test_lines(header, evidence)}{mismatch_lines(lot)}")
   true
@@ -210,6 +265,10 @@ fn refuse_repeat(records_sha256: Str, out: Folder) {
 
 fn calculate(job: Job, lines: [Line], out: Folder, watched: Watches, had_mismatch: Bool) -> Lot {
   claim if succeeds { is_calculated_from(job, result, lines) }
+  claim if succeeds { has_test_samples(job, result, out.next_lot, watched) }
+  claim if succeeds {
+    result.entries.count(entry => entry.is_sampled) == min(out.inspection.sample_size, lines.size)
+  }
 
   parsed = lines.map(line => records.parse(line.number, line.bytes, job.plan.tests))
   sampled = sample.draw(
@@ -363,6 +422,12 @@ spec fn is_calculated_from(job: Job, lot: Lot, lines: [Line]) -> Bool {
     entry.record.is_read_from(lines[at].number, lines[at].bytes, job.plan.tests)
       and job.fast.has_answered(entry.record, entry.fast)
   }
+}
+
+spec fn has_test_samples(job: Job, lot: Lot, number: Int, watched: Watches) -> Bool {
+  sampled = lot.entries.map(entry => entry.is_test_sampled)
+  tests = lot.entries.map(entry => entry.record.test)
+  sample.is_drawn_by_test(sampled, job.plan.seed, number, tests, watched)
 }
 
 spec fn has_own_references(job: Job, lot: Lot) -> Bool {

@@ -20,18 +20,39 @@ pub fn Evidence.about(self, name: Str) -> Findings { @tests.get(name) else Findi
 // Returns a lot's watches, in byte order of their names. The lot before it left `earlier`, perhaps
 // under another plan.
 pub fn resume(policy: Policy, earlier: Watches) -> Watches {
-  var watches = Watches()
-  for name in (earlier.keys() + policy.test_sample_sizes.keys()).sorted() {
-    watch = earlier.get(name) else unwatched
-    first = policy.test_sample_sizes.get(name)?.first() else watch.sample_size
-    watches[name] = Inspection { ..watch, sample_size: max(watch.sample_size, first) }
+  claim every name: Text {
+    result.has(name) == (earlier.has(name) or policy.test_sample_sizes.has(name))
   }
 
-  watches
+  claim every name, left in earlier { result.get(name) is some(watch) and watch.resumes(left) }
+
+  // A plan keeps a test's count, and raises its size to the first that it declares, and no further.
+  claim every name, watch in result {
+    watch.clean_lots == (earlier.get(name)?.clean_lots else 0)
+      and watch.sample_size == max(
+        earlier.get(name)?.sample_size else 1,
+        policy.test_sample_sizes.get(name)?.first() else 1,
+      )
+  }
+
+  names = (earlier.keys() + policy.test_sample_sizes.keys()).sorted()
+  prove every name: Text {
+    names.has(name) == (earlier.has(name) or policy.test_sample_sizes.has(name))
+  }
+
+  Map.of(names, name => (name, resumed(policy, name, earlier.get(name) else unwatched)))
+}
+
+fn resumed(policy: Policy, name: Str, earlier: Inspection) -> Inspection {
+  levels = policy.test_sample_sizes.get(name) else return earlier
+  Inspection { ..earlier, sample_size: max(earlier.sample_size, levels[0]) }
 }
 
 // Returns what a lot with these watches leaves to the next, in the same order.
 pub fn after(policy: Policy, now: Watches, lot: Evidence) -> Watches {
+  claim every name, watch in now { result.get(name) == watch_after(policy, name, watch, lot) }
+  claim every name, _ in result { now.has(name) }
+
   var next = Watches()
   for name, watch in now {
     if watch_after(policy, name, watch, lot) is some(left) { next[name] = left }
@@ -42,6 +63,39 @@ pub fn after(policy: Policy, now: Watches, lot: Evidence) -> Watches {
 
 // Returns none if the watch ends.
 fn watch_after(policy: Policy, name: Str, now: Inspection, lot: Evidence) -> Inspection? {
+  spec sizes = policy.test_sample_sizes.get(name) else []
+  spec records = lot.about(name).records
+  spec moves_up = lot.about(name).disagreed > 0 or (lot.was_held and records > 0)
+  spec counts = lot.outcome is :clean and records >= now.sample_size
+  spec eases = counts and now.clean_lots + 1 >= policy.clean_lots_to_ease
+
+  claim (result is none) == (eases and not policy.test_sample_sizes.has(name))
+  claim if lot.outcome is :clean and not counts { result == now }
+  claim if result is some(next) {
+    next.sample_size == now.sample_size or sizes.has(next.sample_size)
+  }
+
+  claim if lot.outcome is :mismatch and result is some(next) {
+    next.clean_lots == 0
+      and (if moves_up {
+        next.sample_size >= now.sample_size and every size in sizes {
+          if size > now.sample_size { now.sample_size < next.sample_size <= size }
+        }
+      } else {
+        next.sample_size == now.sample_size
+      })
+  }
+
+  claim if counts and not eases and result is some(next) {
+    next.sample_size == now.sample_size and next.clean_lots == now.clean_lots + 1
+  }
+
+  claim if eases and result is some(next) {
+    next.clean_lots == 0 and next.sample_size <= now.sample_size and every size in sizes {
+      if size < now.sample_size { size <= next.sample_size < now.sample_size }
+    }
+  }
+
   found = lot.about(name)
   levels: List<Count> = policy.test_sample_sizes.get(name) else []
   if lot.outcome is :mismatch {
