@@ -156,12 +156,6 @@ fn Header.eases_alike(self) -> Bool {
     counts.push((@inspection.clean_lots, @next_inspection.clean_lots == 0))
   }
 
-  prove every needed: Int {
-    if @eases_at(needed) {
-      every count in counts { count.1 == (count.0 + 1 >= needed) }
-    }
-  }
-
   lowest_completed = counts.filter(count => count.1).map(count => count.0).min() else return true
   counts.all(count => count.1 or count.0 < lowest_completed)
 }
@@ -424,11 +418,7 @@ pub proof fn saved_tests_follow(
   now = header.test_inspection
   next = header.next_test_inspection
   rows = release.rows
-  prove every name, watch in now {
-    watches.can_follow(earlier.get(name), watch, header.outcome, next.get(name))
-  }
 
-  prove every name: Text { lot.about(name).disagreed <= lot.about(name).records }
   prove every name, watch in now {
     watches.records_needed(watch, header.outcome, next.get(name))
       <= rows.count(row => row.test == name)

@@ -39,18 +39,12 @@ pub fn draw_by_test(seed: Int, lot: Int, tests: [Str], watched: Watches) -> List
   positions = List.filled_by(tests.size, at => at).filter(at => watched.has(tests[at]))
   ranked = positions.map(at => (rank(seed, lot, at), at)).sorted_by(each => each.0[..])
   order = ranked.map(each => each.1)
+
+  // `order` has each watched record once, from the lowest rank up.
   spec all = range_list(0, tests.size)
   prove is_permutation(order, positions)
   prove every i, at in order {
     0 <= at < tests.size and watched.has(tests[at]) and ranked[i].0 == rank(seed, lot, at)
-  }
-
-  prove every at, name in tests {
-    if watched.has(name) { order.has(at) }
-  }
-
-  prove every j in 0..order.size {
-    every i in 0..j { order[i] != order[j] }
   }
 
   prove every j in 0..order.size {
@@ -65,11 +59,7 @@ pub fn draw_by_test(seed: Int, lot: Int, tests: [Str], watched: Watches) -> List
 
   var sampled = List.filled(tests.size, false), taken = Map<Text, Int>()
   for done, at in order {
-    invariant sampled.size == tests.size
     invariant every later in done..order.size { not sampled[order[later]] }
-    invariant every each, name in tests {
-      if sampled[each] { watched.has(name) }
-    }
 
     invariant every name, watch in watched {
       (taken.get(name) else 0)
@@ -81,6 +71,7 @@ pub fn draw_by_test(seed: Int, lot: Int, tests: [Str], watched: Watches) -> List
         == all.count(each => tests.get(each) == name and sampled.get(each) == true)
     }
 
+    // A record is passed over only once its test's sample is full.
     invariant every i in 0..done {
       sampled[order[i]] or taken.get(tests[order[i]]) == watched[tests[order[i]]].sample_size
     }

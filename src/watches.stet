@@ -36,9 +36,6 @@ pub fn resume(policy: Policy, earlier: Watches) -> Watches {
   }
 
   names = (earlier.keys() + policy.test_sample_sizes.keys()).sorted()
-  prove every name: Text {
-    names.has(name) == (earlier.has(name) or policy.test_sample_sizes.has(name))
-  }
 
   Map.of(names, name => (name, resumed(policy, name, earlier.get(name) else unwatched)))
 }
