@@ -25,6 +25,7 @@
 - After a mismatch, the reference command gets only the records that it hasn't yet answered for.
 - A mismatch is saved as mismatch-N.json as soon as that copy of the reference command ends, without any results, and that file stays. If the run then stops, lot N needs the reference for all its records, even if their data or the commands are corrected. They have to keep their ids, their tests and their order, though a note with no `ids_sha256` fixes only their number. So another file with the same name, ids and tests passes for a correction. No other input is accepted until the lot is released.
 - A lot whose check was cut off is checked afresh. After SIGKILL, a power loss or a failed save, a disagreement that wasn't yet saved counts only if it's found again.
+- In a lot's printed line and a watched test's, only the number of records has commas, as in `6,000 records, 6000 checked`. A first line lists its watched tests in byte order of their names.
 - A lot's file doesn't keep a fast result that disagreed. That result is only printed, so a kill just after the release loses it.
 - An input that the folder already knows has to begin with the records that were released from it. Records that were added at its end make new lots. Standard input is named `-`.
 - If a released lot's records have changed in the input, and its file has lost or gained lines too, the run reports the changed input.

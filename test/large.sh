@@ -17,3 +17,21 @@ END
   [ "$(grep -c 'fast "94.99", reference "95.00"' printed)" = 150 ]
   awk -F'"' 'FNR > 1 { print $6 "\t" $14 }' "$lot_size"/lot-* | cmp - expected
 done
+
+# A rare test is always 30% low, and far from its limit. Watching it catches that in every lot.
+awk 'BEGIN { for (n = 1; n <= 300000; n++) printf "s%d\t%s\n", n, n % 50 ? "assay\t100\t100" : "water\t0.42\t0.60" }' > in
+cut -f1,4 in > expected
+
+for lot_size in 1000 300000; do
+  cat > plan <<END
+{"seed": 1, "lot_size": $lot_size, "sample_sizes": [5, 20], "clean_lots_to_ease": 1,
+ "tests": {"assay": {"low": 95, "high": 105, "margin": 0.1, "sample_sizes": [1, 2]},
+           "water": {"high": 0.5, "margin": 0.05, "sample_sizes": [1, 2]}}}
+END
+  "$PROGRAM" --plan plan --fast 'cut -f1,3' --reference 'cut -f1,4' --out "watched-$lot_size" < in > printed
+  water=$((lot_size / 50))
+  records=$(echo "$water" | sed 's/000$/,000/')
+  line="  test \"water\": $records records, $water checked, $water disagreed, next sample 2"
+  [ "$(grep -cxF "$line" printed)" = $((300000 / lot_size)) ]
+  awk -F'"' 'FNR > 1 { print $6 "\t" $14 }' "watched-$lot_size"/lot-* | cmp - expected
+done
