@@ -1,8 +1,7 @@
 # Notes
 
 ## Open questions
-- **Should a watch start before a lot is released under it?** For now a test's sampling is saved only in released lots. So if a plan first watches a test, or raises its size, and is changed back before any lot leaves, nothing of that remains, even if a lot was held meanwhile. The lot's own sample size is treated the same way. The alternative is to save it in mismatch-N.json too.
-- **Should a watch that no lot can count for ever end?** If the plan drops the whole test, or `lot_size` falls below the test's size, no lot has enough of its records. For now it stays watched at that size until a later plan lets lots count again.
+- **Should a disagreement in a failed try count, if the try that succeeds agrees?** For now it does, by rules 3 and 4, as it does when the run stops and is started again. The released answers are those of the try that succeeds, but the lot is a mismatch. So a reference command that prints `ID<tab>ERROR` when its connection drops raises sampling, even with `--retries`.
 
 ## Rules that must always hold
 1. No record leaves before its lot's required checks are complete.
@@ -14,13 +13,19 @@
 7. No new lot repeats a lot of another input, unless it was already held.
 8. No lot leaves before the reference has checked every watched test's own sample.
 9. A test's sampling eases or ends only after the declared number of lots that count for it, with no mismatch among or between them, whichever runs and plans released them. A clean lot counts for a test only if it has at least as many records of that test as the test's size, however full the lot is.
+10. With `--retries N`, no command is started more than N + 1 times for one group of records, nor again once it has succeeded for them. N is 0 without that option.
+11. Only a failed command is tried again, and no try starts after a signal has told the program to stop.
 
 ## Other rules
 - A mismatch is a difference above the test's declared tolerance, or any difference that puts the two results on different sides of a limit. A failure on which the commands agree isn't one.
 - It's a mismatch even if the reference command then fails, so long as that answer is a finished line with the right place and id. So one that prints `ID<tab>ERROR` and then fails raises sampling. A failed command's answers are never released.
+- A mismatch in a failed try stands, whatever a later try answers. A row's `agreed`, a test's count of those that disagreed and the printed pairs of results are about the try that succeeded. So a lot can be a mismatch with none of those, and its mismatch-N.json then has the line. What the fast command printed in a failed try is ignored.
+- A group of records is a lot for the fast command, and one copy's share of one round of checks for the reference. A later run has its own N. Once one copy's last try has failed, the others are stopped and aren't tried again.
 - Tightened sampling outlasts a run, for as long as the same release folder is used.
 - The lot's sample is drawn from the whole lot, and a watched test's from that test's records by the same ranks. So they may overlap each other, and the results that are checked for another reason.
-- Any mismatch returns every watched test's count to 0. A test moves up one size if any of its records disagreed, or if an earlier run held the lot and the test has a record in it. A test whose `sample_sizes` were dropped has no larger size, so it stays where it is.
+- Any mismatch returns every watched test's count to 0. A test moves up one size if any of its records disagreed, even in a failed try, or if an earlier run held the lot and the test has a record in it. A test whose `sample_sizes` were dropped has no larger size, so it stays where it is.
+- A watch is saved only with a released lot. If a plan starts or raises one and is changed back before any lot leaves, nothing of that remains, even if a lot was held meanwhile.
+- A watch that no lot can count for stays as it is, as when the plan drops the whole test or `lot_size` falls below its size.
 - A test that's given `sample_sizes` again carries on from its size and count if it's still watched, and starts afresh if its watch had ended. A test's `sample_sizes` can't be null.
 - After a mismatch, the reference command gets only the records that it hasn't yet answered for.
 - A mismatch is saved as mismatch-N.json as soon as that copy of the reference command ends, without any results, and that file stays. If the run then stops, lot N needs the reference for all its records, even if their data or the commands are corrected. They have to keep their ids, their tests and their order, though a note with no `ids_sha256` fixes only their number. So another file with the same name, ids and tests passes for a correction. No other input is accepted until the lot is released.
