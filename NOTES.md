@@ -14,7 +14,7 @@
 8. No lot leaves before the reference has checked every watched test's own sample.
 9. A test's sampling eases or ends only after the declared number of lots that count for it, with no mismatch among or between them, whichever runs and plans released them. A clean lot counts for a test only if it has at least as many records of that test as the test's size, however full the lot is.
 10. With `--retries N`, no command is started more than N + 1 times for one group of records, nor again once it has succeeded for them. N is 0 without that option.
-11. Only a failed command is tried again, and no try starts after a signal has told the program to stop.
+11. Only a failed command is tried again, and no retry starts after a signal has told the program to stop.
 
 ## Other rules
 - A mismatch is a difference above the test's declared tolerance, or any difference that puts the two results on different sides of a limit. A failure on which the commands agree isn't one.

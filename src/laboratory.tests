@@ -20,11 +20,15 @@ pub const watching_plan = `{"seed": 1, "lot_size": 6, "sample_sizes": [1, 2], "c
 
 pub const options = "--plan plan --out out --fast fast --reference reference"
 
-// The two commands. They exit with 9 at a result of "crash", and take an hour over one of "slow".
+// These commands keep a list of their starts, and can give a different result on each try.
+pub const flaky_options = "--plan plan --out out --fast fast-flaky --reference reference-flaky"
+
+// The two commands. They exit with 9 at a result of "crash", take an hour over one of "slow", and
+// print nothing for one of "skip".
 pub fn shell() -> u8 {
   command = "{Env.args().last() else panic("sh is given a command")}"
   if command == "reference-that-gives-up" and is_a_lot_held() { return 9 }
-  calculate(if command.starts_with("reference") { 3 } else { 2 }) catch _ { 1 }
+  calculate(command) catch _ { 1 }
 }
 
 fn is_a_lot_held() -> Bool {
@@ -33,18 +37,36 @@ fn is_a_lot_held() -> Bool {
   names.has("mismatch-{next_lot.zero_pad(6)}.json")
 }
 
-fn calculate(column: Int) -> u8 {
+fn calculate(command: Str) -> u8 {
+  column = if command.starts_with("reference") { 3 } else { 2 }
+
   // This keeps a byte-order mark at the start, as `cut` and `awk` do and `lines` doesn't.
-  for line in io.read_stdin().utf8_lossy().trim_suffix("\n").split('\n') {
+  input = io.read_stdin().utf8_lossy()
+  lines = input.trim_suffix("\n").split('\n').list()
+  this_try = if command.strip_suffix("-flaky") is some(role) { note_start(role, lines) } else { 1 }
+  for line in lines {
     fields = line.split('\t').list()
-    if fields[column] == "crash" { return 9 }
-    if fields[column] == "obstruct" { obstruct_first_hold() }
-    if tasks.sleep(if fields[column] == "slow" { 1h } else { 10ms }) is not :woke { return 1 }
-    io.write_stdout("{fields[0]}\t{fields[column]}\n")
+    by_try = fields[column].split(',').list()
+    answer = by_try[min(this_try, by_try.size) - 1]
+    if answer == "crash" { return 9 }
+    if answer == "skip" { continue }
+    if answer == "obstruct" { obstruct_first_hold() }
+    if tasks.sleep(if answer == "slow" { 1h } else { 10ms }) is not :woke { return 1 }
+    io.write_stdout("{fields[0]}\t{answer}\n")
   }
 
   0
 }
+
+// Returns how many times this command has now been started for these ids.
+fn note_start(role: Str, lines: [Str]) -> Int {
+  start = "{role} {lines.map(line => line.cut('\t').0).join(" ")}"
+  io.append_lines("starts", "{start}\n")
+  io.read_text("starts").lines().count(line => line == start)
+}
+
+// Each start of a flaky command so far, as in "fast s1 s2".
+pub fn starts() -> List<Text> { (read_file("starts") else "").lines().map(line => "{line}") }
 
 // Makes a save of the first lot's mismatch wait until this command is stopped.
 fn obstruct_first_hold() {
@@ -56,7 +78,9 @@ fn obstruct_first_hold() {
 }
 
 // Each word is a record: "100" if both commands give that, or "100/101" for fast and reference.
-// It's an assay unless it names its test, as "water=0.3" does. Ids begin with `prefix`.
+// It's an assay unless it names its test, as "water=0.3" does. Ids begin with `prefix`. A result
+// such as "crash,100" has what a flaky command gives on each try, and its last stands for all the
+// rest.
 pub fn records(words: Str, prefix: Str = "s") -> Text {
   var text = ""
   for at, word in words.words().list() {
@@ -76,6 +100,11 @@ pub fn records(words: Str, prefix: Str = "s") -> Text {
 pub fn check(words: Str, more_options: Str = "") -> CommandResult {
   write_file("in", records(words))
   run_command("{options} {more_options} in")
+}
+
+pub fn check_flaky(words: Str, more_options: Str) -> CommandResult {
+  write_file("in", records(words))
+  run_command("{flaky_options} {more_options} in")
 }
 
 pub data Released { header: Header, rows: List<Row> }

@@ -10,7 +10,7 @@ import ./folder { Folder }
 import ./input { Input }
 import ./inspection { Count }
 import ./plan { Plan }
-import ./run { Job }
+import ./run { Job, Retries }
 
 // Results reach the disk only by `publish`, which needs a lot whose checks are complete.
 // `exec.run` is listed because it can redirect a command's streams, though it doesn't here.
@@ -30,6 +30,7 @@ data Options {
   name: Text?,             // what the folder knows this input by, if not its file's name
   jobs: Count = 1,         // how many copies of the reference command may run at once
   timeout: Timeout?,       // the time limit for each run of a command, such as 90s
+  retries: Retries = 0,    // how many more times to try a command that fails
 }
 
 Options is cli.Cli {
@@ -41,6 +42,7 @@ Options is cli.Cli {
   name as "--name NAME"
   jobs as "-j --jobs N"
   timeout as "--timeout DURATION"
+  retries as "--retries N"
 }
 
 type Timeout = Duration where it > 0s
@@ -58,6 +60,7 @@ fn release_records(options: Options, declared: Plan) {
     fast: Calculator { role: "fast", command: options.fast.text(), timeout },
     reference: Calculator { role: "reference", command: options.reference.text(), timeout },
     max_running: options.jobs,
+    retries: options.retries,
     input_name: input_name(options),
   }
 

@@ -9,7 +9,7 @@ import server/scenarios {
 import ./auditor { Auditor }
 import ./generated_runs
 import ./inspection { Inspection }
-import ./laboratory { check, released, results }
+import ./laboratory { check, check_flaky, released, results, starts }
 
 fn with_laboratory(scene: fn()) {
   scenarios.run(
@@ -796,6 +796,61 @@ test "a folder in which a test's sampling isn't one history is refused" with sce
       exit_code: 1,
       stderr: "spotcheck: the sampling in lot-000002.jsonl doesn't follow from the lots so far\n",
     }
+  })
+}
+
+// The next tests have the plan of six assays to a lot, whose first sample is s3 and s6.
+const plain_plan = `{"seed": 1, "lot_size": 6, "sample_sizes": [2, 4], "clean_lots_to_ease": 2, "tests": {"assay": {"low": 95, "high": 105, "margin": 0.5}}}`
+
+const clean_first_lot = "lot-000001.jsonl: 6 records, 2 checked, clean, next sample 2\n"
+
+test "--retries is a whole number from 0 to 10" with scenarios {
+  with_laboratory(() => {
+    ended = check("1", "--retries {each("11", "-1", "1.5", "two", "99999999999999999999")}")
+    expect ended.exit_code == 2 and ended.stdout == "" and ended.stderr.contains("--retries")
+    expect results() == ""
+  })
+}
+
+test "the fast command is tried again however it fails, and only its good try counts"
+    with scenarios {
+  with_laboratory(() => {
+    write_file("plan", plain_plan)
+    (fault, reason) = each(
+      ("crash", "it exited with 9"),
+      ("slow", "it took too long"),
+      ("skip", "it gave 5 answers for 6 records"),
+    )
+
+    expect check_flaky("1,101 100 1,100/100 {fault},102 100 100", "--retries 1 --timeout 1m")
+      == CommandResult {
+        stdout: clean_first_lot,
+        stderr: "spotcheck: lot 1, retry 1 of 1: the fast command failed: {reason}\n",
+      }
+
+    expect results() == "101 100 100* 102 100 100*"
+  })
+}
+
+test "the fast command is started until it succeeds, and at most N + 1 times" with scenarios {
+  with_laboratory(() => {
+    (option, retries) = each(("", 0), ("--retries 0", 0), ("--retries 2", 2), ("--retries 10", 10))
+    failures = each(0, 1, 2, 3, 10, 11)
+    ended = check_flaky("{"crash,".repeat(failures)}1/1", option)
+    expect starts().count(start => start == "fast s1") == min(failures, retries) + 1
+    expect ended.stderr.count(", retry ") == min(failures, retries)
+    expect (ended.exit_code, results()) == if failures <= retries { (0, "1*") } else { (1, "") }
+  })
+}
+
+test "a bad record isn't tried again" with scenarios {
+  with_laboratory(() => {
+    expect check_flaky("1 pH=7", "--retries 3") == CommandResult {
+      exit_code: 1,
+      stderr: "spotcheck: stopped at lot 1: line 2: the plan has no test \"pH\"\n",
+    }
+
+    expect starts().is_empty()
   })
 }
 

@@ -1,8 +1,9 @@
 // Takes the lots through their checks one at a time, in input order.
 import io
 import json
+import system
 import tasks
-import ./calculator { Calculator }
+import ./calculator { Calculator, Failure }
 import ./folder { Folder, Header, Hold }
 import ./input { Input, Line }
 import ./inspection { Count }
@@ -10,16 +11,20 @@ import ./limits { Reading }
 import ./lots { Lot, Release }
 import ./plan { Plan }
 import ./problem { Problem }
-import ./records
+import ./records { Record }
 import ./sample
 import ./watches { Evidence, Watches }
 
-// `max_running` is how many copies of the reference command may run at once.
+pub type Retries = Int where 0 <= it <= 10
+
+// `max_running` is how many copies of the reference command may run at once. `retries` is how many
+// more times a command that fails is started for one group of records.
 pub data Job {
   plan: Plan,
   fast: Calculator,
   reference: Calculator,
   max_running: Count,
+  retries: Retries,
   input_name: Text,
 }
 
@@ -279,8 +284,33 @@ fn calculate(job: Job, lines: [Line], out: Folder, watched: Watches, had_mismatc
   )
   tests = parsed.map(record => record.test[..])
   test_sampled = sample.draw_by_test(job.plan.seed, out.next_lot, tests, watched)
-  Lot.new(parsed, job.fast.calculate(parsed), sampled, test_sampled, had_mismatch)
+  Lot.new(parsed, ask_fast(job, parsed, out), sampled, test_sampled, had_mismatch)
 }
+
+fn ask_fast(job: Job, asked: [Record], out: Folder) -> List<Reading> {
+  var failed_tries = 0
+  loop {
+    return job.fast.calculate(asked) catch e {
+      failed_tries += 1
+      if not announce_retry(job, out.next_lot, failed_tries, e) { fail e }
+      continue
+    }
+  }
+}
+
+// Returns false if there's to be no such retry.
+fn announce_retry(job: Job, lot: Count, retry: Int, failure: Failure) -> Bool {
+  if retry > job.retries or is_stopping() { return false }
+  reason = system.unquoted_line(failure.message)
+  Log.line("spotcheck: lot {lot}, retry {retry} of {job.retries}: {reason}")
+
+  // A signal may have come while that waited for its reader.
+  not is_stopping()
+}
+
+// A signal cancels this task, as does another copy's last failure, but it learns so only at a wait.
+// A sleep of 0s can end before a signal that has already arrived is passed on.
+fn is_stopping() -> Bool { tasks.sleep(10ms) is not :woke }
 
 // This takes one round for a clean lot. A mismatch makes the rest of the lot due, in a second.
 fn complete_checks(job: Job, edit lot: Lot, out: Folder) -> Release {
