@@ -47,7 +47,13 @@ fn possible_steps(earlier: Watches, records: Count, outcome: Outcome) -> List<(W
       for of_water in 0..=records {
         for disagreed in 0..=if outcome is :mismatch { of_water } else { 0 } {
           found = Findings { records: of_water, checked: of_water, disagreed }
-          lot = Evidence { outcome, was_held: false, tests: Map.of_pairs([("water", found)]) }
+          lot = Evidence {
+            outcome,
+            was_held: false,
+            disputed_tests: [],
+            tests: Map.of_pairs([("water", found)]),
+          }
+
           steps.push((now, watches.after(policy, now, lot)))
         }
       }

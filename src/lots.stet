@@ -9,12 +9,14 @@ import ./records { Record }
 import ./watches { Evidence, Findings }
 
 // `is_sampled` is for the lot's sample, and `is_test_sampled` for that of the record's own test.
+// `is_disputed` says that a try of the reference command disagreed with `fast`, and then failed.
 pub data Entry {
   record: Record,
   is_sampled: Bool,
   is_test_sampled: Bool,
   fast: Reading,
   reference: Reading?,
+  is_disputed: Bool,
 }
 
 // `had_mismatch` says that an earlier run found one in this lot, and stopped before releasing it.
@@ -36,8 +38,13 @@ pub data Row is Json {
   agreed: Bool?,
 }
 
-// Only `Lot.release` can make one.
-pub type Release { pub readonly outcome: Outcome, pub readonly rows: List<Row> }
+// Only `Lot.release` can make one. `disputed_tests` has the test of each disputed record, which its
+// row doesn't show.
+pub type Release {
+  pub readonly outcome: Outcome,
+  pub readonly rows: List<Row>,
+  pub readonly disputed_tests: List<Text>,
+}
 
 pub fn Lot.new(
   records: [Record],
@@ -55,6 +62,7 @@ pub fn Lot.new(
       and entry.is_sampled == sampled[at]
       and entry.is_test_sampled == test_sampled[at]
       and entry.reference is none
+      and not entry.is_disputed
   }
 
   Lot {
@@ -65,6 +73,7 @@ pub fn Lot.new(
         is_test_sampled: test_sampled[at],
         fast: fast[at],
         reference: none,
+        is_disputed: false,
       }
     }),
     had_mismatch,
@@ -83,7 +92,7 @@ pub fn Entry.agrees_with(self, reference: Reading) -> Bool {
 }
 
 pub fn Entry.is_mismatch(self) -> Bool {
-  @reference is some(reference) and not @agrees_with(reference)
+  @is_disputed or (@reference is some(reference) and not @agrees_with(reference))
 }
 
 pub fn Lot.has_mismatch(self) -> Bool {
@@ -114,12 +123,14 @@ pub fn Lot.unchecked(self) -> List<Int> {
 }
 
 // A reference result is never replaced, so a mismatch can't be retested away.
-pub fn Lot.add_reference(edit self, at: Int, reference: Reading) {
+pub fn Lot.add_reference(edit self, at: Int, reference: Reading, is_disputed: Bool = false) {
   require 0 <= at < @entries.size and @entries[at].reference is none
-  claim @entries == (old @entries).with_item_at(at, Entry { ..(old @entries)[at], reference })
+  claim @entries
+    == (old @entries).with_item_at(at, Entry { ..(old @entries)[at], reference, is_disputed })
   claim @had_mismatch == old @had_mismatch
 
   @entries[at].reference = reference
+  @entries[at].is_disputed = is_disputed
 }
 
 // Returns none while a required check is missing.
@@ -133,6 +144,13 @@ pub fn Lot.release(self) -> Release? {
     release.rows.size == @entries.size
       and (release.outcome is :mismatch) == @is_suspect()
       and every at, row in release.rows { row.reports(@entries[at], @is_suspect()) }
+  }
+
+  claim if result is some(release) {
+    every name: Text {
+      release.disputed_tests.has(name)
+        == any entry in @entries { entry.is_disputed and entry.record.test == name }
+    }
   }
 
   // Only a number within its limits is released on the fast command's word alone.
@@ -158,6 +176,7 @@ pub fn Lot.release(self) -> Release? {
   Release {
     outcome: if has_mismatch { :mismatch } else { :clean },
     rows: @entries.map(entry => entry.row(has_mismatch)),
+    disputed_tests: @entries.filter(entry => entry.is_disputed).map(entry => entry.record.test),
   }
 }
 
@@ -181,6 +200,7 @@ fn Entry.row(self, lot_has_mismatch: Bool) -> Row {
 
 pub fn Release.evidence(self, was_held: Bool) -> Evidence {
   claim result.outcome == @outcome and result.was_held == was_held
+  claim result.disputed_tests == @disputed_tests
   claim every name: Text { is_found_in(result.about(name), name, @rows) }
 
   var tests = Map<Text, Findings>()
@@ -195,12 +215,12 @@ pub fn Release.evidence(self, was_held: Bool) -> Evidence {
     if row.agreed == false { found.disagreed += 1 }
   }
 
-  Evidence { outcome: @outcome, was_held, tests }
+  Evidence { outcome: @outcome, was_held, disputed_tests: @disputed_tests, tests }
 }
 
 // The rest of this file defines the claims' terms, apart from the code that they judge.
 
-// The two differ at most in their reference results.
+// The two differ at most in what the reference command answered.
 pub spec fn Lot.is_same_lot_as(self, other: Lot) -> Bool {
   @had_mismatch == other.had_mismatch
     and @entries.size == other.entries.size
@@ -222,7 +242,9 @@ spec fn Entry.needs_spot_check(self) -> Bool {
 
 spec fn Lot.is_suspect(self) -> Bool {
   @had_mismatch or any entry in @entries {
-    entry.reference is some(reference) and not entry.record.limits.agree(entry.fast, reference)
+    entry.is_disputed
+      or (entry.reference is some(reference)
+        and not entry.record.limits.agree(entry.fast, reference))
   }
 }
 

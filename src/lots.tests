@@ -94,3 +94,15 @@ test "a mismatch from an earlier run counts even if the commands now agree" {
   release = lot.release() else panic("the checks are complete")
   expect release.outcome == :mismatch and release.rows[1].result == "2.0"
 }
+
+test "a disagreement in a failed try counts, even if the try that succeeded agrees" {
+  var lot = lot_of(["1", "2"])
+  lot.add_reference(0, Reading.new("1.0"), is_disputed: true)
+  expect lot.unchecked() == [1] and lot.release() is none
+
+  answer(edit lot, ["", "2.0"])
+  release = lot.release() else panic("the checks are complete")
+  expect release.outcome == :mismatch and release.evidence(false).disputed_tests == ["water"]
+  expect summary(release) == ["1.0 reference sampled+whole_lot", "2.0 reference whole_lot"]
+  expect release.rows.map(row => row.agreed) == [true, true]
+}

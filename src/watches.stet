@@ -8,9 +8,14 @@ pub type Watches = Map<Text, Inspection>
 // What a lot shows about one test. `checked` is how many records the reference answered for.
 pub data Findings { records: Tally = 0, checked: Tally = 0, disagreed: Tally = 0 }
 
-// `was_held` says that an earlier run found a mismatch in the lot. `tests` may leave out those
-// that have no records in it.
-pub data Evidence { outcome: Outcome, was_held: Bool, tests: Map<Text, Findings> }
+// `was_held` says that an earlier run found a mismatch in the lot, and `disputed_tests` are those
+// for which a failed try found one in this run. `tests` may leave out those that have no records.
+pub data Evidence {
+  outcome: Outcome,
+  was_held: Bool,
+  disputed_tests: List<Text>,
+  tests: Map<Text, Findings>,
+}
 
 // Resuming from this gives a test its first size.
 const unwatched = Inspection { sample_size: 1, clean_lots: 0 }
@@ -62,7 +67,8 @@ pub fn after(policy: Policy, now: Watches, lot: Evidence) -> Watches {
 fn watch_after(policy: Policy, name: Str, now: Inspection, lot: Evidence) -> Inspection? {
   spec sizes = policy.test_sample_sizes.get(name) else []
   spec records = lot.about(name).records
-  spec moves_up = lot.about(name).disagreed > 0 or (lot.was_held and records > 0)
+  spec moves_up = lot.about(name).disagreed > 0
+    or ((lot.was_held or lot.disputed_tests.has(name)) and records > 0)
   spec counts = lot.outcome is :clean and records >= now.sample_size
   spec eases = counts and now.clean_lots + 1 >= policy.clean_lots_to_ease
 
@@ -97,7 +103,8 @@ fn watch_after(policy: Policy, name: Str, now: Inspection, lot: Evidence) -> Ins
   levels: List<Count> = policy.test_sample_sizes.get(name) else []
   if lot.outcome is :mismatch {
     // A note of a mismatch doesn't say which tests disagreed, so any in a held lot may have.
-    is_suspect = found.disagreed > 0 or (lot.was_held and found.records > 0)
+    is_in_doubt = lot.was_held or lot.disputed_tests.has(name)
+    is_suspect = found.disagreed > 0 or (is_in_doubt and found.records > 0)
     return if is_suspect { now.tightened(levels) } else { Inspection { ..now, clean_lots: 0 } }
   }
 

@@ -9,8 +9,8 @@ fn water(sample_size: Count, clean_lots: Tally) -> Watches {
 }
 
 // Each word is a lot: its number of water records, and then "x" if one of them disagreed, "o" if
-// only another test's did, and "h" if an earlier run held it. Returns water's size and count after
-// each lot, or "-" if it isn't watched.
+// only another test's did, "h" if an earlier run held it, and "d" if a failed try disputed one.
+// Returns water's size and count after each lot, or "-" if it isn't watched.
 fn history(water_sizes: [Count], take watches: Watches, lots: Str) -> Text {
   policy = policy_of(water_sizes)
   var steps = List<Text>()
@@ -20,6 +20,7 @@ fn history(water_sizes: [Count], take watches: Watches, lots: Str) -> Text {
     evidence = Evidence {
       outcome: if lot.size > 1 { :mismatch } else { :clean },
       was_held: lot.has('h'),
+      disputed_tests: if lot.has('d') { ["water"] } else { [] },
       tests: Map.of_pairs([("water", found)]),
     }
 
@@ -40,6 +41,10 @@ test "another test's mismatch returns the count to 0, and leaves the size" {
 
 test "a held lot moves a test up once, if it has a record of it" {
   expect history([2, 4, 6, 8], water(2, 1), "0h 1h 1hx") == "2/0 4/0 6/0"
+}
+
+test "a failed try's disagreement moves its test up once, whatever the next try said" {
+  expect history([2, 4, 6, 8], water(2, 1), "1d 1dx") == "4/0 6/0"
 }
 
 test "a lot with too few of a test's records neither counts nor breaks the run, even if it's full" {
