@@ -331,28 +331,37 @@ fn complete_checks(job: Job, edit lot: Lot, out: Folder) -> Release {
     shares = due.chunks(due.size.ceil_div(job.max_running)).list()
     answers = ask_copies(job, lot, shares, out)
     for share_index, share in shares {
-      for index, at in share { lot.add_reference(at, answers[share_index][index]) }
+      given = answers[share_index]
+      for index, at in share {
+        lot.add_reference(at, given.readings[index], given.is_disputed[index])
+      }
     }
   }
 }
 
+// `readings` are from the try that succeeded, and `is_disputed` says for each of them whether an
+// earlier try disagreed with the fast result.
+data Answers { readings: List<Reading>, is_disputed: List<Bool> }
+
 // Each share goes to its own copy of the reference command, and they all run at once.
-fn ask_copies(job: Job, lot: Lot, shares: [[Int]], out: Folder) -> List<List<Reading>> {
+fn ask_copies(job: Job, lot: Lot, shares: [[Int]], out: Folder) -> List<Answers> {
   claim if succeeds {
-    result.size == shares.size
-      and every index, share in shares { are_references_for(job, result[index], lot, share) }
+    result.size == shares.size and every index, share in shares {
+      are_references_for(job, result[index].readings, lot, share)
+    }
   }
 
   tasks.map(shares, share => ask_reference(job, lot, share, out))
 }
 
 // A mismatch is saved as soon as the command ends, even if it failed. Otherwise a restart would
-// forget it, and if it didn't happen again, the lot would pass as clean.
-fn ask_reference(job: Job, lot: Lot, positions: [Int], out: Folder) -> List<Reading> {
-  claim if succeeds { are_references_for(job, result, lot, positions) }
+// forget it, and if it didn't happen again, the lot would pass as clean. A retry mustn't forget it
+// either.
+fn ask_reference(job: Job, lot: Lot, positions: [Int], out: Folder) -> Answers {
+  claim if succeeds { are_references_for(job, result.readings, lot, positions) }
   claim if succeeds {
     every index, at in positions {
-      lot.entries[at].agrees_with(result[index]) or has_saved_hold(job, lot, out)
+      lot.entries[at].agrees_with(result.readings[index]) or has_saved_hold(job, lot, out)
     }
   }
 
@@ -360,13 +369,25 @@ fn ask_reference(job: Job, lot: Lot, positions: [Int], out: Folder) -> List<Read
     save_any_mismatch(_, lot, positions, failure.answers, _) called
   }
 
-  readings = job.reference.calculate(positions.map(at => lot.entries[at].record)) catch e {
-    save_any_mismatch(job, lot, positions, e.answers, out)
-    fail e
-  }
+  asked = positions.map(at => lot.entries[at].record)
+  var is_disputed = List.filled(positions.size, false), failed_tries = 0
+  loop {
+    readings = job.reference.calculate(asked) catch e {
+      save_any_mismatch(job, lot, positions, e.answers, out)
+      for index, answer in e.answers {
+        if answer is some(reading) and not lot.entries[positions[index]].agrees_with(reading) {
+          is_disputed[index] = true
+        }
+      }
 
-  save_any_mismatch(job, lot, positions, readings.map(reading => some(reading)), out)
-  readings
+      failed_tries += 1
+      if not announce_retry(job, out.next_lot, failed_tries, e) { fail e }
+      continue
+    }
+
+    save_any_mismatch(job, lot, positions, readings.map(reading => some(reading)), out)
+    return Answers { readings, is_disputed }
+  }
 }
 
 fn save_any_mismatch(job: Job, lot: Lot, positions: [Int], answers: [Reading?], out: Folder) {
