@@ -35,3 +35,14 @@ END
   [ "$(grep -cxF "$line" printed)" = $((300000 / lot_size)) ]
   awk -F'"' 'FNR > 1 { print $6 "\t" $14 }' "watched-$lot_size"/lot-* | cmp - expected
 done
+
+# Every group fails on its first try, after answering for most of its records.
+flaky() {
+  echo "group=\$(mktemp ./group.XXXXXX); cat > \$group; tried=tried-$1-\$(sha256sum < \$group | cut -c1-16)
+    if [ -e \$tried ]; then cut -f1,$1 \$group; else : > \$tried; cut -f1,$1 \$group | sed '\$d'; fi"
+}
+
+"$PROGRAM" --plan plan --fast "$(flaky 3)" --reference "$(flaky 4)" --jobs 3 --retries 1 --out retried < in > again 2> err
+cmp printed again
+[ "$(grep -c 'retry 1 of 1' err)" = 7 ]
+awk -F'"' 'FNR > 1 { print $6 "\t" $14 }' retried/lot-* | cmp - expected
