@@ -26,6 +26,7 @@ const spare_bytes_per_answer = 4096
 
 pub fn Calculator.calculate(self, asked: [Record]) -> List<Reading> {
   claim if succeeds { result.size == asked.size }
+  claim exec.run.calls.size <= 1
 
   // The readings are what this command printed for these records, each on its own record's line.
   claim if succeeds {

@@ -21,6 +21,9 @@ pub data Entry {
 
 // `had_mismatch` says that an earlier run found one in this lot, and stopped before releasing it.
 pub type Lot { pub readonly entries: List<Entry>, pub readonly had_mismatch: Bool }
+  claim every entry in @entries {
+    if entry.is_disputed { entry.reference is not none }
+  }
 
 // Why the reference command checks a record. `whole_lot` means that its lot had a mismatch.
 pub type Reason = sampled | test_sampled | near_limit | outside_limit | not_a_number | whole_lot
@@ -128,6 +131,9 @@ pub fn Lot.add_reference(edit self, at: Int, reference: Reading, is_disputed: Bo
   claim @entries
     == (old @entries).with_item_at(at, Entry { ..(old @entries)[at], reference, is_disputed })
   claim @had_mismatch == old @had_mismatch
+  claim if (old self).has_mismatch() or is_disputed or not @entries[at].agrees_with(reference) {
+    @has_mismatch()
+  }
 
   @entries[at].reference = reference
   @entries[at].is_disputed = is_disputed

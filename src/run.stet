@@ -189,6 +189,15 @@ fn release_next(job: Job, edit source: Input, edit out: Folder) -> Bool {
     }
   }
 
+  // A mismatch that this run saved reaches its lot too, whatever a later try answered.
+  claim before Folder.publish(_, header, _) {
+    header.outcome is :mismatch or Folder.save_hold never called
+  }
+
+  // So the limits on tries in `ask_fast` and `ask_reference` cover every start of a command.
+  claim never uses programs except [ask_fast, ask_reference]
+  claim ask_fast.calls.size <= 1
+
   // No other records take the place of those that were held.
   claim before complete_checks(_, lot, _) {
     last Folder.hold returned saved
@@ -215,6 +224,8 @@ fn release_next(job: Job, edit source: Input, edit out: Folder) -> Bool {
 
   spec drawn = lot.entries
   release = complete_checks(job, edit lot, out)
+  prove is_calculated_from(job, lot, lines)
+  prove has_own_references(job, lot) and lot.release() == release
   prove release.rows.map(row => row.checks.has(:sampled)) == drawn.map(entry => entry.is_sampled)
   prove release.rows.count(row => row.checks.has(:sampled))
     == drawn.count(entry => entry.is_sampled)
@@ -288,6 +299,15 @@ fn calculate(job: Job, lines: [Line], out: Folder, watched: Watches, had_mismatc
 }
 
 fn ask_fast(job: Job, asked: [Record], out: Folder) -> List<Reading> {
+  claim if succeeds {
+    result.size == asked.size
+      and every at, record in asked { job.fast.has_answered(record, result[at]) }
+  }
+
+  claim before Calculator.calculate(ran, given) {
+    ran == job.fast and given == asked and may_start(job)
+  }
+
   var failed_tries = 0
   loop {
     return job.fast.calculate(asked) catch e {
@@ -320,19 +340,40 @@ fn complete_checks(job: Job, edit lot: Lot, out: Folder) -> Release {
   // However the work is shared, a record only gets the answer that was given for it.
   claim if succeeds { has_own_references(job, lot) }
 
+  // A lot whose mismatch was saved is released as one.
+  claim if succeeds and Folder.save_hold called { result.outcome is :mismatch }
+
+  // The reference command isn't asked again for a record that it has answered for.
+  claim before ask_reference(_, held, positions, _) {
+    every at in positions {
+      held.entries.get(at) is some(entry) and entry.reference is none
+    }
+  }
+
   // Every answer comes by way of the code that saves a mismatch.
   claim never uses Calculator.calculate except [ask_reference]
 
   loop {
     invariant lot.is_same_lot_as(old lot) and has_own_references(job, lot)
+    invariant if Folder.save_hold called { lot.has_mismatch() }
 
     if lot.release() is some(release) { return release }
     due = lot.unchecked()
     shares = due.chunks(due.size.ceil_div(job.max_running)).list()
     answers = ask_copies(job, lot, shares, out)
+    spec asked = lot
     for share_index, share in shares {
+      invariant lot.has_mismatch()
+        or (not asked.has_mismatch() and every done in 0..share_index {
+          not answers[done].has_mismatch_in(asked, shares[done])
+        })
+
       given = answers[share_index]
+      spec earlier = lot
       for index, at in share {
+        invariant lot.has_mismatch()
+          or (not earlier.has_mismatch() and not given.has_mismatch_in(asked, share[..index]))
+
         lot.add_reference(at, given.readings[index], given.is_disputed[index])
       }
     }
@@ -351,6 +392,11 @@ fn ask_copies(job: Job, lot: Lot, shares: [[Int]], out: Folder) -> List<Answers>
     }
   }
 
+  claim ask_reference.calls.size <= shares.size
+  claim if succeeds and Folder.save_hold called {
+    any index, share in shares { result[index].has_mismatch_in(lot, share) }
+  }
+
   tasks.map(shares, share => ask_reference(job, lot, share, out))
 }
 
@@ -365,6 +411,20 @@ fn ask_reference(job: Job, lot: Lot, positions: [Int], out: Folder) -> Answers {
     }
   }
 
+  claim before Calculator.calculate(ran, given) {
+    ran == job.reference and given == positions.map(at => lot.entries[at].record) and may_start(job)
+  }
+
+  // A record is disputed exactly if a failed try disagreed about it.
+  claim if succeeds {
+    result.is_disputed.size == positions.size and every index, at in positions {
+      result.is_disputed[index]
+        == any Calculator.calculate failed failure { disagrees_at(index, failure.answers, lot, at) }
+    }
+  }
+
+  claim if succeeds and Folder.save_hold called { result.has_mismatch_in(lot, positions) }
+
   claim after Calculator.calculate failed failure {
     save_any_mismatch(_, lot, positions, failure.answers, _) called
   }
@@ -372,14 +432,12 @@ fn ask_reference(job: Job, lot: Lot, positions: [Int], out: Folder) -> Answers {
   asked = positions.map(at => lot.entries[at].record)
   var is_disputed = List.filled(positions.size, false), failed_tries = 0
   loop {
+    invariant is_disputed.size == positions.size
+    invariant Folder.save_hold never called or is_disputed.has(true)
+
     readings = job.reference.calculate(asked) catch e {
       save_any_mismatch(job, lot, positions, e.answers, out)
-      for index, answer in e.answers {
-        if answer is some(reading) and not lot.entries[positions[index]].agrees_with(reading) {
-          is_disputed[index] = true
-        }
-      }
-
+      mark_disputed(edit is_disputed, lot, positions, e.answers)
       failed_tries += 1
       if not announce_retry(job, out.next_lot, failed_tries, e) { fail e }
       continue
@@ -387,6 +445,23 @@ fn ask_reference(job: Job, lot: Lot, positions: [Int], out: Folder) -> Answers {
 
     save_any_mismatch(job, lot, positions, readings.map(reading => some(reading)), out)
     return Answers { readings, is_disputed }
+  }
+}
+
+fn mark_disputed(edit is_disputed: [Bool], lot: Lot, positions: [Int], answers: [Reading?]) {
+  require is_disputed.size == positions.size
+  claim every index, at in positions {
+    is_disputed[index] == ((old is_disputed)[index] or disagrees_at(index, answers, lot, at))
+  }
+
+  claim if (old is_disputed).has(true) or not all_agree(answers, lot, positions) {
+    is_disputed.has(true)
+  }
+
+  for index, answer in answers {
+    if answer is some(reading) and not lot.entries[positions[index]].agrees_with(reading) {
+      is_disputed[index] = true
+    }
   }
 }
 
@@ -491,6 +566,27 @@ spec fn are_references_for(job: Job, readings: [Reading], lot: Lot, positions: [
   readings.size == positions.size and every index, at in positions {
     lot.entries.get(at) is some(entry) and job.reference.has_answered(entry.record, readings[index])
   }
+}
+
+// The command has had at most N tries for this group, and none of them succeeded.
+spec fn may_start(job: Job) -> Bool {
+  Calculator.calculate.calls.size <= job.retries and not Calculator.calculate returned _
+}
+
+spec fn Answers.has_mismatch_in(self, lot: Lot, positions: [Int]) -> Bool {
+  any index, at in positions {
+    @is_disputed.get(index) == true
+      or (@readings.get(index) is some(reading)
+        and lot.entries.get(at) is some(entry)
+        and not entry.agrees_with(reading))
+  }
+}
+
+// There's an answer at `index`, which disagrees with the fast result of the lot's record `at`.
+spec fn disagrees_at(index: Int, answers: [Reading?], lot: Lot, at: Int) -> Bool {
+  answers.get(index) is some(some(reading))
+    and lot.entries.get(at) is some(entry)
+    and not entry.agrees_with(reading)
 }
 
 spec fn all_agree(answers: [Reading?], lot: Lot, positions: [Int]) -> Bool {
