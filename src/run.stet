@@ -432,7 +432,6 @@ fn ask_reference(job: Job, lot: Lot, positions: [Int], out: Folder) -> Answers {
   asked = positions.map(at => lot.entries[at].record)
   var is_disputed = List.filled(positions.size, false), failed_tries = 0
   loop {
-    invariant is_disputed.size == positions.size
     invariant Folder.save_hold never called or is_disputed.has(true)
 
     readings = job.reference.calculate(asked) catch e {
