@@ -54,7 +54,7 @@ fn Auditor.release(edit self, run: Run, records: [Record]) -> Bool {
     lower_of_test = lower.count(other => records[other].method == record.method)
     is_test_sampled = watches.get(method.name) is some(watch) and lower_of_test < watch.size
     checks.push(spot_checks(method, record, lower.size < sample_size, is_test_sampled))
-    if not checks[at].is_empty() and not agrees(method, record) { has_mismatch = true }
+    if not checks[at].is_empty() and ever_disagrees(run, method, record) { has_mismatch = true }
   }
 
   asks_again = was_held or (has_mismatch and checks.any(reasons => reasons.is_empty()))
@@ -76,7 +76,7 @@ fn Auditor.release(edit self, run: Run, records: [Record]) -> Bool {
   }
 
   @watches = watches
-  @follow_tests(plan, records, checks, has_mismatch, was_held)
+  @follow_tests(run, records, checks, has_mismatch, was_held)
 
   var first_line: List<(Text, Text)> = [
     ("lot", "{lot}"),
@@ -85,7 +85,7 @@ fn Auditor.release(edit self, run: Run, records: [Record]) -> Bool {
     ("records_sha256", quoted(hash(generated_runs.input_text(records)))),
     ("plan_sha256", quoted(hash(plan.text()))),
     ("seed", "{plan.seed}"),
-    ("fast_command", quoted("fast")),
+    ("fast_command", quoted(run.fast_command())),
     ("reference_command", quoted(run.reference_command())),
     ("inspection", inspection),
     ("outcome", quoted(if has_mismatch { "mismatch" } else { "clean" })),
@@ -130,12 +130,13 @@ fn Auditor.watches_under(self, plan: Plan) -> Map<Text, Watch> {
 
 fn Auditor.follow_tests(
   edit self,
-  plan: Plan,
+  run: Run,
   records: [Record],
   checks: [List<Text>],
   has_mismatch: Bool,
   was_held: Bool,
 ) {
+  plan = run.plan
   for method in plan.methods.sorted_by(method => method.name[..]) {
     watch = @watches.get(method.name) else continue
     own = List
@@ -144,7 +145,8 @@ fn Auditor.follow_tests(
     checked = own.filter(at => not checks[at].is_empty())
     disagreed = checked.count(at => not agrees(method, records[at]))
     if has_mismatch {
-      @tighten_test(method, moves_up: disagreed > 0 or (was_held and own.size > 0))
+      has_own = checked.any(at => ever_disagrees(run, method, records[at]))
+      @tighten_test(method, moves_up: has_own or (was_held and own.size > 0))
     } else if own.size >= watch.size {
       @count_for_test(method, plan.clean_lots_to_ease)
     }
@@ -219,6 +221,11 @@ fn agrees(method: Method, record: Record) -> Bool {
     (record.fast, record.reference) else return record.fast == record.reference
   (fast - reference).abs() <= method.tolerance
     and verdict(method, fast) == verdict(method, reference)
+}
+
+// This includes what the reference command says in a try that fails.
+fn ever_disagrees(run: Run, method: Method, record: Record) -> Bool {
+  not agrees(method, record) or (run.stumbles and record.is_garbled)
 }
 
 fn verdict(method: Method, value: Int) -> (Bool, Bool) {

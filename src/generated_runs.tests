@@ -20,12 +20,21 @@ pub data Plan {
   methods: List<Method>,
 }
 
-// `method` is an index into the plan's. A result of none is printed as "ND".
-pub data Record { line: Int, method: Int, fast: Int?, reference: Int? }
+// `method` is an index into the plan's. A result of none is printed as "ND". If `is_garbled`, a
+// command that stumbles prints "ERROR" for it in the try that fails.
+pub data Record { line: Int, method: Int, fast: Int?, reference: Int?, is_garbled: Bool }
 
 // `records` is the whole input, including any that earlier runs released. If `gives_up`, the
-// reference command fails once a mismatch is saved.
-pub data Run { plan: Plan, input: Text, records: List<Record>, jobs: Int, gives_up: Bool }
+// reference command fails once a mismatch is saved. If `stumbles`, both commands fail at the end of
+// their first try for each group, and the run has a retry.
+pub data Run {
+  plan: Plan,
+  input: Text,
+  records: List<Record>,
+  jobs: Int,
+  gives_up: Bool = false,
+  stumbles: Bool = false,
+}
 
 const method_names: List<Text> = ["assay", "water", "pH"]
 
@@ -43,9 +52,11 @@ pub fn from_seed(seed: u64) -> List<Run> {
       records.push(make_record(edit rng, records.size + 1, percent_wrong))
     }
 
-    runs.push(Run { plan, input, records, jobs: 1 + rng.below(4), gives_up: rng.below(4) == 0 })
+    gives_up = rng.below(4) == 0
+    stumbles = not gives_up and rng.below(3) == 0
+    runs.push(Run { plan, input, records, jobs: 1 + rng.below(4), gives_up, stumbles })
     if rng.below(4) == 0 {
-      runs.push(Run { plan, input: "copy-of-{input}", records, jobs: 1, gives_up: false })
+      runs.push(Run { plan, input: "copy-of-{input}", records, jobs: 1 })
     }
   }
 
@@ -95,6 +106,7 @@ fn make_record(edit rng: Rng, line: Int, percent_wrong: Int) -> Record {
     method,
     fast,
     reference: if is_wrong { number_or_word(edit rng, value + error) } else { fast },
+    is_garbled: rng.below(8) == 0,
   }
 }
 
@@ -136,13 +148,19 @@ fn spell(value: Int?, zeros: Int) -> Text {
 pub fn input_text(records: [Record]) -> Text {
   var text = ""
   for record in records {
+    note = "{if record.is_garbled { "garbled" } else { "plain" }} {record.line}"
     results = "{record.fast_text()}\t{record.reference_text()}"
-    text.add("{record.id()}\t{method_names[record.method]}\t{results}\n")
+    text.add("{record.id()}\t{method_names[record.method]}\t{results}\t{note}\n")
   }
 
   text
 }
 
+pub fn Run.fast_command(self) -> Str {
+  if @stumbles { "fast-that-stumbles" } else { "fast" }
+}
+
 pub fn Run.reference_command(self) -> Str {
-  if @gives_up { "reference-that-gives-up" } else { "reference" }
+  if @gives_up { return "reference-that-gives-up" }
+  if @stumbles { "reference-that-stumbles" } else { "reference" }
 }

@@ -43,11 +43,18 @@ fn calculate(command: Str) -> u8 {
   // This keeps a byte-order mark at the start, as `cut` and `awk` do and `lines` doesn't.
   input = io.read_stdin().utf8_lossy()
   lines = input.trim_suffix("\n").split('\n').list()
-  this_try = if command.strip_suffix("-flaky") is some(role) { note_start(role, lines) } else { 1 }
+  this_try = if command.strip_suffix("-flaky") is some(role) {
+    note_start("{role} {lines.map(line => line.cut('\t').0).join(" ")}")
+  } else {
+    1
+  }
+
+  stumbles = command.ends_with("-that-stumbles") and note_start("{command} {lines.join(" ")}") == 1
   for line in lines {
     fields = line.split('\t').list()
     by_try = fields[column].split(',').list()
-    answer = by_try[min(this_try, by_try.size) - 1]
+    is_garbled = stumbles and fields[4].starts_with("garbled")
+    answer = if is_garbled { "ERROR" } else { by_try[min(this_try, by_try.size) - 1] }
     if answer == "crash" { return 9 }
     if answer == "skip" { continue }
     if answer == "obstruct" { obstruct_first_hold() }
@@ -55,12 +62,11 @@ fn calculate(command: Str) -> u8 {
     io.write_stdout("{fields[0]}\t{answer}\n")
   }
 
-  0
+  if stumbles { 9 } else { 0 }
 }
 
-// Returns how many times this command has now been started for these ids.
-fn note_start(role: Str, lines: [Str]) -> Int {
-  start = "{role} {lines.map(line => line.cut('\t').0).join(" ")}"
+// Returns how many starts like this one there have now been.
+fn note_start(start: Str) -> Int {
   io.append_lines("starts", "{start}\n")
   io.read_text("starts").lines().count(line => line == start)
 }

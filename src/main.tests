@@ -1052,8 +1052,10 @@ test "every line of the folder is what an auditor works out, over many plans and
     for each_run in generated_runs.from_seed(seed) {
       write_file("plan", each_run.plan.text())
       write_file("inbox/{each_run.input}", generated_runs.input_text(each_run.records))
-      commands = "--fast fast --reference {each_run.reference_command()} --jobs {each_run.jobs}"
-      ended = run_command("--plan plan --out out {commands} inbox/{each_run.input}")
+      write_file("starts", "")
+      commands = "--fast {each_run.fast_command()} --reference {each_run.reference_command()}"
+      limits = "--jobs {each_run.jobs} {if each_run.stumbles { "--retries 1" } else { "" }}"
+      ended = run_command("--plan plan --out out {commands} {limits} inbox/{each_run.input}")
       exit_code = expected.follow(each_run)
       expect ended.exit_code == exit_code
       expect ended.stdout.lines().filter(line => line.starts_with("  test ")).join("\n")
