@@ -19,12 +19,21 @@ It prints a line for each lot, and both results of each mismatch. Keep that outp
     lot-000004.jsonl: 20 records, 8 checked, clean, next sample 2
     …
 
-With no file it reads standard input. `--jobs 4` shares a lot's checks among four copies of the reference command, and `--timeout 10m` limits each run of a command. It exits with 0 if every record was released, even after mismatches, 1 if it had to stop, and 2 for a bad plan or command line.
+With no file it reads standard input. `--jobs 4` shares a lot's checks among four copies of the reference command, `--timeout 10m` limits each run of a command, and `--retries 2` tries a failed command again. It exits with 0 if every record was released, even after mismatches, 1 if it had to stop, and 2 for a bad plan or command line.
 
 ## Records and commands
-A record is a line with an id, a tab and the name of a test, and then a tab and any data that the commands need. Each command is a shell line that's started afresh for each group of records. It reads them on standard input, prints `ID<tab>RESULT` and a newline for each in the same order, and exits with 0. Otherwise the run stops, and that lot isn't released. A record's result mustn't depend on the other records.
+A record is a line with an id, a tab and the name of a test, and then a tab and any data that the commands need. Each command is a shell line that's started afresh for each group of records. It reads them on standard input, prints `ID<tab>RESULT` and a newline for each in the same order, and exits with 0. Otherwise it has failed, and unless a retry succeeds, the run stops and that lot isn't released. A record's result mustn't depend on the other records.
 
 Ids needn't be unique, but **a command that reorders records with one id can swap their results** without being noticed.
+
+## Trying a failed command again
+With `--retries N`, from 0 to 10 and 0 by default, a command that fails is started afresh on the same records, at once, up to N more times. That covers a bad exit, a timeout and bad output, from either command. A line goes to standard error before each new try, and the run carries on even if it can't be written:
+
+    spotcheck: lot 3, retry 1 of 2: the reference command failed: it exited with 7
+
+The answers are those of the try that succeeds. If the last try fails, the run stops with that try's reason. Each group of records has its own N, as does each copy under `--jobs`, and `--timeout` applies to each try. Nothing else is tried again, such as a bad record or a failed save, and no retry starts after a signal. Standard output and the lots' files say nothing of retries.
+
+**A retry doesn't undo a mismatch.** If the reference command disagreed about a record before it failed, even by printing `ID<tab>ERROR`, the lot is a mismatch whatever the next try says. Its rows may then all agree, and mismatch-N.json in the folder has the line that didn't.
 
 ## The plan
 See [demo/plan.json](demo/plan.json).
@@ -62,7 +71,7 @@ Each watched test that has records in a lot gets a line, where `checked` counts 
       test "water": 2 records, 2 checked, 0 disagreed, next sample 1
 
 A watched test has its own size and count of clean lots, which start at its first size and 0, and outlast a run.
-- **Any mismatch** returns its count to 0. It moves up a size if one of its own records disagreed, or if an earlier run held the lot and it has a record there.
+- **Any mismatch** returns its count to 0. It moves up a size if one of its own records disagreed, even in a failed try, or if an earlier run held the lot and it has a record there.
 - **A clean lot** counts for it only if it has at least as many of the test's records as the test's size, however full the lot is. After `clean_lots_to_ease` of those it moves down a size. So it never eases from a size that no lot can fill.
 - **A new plan** can raise it to a larger first size, but never lowers it. If the plan drops the test or its `sample_sizes`, it stays watched at its size until enough lots count. Then the watch ends, shown as `next sample 0`.
 
@@ -87,9 +96,10 @@ Proved for every input, with where each proof stops:
 - **Whose result it is.** Each record is judged by the limits of the test that it names. Each of its results comes from the right command's output, from a finished line that has its place and its id (byte-order marks aside), however `--jobs` shares the work, and only if the command exited with 0. That the right shell line is run, and that good output is accepted, are only tested.
 - **Limits.** If a result isn't near a limit, and is wrong by no more than the margin, it passes or fails as the true one does. Two results with the same text agree. Others agree exactly when both are numbers, no limit separates them, and they're within the tolerance whatever their digits after the 18th place. No text crashes the reader of numbers, but that it gets their values right is only tested, as is reading the plan.
 - **A mismatch in a run that stops.** When a copy of the reference command ends, even by failing, a mismatch in its answers is saved before the run goes on. A run that finds it saved can release that lot only as a mismatch, with the size and the hash of ids and tests that were saved, and never takes a note that it can't read for no note. Finding the answers in a failed command's output, and what goes into that hash, are only tested. If the program is killed before that save, or the save fails, the next run checks the lot afresh.
+- **Retries.** A command is started at most N + 1 times for a group of records, always on those same records, and never again once it has succeeded for them. Within a run, the reference isn't asked again for a record that it has answered for in a good try. A lot whose mismatch this run saved, even from a failed try, is released only as a mismatch. That a failed command is in fact tried again, that nothing else is, that no retry starts after a signal, and reading N, are only tested.
 - **Repeats.** Unless it was already held, no lot is saved with the same hash of records as another input's lot in the folder. The search for such a lot finds the first, and finds none if there's none. That the run stops before either command starts, what it then says, and what goes into the hash, are only tested.
 - **Tightening and easing.** A mismatch raises the next lot's sample by exactly one level, unless it's at the highest. Sampling eases by one level, and only when as many clean lots as the plan then declares have counted since the last mismatch or easing. That holds whichever runs released them, and neither a restart nor a new plan lowers the sample. A new clean lot counts exactly when it's full or has at least as many records as its sample size. The proof starts from the first lines that a run reads from the folder, taking their word for which earlier lots counted, and a first line's text is proved to read back as it was written. Finding all of the folder's lots is only tested.
-- **Watched tests.** A lot watches just the tests that the plan gives sizes to or the lot before it left watched. Each keeps its count, and has the larger of the size that it was left and the plan's first. After the lot it moves exactly as "Watching a test" says, going by the released rows and by whether a mismatch note was found. Its sampling eases or ends only when as many lots as the plan then declares have counted for it since the last mismatch or easing, whichever runs and plans released them. As above, the proof takes earlier first lines' word for which lots counted. Reading a test's sizes from the plan, and its printed line, are only tested.
+- **Watched tests.** A lot watches just the tests that the plan gives sizes to or the lot before it left watched. Each keeps its count, and has the larger of the size that it was left and the plan's first. After the lot it moves exactly as "Watching a test" says, going by the released rows, by which tests disagreed in a failed try and by whether a mismatch note was found. Its sampling eases or ends only when as many lots as the plan then declares have counted for it since the last mismatch or easing, whichever runs and plans released them. As above, the proof takes earlier first lines' word for which lots counted. Reading a test's sizes from the plan, its printed line, and that a failed try's disagreement reaches the right test, are only tested.
 
 Checked each time a folder is opened: its lots are numbered without a gap, and each one's sampling, and its watched tests', could follow from the lots before it under some plan. Otherwise the run stops. The lots that the program saves are proved to follow in that way. The check can't notice that the latest lots were deleted, unless a later lot's mismatch note is left, or an edit that some plan would explain. It reads only each lot's first line, so it doesn't count a test's records, and it doesn't work out what `lot_size` was. That it refuses what no plan could give is only tested.
 
