@@ -429,6 +429,13 @@ fn ask_reference(job: Job, lot: Lot, positions: [Int], out: Folder) -> Answers {
     save_any_mismatch(_, lot, positions, failure.answers, _) called
   }
 
+  // A retry waits for that save, and doesn't start if it fails.
+  claim before Calculator.calculate(_, _) {
+    every Calculator.calculate failed failure {
+      save_any_mismatch(_, lot, positions, failure.answers, _) returned _
+    }
+  }
+
   asked = positions.map(at => lot.entries[at].record)
   var is_disputed = List.filled(positions.size, false), failed_tries = 0
   loop {
