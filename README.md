@@ -90,25 +90,35 @@ After any interruption, run the same command again, and it carries on from the f
 If a new lot has exactly the records of a lot from an input of another name, in the same order, the run stops before either command gets them. It names that lot and its input, which `--name` carries on. That doesn't apply to a lot that's held for a mismatch, or to repeats within one input. A true repeat is refused too, as when two days' files each end in a lot with just the same control record, so its records must differ, as by a date in their data. **Records that overlap in any other way go unnoticed, and are released again,** as when a copy has a line added at its top, or `lot_size` has changed.
 
 ## What's proved, and what's only tested
-Proved for every input, with where each proof stops:
-- **Release.** A lot is cleared exactly when the reference has answered for its sample, its watched tests' samples, its results near or outside their limits and those that aren't numbers, or for all of it after a mismatch. So only a number within its limits is released on the fast command's word alone. Only a cleared lot is saved, and nothing about it goes to standard output before that. Its file has one result for each line that was read for it, in order, and each says truthfully how it was checked. After a mismatch they are all the reference's. Splitting the input into lines, reading it to its end and skipping what earlier runs released are only tested.
-- **The sample.** A saved lot has as many sampled records as its first line declares, or all of a smaller lot. They are the lowest ranked for that line's seed and lot number. The same holds among the records of each test that the line says is watched, and the reference has checked them all.
-- **Whose result it is.** Each record is judged by the limits of the test that it names. Each of its results comes from the right command's output, from a finished line that has its place and its id (byte-order marks aside), however `--jobs` shares the work, and only if the command exited with 0. That the right shell line is run, and that good output is accepted, are only tested.
-- **Limits.** If a result isn't near a limit, and is wrong by no more than the margin, it passes or fails as the true one does. Two results with the same text agree. Others agree exactly when both are numbers, no limit separates them, and they're within the tolerance whatever their digits after the 18th place. No text crashes the reader of numbers, but that it gets their values right is only tested, as is reading the plan.
-- **A mismatch in a run that stops.** When a copy of the reference command ends, even by failing, a mismatch in its answers is saved before the run goes on. A run that finds it saved can release that lot only as a mismatch, with the size and the hash of ids and tests that were saved, and never takes a note that it can't read for no note. Finding the answers in a failed command's output, and what goes into that hash, are only tested. If the program is killed before that save, or the save fails, the next run checks the lot afresh.
-- **Retries.** A command is started at most N + 1 times for a group of records, always on those same records, and never again once it has succeeded for them. Within a run, the reference isn't asked again for a record that it has answered for in a good try. A lot whose mismatch this run saved, even from a failed try, is released only as a mismatch. That a failed command is in fact tried again, that nothing else is, that no retry starts after a signal, and reading N, are only tested.
-- **Repeats.** Unless it was already held, no lot is saved with the same hash of records as another input's lot in the folder. The search for such a lot finds the first, and finds none if there's none. That the run stops before either command starts, what it then says, and what goes into the hash, are only tested.
-- **Tightening and easing.** A mismatch raises the next lot's sample by exactly one level, unless it's at the highest. Sampling eases by one level, and only when as many clean lots as the plan then declares have counted since the last mismatch or easing. That holds whichever runs released them, and neither a restart nor a new plan lowers the sample. A new clean lot counts exactly when it's full or has at least as many records as its sample size. The proof starts from the first lines that a run reads from the folder, taking their word for which earlier lots counted, and a first line's text is proved to read back as it was written. Finding all of the folder's lots is only tested.
-- **Watched tests.** A lot watches just the tests that the plan gives sizes to or the lot before it left watched. Each keeps its count, and has the larger of the size that it was left and the plan's first. After the lot it moves exactly as "Watching a test" says, going by the released rows, by which tests disagreed in a failed try and by whether a mismatch note was found. Its sampling eases or ends only when as many lots as the plan then declares have counted for it since the last mismatch or easing, whichever runs and plans released them. As above, the proof takes earlier first lines' word for which lots counted. Reading a test's sizes from the plan, its printed line, and that a failed try's disagreement reaches the right test, are only tested.
+These rules are proved, apart from what's marked as only tested:
+- **Release.** A lot is saved only once the reference has answered for its sample, its watched tests' samples, and every result that's near a limit, outside one or not a number. Without a mismatch, it needs no more than that. After one, all its results are the reference's. Nothing about a lot goes to standard output before it's saved.
+- **A lot's file.** It has one result for each record that was read for the lot, in order, and each says truthfully how it was checked.
+- **The sample.** It has as many records as the lot's first line declares, or all of a smaller lot. They are the lowest ranked for that line's seed and lot number. The same holds for each watched test's sample.
+- **Whose result it is.** Each record is judged by its own test's limits. Each result comes from a finished line of the right command's output, with the record's place and id, however `--jobs` shares the work. That command exited with 0.
+- **Limits.** If a result isn't near a limit, and is wrong by no more than the margin, it passes or fails as the true one does.
+- **Agreement.** Two results with the same text agree. Others agree exactly when both are numbers, no limit separates them, and they're within the tolerance. Digits after the 18th decimal place count against agreement.
+- **A mismatch is remembered.** When a copy of the reference command ends, even by failing, a mismatch in its answers is saved as mismatch-N.json before that copy is tried again or the lot leaves. From then on, no retry or later run can release the lot as clean, even if that file is damaged. The lot keeps its size and the hash of its ids and tests. Finding the answers in a failed command's output is only tested. If the program is killed before the save, or the save fails, the next run checks the lot afresh.
+- **Retries.** Each time a group of records is handed to a command, it gets at most N + 1 tries, all on those same records, and none after a success. The fast command is handed each lot just once in a run. The reference isn't handed a record again in a run once it has succeeded for it, but that's only tested. So is that a failed command is in fact tried again, and that nothing else is.
+- **Repeats.** No lot is saved with the same hash of records as another input's lot, unless it was already held for a mismatch. No other lot is refused as a repeat. That the refusal comes before either command starts is only tested.
+- **Tightening and easing.** A mismatch raises the next lot's sample by exactly one level, unless it's at the highest. Sampling eases one level at a time, and only when `clean_lots_to_ease` clean lots have counted since the last mismatch or easing, whichever runs released them. A clean lot counts exactly when it's full or has at least as many records as its sample size. Neither a restart nor a new plan lowers the sample.
+- **Watched tests.** A watch starts, moves and ends exactly as "Watching a test" says. It eases or ends only when `clean_lots_to_ease` lots have counted for it since the last mismatch or easing, whichever runs and plans released them. That a failed try's disagreement moves the right test up is only tested.
 
-Checked each time a folder is opened: its lots are numbered without a gap, and each one's sampling, and its watched tests', could follow from the lots before it under some plan. Otherwise the run stops. The lots that the program saves are proved to follow in that way. The check can't notice that the latest lots were deleted, unless a later lot's mismatch note is left, or an edit that some plan would explain. It reads only each lot's first line, so it doesn't count a test's records, and it doesn't work out what `lot_size` was. That it refuses what no plan could give is only tested.
+The proofs take two things on trust:
+- **The records, as they were read.** Don't overwrite an input while a run is reading it. The run may not notice, and can then lose records or give one another's result (see [REVIEWS.md](REVIEWS.md)).
+- **The first lines of earlier runs' lots,** including which of those lots counted toward easing. A first line's text is proved to read back as it was written.
 
-Checked each time a lot is skipped as already released: its file ends with a newline and has the right number of lines. What those lines say isn't checked, and nor are other inputs' files.
+The folder is checked on every run, which stops if a check fails:
+- **When it's opened,** its lots must be numbered without a gap, and each first line's sampling, with its watched tests', must be able to follow from the lots before it under some plan. The lots that the program saves are proved to pass, but that bad ones fail is only tested. The check misses an edit that some plan would explain. It also misses the loss of the latest lots, unless a later lot's mismatch-N.json is left.
+- **When a lot is skipped** as already released, its file must end with a newline and have the right number of lines. The results in it aren't checked, and nor are those in other inputs' files.
 
-Also only tested, against examples, simulated faults, real processes, and a model of every line of the folder over generated plans with three tests each:
+The rest is only tested, against examples, simulated faults, real processes, and a model of the whole folder over generated plans:
+- Reading the command line, the plan and the value of each number. That no text crashes the reader of numbers is proved.
+- Splitting the input into lines, reading it to its end, finding all of the folder's lots, and skipping what earlier runs released.
+- That the right shell line is run, and that its good output is accepted.
+- What goes into each hash.
 - That saved files are whole, and still there after a kill, a power loss or a failing disk.
-- The order of a row's `checks`.
-- The command line, what's printed, and the input's name, the commands and the two hashes in a lot's first line.
-- Keeping a second run out of the folder, and stopping the commands along with all that they started.
+- What's printed, the order of a row's `checks`, and the input's name and the commands in a lot's first line.
+- Keeping a second run out of the folder.
+- Stopping the commands along with all that they started, and starting no retry after a signal. REVIEWS.md has cases in which these fall short.
 
 Memory follows the size of a lot, at about 700 bytes for each short record. A run also keeps a hash for each lot of the folder's other inputs, and took 16 MB with 100,000 of those. With `cut` as both commands, five million records in lots of 1,000 took 24 seconds and 13 MB.
