@@ -49,3 +49,36 @@ Each was seen. The documents allow or name them, but they could hurt.
 - Seven ways for the reference to fail after it disagrees, 100 copies that each fail ten times, 500 copies at once, and odd values of `--retries` and `--timeout`.
 - Repeated SIGKILL and restart, `nohup`, closed streams, links, pipes as input, a folder replaced during a run, and the program inside its own reference command.
 - A million records that all disagree, 5,000 watched tests, and a line of 100 MB. Each took under 2 s.
+
+## 2027-01-08, a second review, at b5bd117
+One more bug, which showed in three runs out of three, with the plan above. The code hasn't changed, so the two above are still open.
+
+### 3. One signal while standard output is stalled loses a released lot's fast results
+**Input.** The reader of standard output pauses, as a pager does, and the run gets one SIGTERM:
+
+    seq -f 's%g' 3000 | sed 's/$/\tassay\t99\t80/' > in
+    mkfifo pipe; (sleep 8; cat) < pipe > printed &
+    tmp/main --plan plan --out out3 --fast 'cut -f1,3' --reference 'cut -f1,4' in > pipe 2> err &
+    sleep 1; kill $!; wait; ls out3; grep -c ', reference' printed err
+
+**Right answer.** Two lots were released, so all 2,000 disagreements are in `printed` or `err`. README.md says to keep that output, as the only record of the fast results, and NOTES.md says that if it can't be written, the lot's lines "go to standard error". NOTES.md also says that "a kill just after the release" loses them. But this is a signal that the program handles, and it lived four more seconds with a working standard error.
+
+**What it did.** It released lots 1 and 2, and `printed` has 1,402 disagreements and ends partway through a line. `err` has none, only "stopped: the grace period after a signal ran out" and a stack trace. The next run says "already released: 2,000 records", so 598 false passes are never shown. SIGHUP and a single Ctrl-C do the same. On a terminal that's paused with Ctrl-S, a lot of ten records lost all its lines. With a closed pipe or a full disk, they all reach standard error.
+
+### For the owner to decide
+Each was seen, and could hurt, though it may be what's wanted.
+- **Records that are appended during a run are left out, and it exits with 0.** With 25 records in lots of 10, 25 failing ones were appended during lot 1. The run ended with a short lot 3 and no warning. README.md says that 0 means that "every record was released".
+- **Lots in which both commands print `ERROR` ease sampling.** The texts agree, so two lots with no number in them were clean, and took the sample from 4 to 2. Both commands use one server, so one outage could do that if they exit with 0.
+- **A held lot whose records are gone blocks the folder,** as when they came from a pipe. Every other input is refused. Deleting mismatch-N.json frees it, but then the mismatch is forgotten and sampling doesn't rise.
+- **A disk error at the end of a save loses the fast results too.** With EIO injected into the folder's last `fsync`, the run said "stopped at lot 1" and printed none of its 1,000 disagreements. Yet the lot's file was there, and the next run skipped it as released.
+- **A full standard error also holds up the save of a mismatch.** While one copy's retry line waited, another copy disagreed and ended, and two seconds later there was no mismatch-N.json. NOTES.md says that it's saved "as soon as" that copy ends. It was saved when SIGTERM ended the run.
+- **An answer with an empty result takes the next column.** The fast command's `s1<tab><tab>101` was released unchecked as 101, though a third column is refused otherwise.
+- **Some ordinary shell lines fail or hang.** Under bash, `tee >(gzip > log.gz) | calc` failed once in 20 runs as "left a process running". One that starts a detached helper fails every try. A password prompt fails as "it tried to use the terminal", but under `timeout` it waits with no prompt or message.
+
+### Tried, with nothing found
+- Commands that ignore SIGTERM, leave their process group, stop themselves, or close their input or output early. A disagreement that they had printed was saved at a signal.
+- Pausing the program past `--timeout` and at random, an ignored SIGCHLD, the commands' environment, and limits on open files and file size.
+- Input from a terminal, a non-blocking pipe a byte at a time, a socket that's reset, and a file that's partly read. Odd names for inputs and folders.
+- Plans with null, quoted, repeated and 64-bit values, and with a byte-order mark.
+- An error in each other `fsync` of a run, a kill during a save, six runs racing for a new folder, and held folders from three older builds.
+- A million disagreements among 256 copies (11 s), and 20,000 watched tests with a retry and a restart (1 s).
