@@ -280,6 +280,36 @@ test "an input is refused if its released records have changed" with scenarios {
   })
 }
 
+test "whenever and however the input is written to, only the lots that were begun are released"
+    with scenarios {
+  with_laboratory(() => {
+    // Each lot takes two hours. Long records aren't all read at once.
+    padding = "\t{"x".repeat(each(0, 1500))}\n"
+    before = laboratory.records("1 slow 3 4  5 slow 7 8  9 slow").replace("\n", padding)
+    written = each(
+      before.replace("slow", "99.5"),
+      "{before}s11\tassay\t11\t11\n",
+      "s0\tassay\t0\t0\n{before}",
+      before.first_bytes(before.size - 3),
+      "",
+    )
+
+    write_file("in", before)
+    process = start_command("{laboratory.options} in")
+    hours = each(0..6)
+    wait(1h * hours + 1m)
+    write_file("in", written)
+
+    begun = hours / 2 + 1
+    expect process.wait_for_exit(7h) == 1 and released().size == begun
+    expect process.stderr() == "spotcheck: stopped at lot {begun + 1}: the input changed\n"
+
+    write_file("in", before)
+    expect run_command("{laboratory.options} in").exit_code == 0
+    expect results() == "1 slow* 3 4* | 5 slow* 7 8* | 9* slow*"
+  })
+}
+
 test "a lot that counts more records than the input has is refused" with scenarios {
   with_laboratory(() => {
     expect check("1 2 3 4  5").exit_code == 0
