@@ -15,6 +15,7 @@
 9. A test's sampling eases or ends only after the declared number of lots that count for it, with no mismatch among or between them, whichever runs and plans released them. A clean lot counts for a test only if it has at least as many records of that test as the test's size, however full the lot is.
 10. With `--retries N`, no command is started more than N + 1 times for one group of records, nor again once it has succeeded for them. N is 0 without that option.
 11. Only a failed command is tried again, and no retry starts after a signal has told the program to stop.
+12. No lot has text that was read after its input was seen to change, and a run that saw a change never exits with 0.
 
 ## Other rules
 - A mismatch is a difference above the test's declared tolerance, or any difference that puts the two results on different sides of a limit. A failure on which the commands agree isn't one.
@@ -33,6 +34,7 @@
 - In a lot's printed line and a watched test's, only the number of records has commas, as in `6,000 records, 6000 checked`. A first line lists its watched tests in byte order of their names.
 - A lot's file doesn't keep a fast result that disagreed. That result is only printed, so a kill just after the release loses it.
 - An input that the folder already knows has to begin with the records that were released from it. Records that were added at its end make new lots. Standard input is named `-`.
+- The input is looked at for a change after each lot's records are read, and once more at its end. If the lot that's being checked fails for another reason, the run gives that reason.
 - If a released lot's records have changed in the input, and its file has lost or gained lines too, the run reports the changed input.
 - A gap in the folder's lot numbers, a lot whose first line is damaged, or one whose sampling or any test's couldn't follow from the lots so far under any plan, stops the run. That's judged from first lines alone, which don't give the plan's `lot_size`, or how many of a lot's records each test had. The loss of the latest lots is noticed only if a later lot's mismatch-N.json is left. An edit that some plan would explain isn't noticed.
 - The plan may change between runs. That can raise the current sample size or a test's, but only clean lots lower one or end a watch.

@@ -87,6 +87,13 @@ Each lot is a file of JSON lines in the `--out` folder, which appears whole or n
 
 After any interruption, run the same command again, and it carries on from the first lot that wasn't released. It stops if the file of a lot that it skips doesn't end with a newline, or doesn't have exactly one line for each record after its first. An input is known by its file's name, or by `--name`. One with a new name continues the folder's lot numbers and its level of sampling. A new folder starts at the lowest level.
 
+**If the input is written to during a run,** even by an append, the run finishes the lot that it's checking, starts no other, and exits with 1, saying `the input changed`. That holds after the last lot too, and for standard input that's redirected from a file. The next run carries on as above, if the input still begins with what was released. Renaming another file into place is harmless, since the run keeps the one that it opened.
+
+A change is seen by the file's size and modification time, so `touch` counts as one. **These can't be noticed:**
+- A write that keeps the size, and either puts the old time back or comes within a tick of the disk's clock of the write before it (a few milliseconds, or 2 s on FAT).
+- A write through a memory mapping, one that was already under way when the run began, or another machine's that a network disk hasn't yet reported.
+- Any change to a file that comes through a pipe, as in `cat FILE | spotcheck`.
+
 If a new lot has exactly the records of a lot from an input of another name, in the same order, the run stops before either command gets them. It names that lot and its input, which `--name` carries on. That doesn't apply to a lot that's held for a mismatch, or to repeats within one input. A true repeat is refused too, as when two days' files each end in a lot with just the same control record, so its records must differ, as by a date in their data. **Records that overlap in any other way go unnoticed, and are released again,** as when a copy has a line added at its top, or `lot_size` has changed.
 
 ## What's proved, and what's only tested
@@ -99,12 +106,13 @@ These rules are proved, apart from what's marked as only tested:
 - **Agreement.** Two results with the same text agree. Others agree exactly when both are numbers, no limit separates them, and they're within the tolerance. Digits after the 18th decimal place count against agreement.
 - **A mismatch is remembered.** When a copy of the reference command ends, even by failing, a mismatch in its answers is saved as mismatch-N.json before that copy is tried again or the lot leaves. From then on, no retry or later run can release the lot as clean, even if that file is damaged. The lot keeps its size and the hash of its ids and tests. Finding the answers in a failed command's output is only tested. If the program is killed before the save, or the save fails, the next run checks the lot afresh.
 - **Retries.** Each time a group of records is handed to a command, it gets at most N + 1 tries, all on those same records, and none after a success. The fast command is handed each lot just once in a run. The reference isn't handed a record again in a run once it has succeeded for it, but that's only tested. So is that a failed command is in fact tried again, and that nothing else is.
+- **A changed input.** The input is looked at after each read of a lot's records. Once it's seen to have changed, no further lot is saved and the run fails. That a write is in fact seen, and that a failed run exits with 1, are only tested.
 - **Repeats.** No lot is saved with the same hash of records as another input's lot, unless it was already held for a mismatch. No other lot is refused as a repeat. That the refusal comes before either command starts is only tested.
 - **Tightening and easing.** A mismatch raises the next lot's sample by exactly one level, unless it's at the highest. Sampling eases one level at a time, and only when `clean_lots_to_ease` clean lots have counted since the last mismatch or easing, whichever runs released them. A clean lot counts exactly when it's full or has at least as many records as its sample size. Neither a restart nor a new plan lowers the sample.
 - **Watched tests.** A watch starts, moves and ends exactly as "Watching a test" says. It eases or ends only when `clean_lots_to_ease` lots have counted for it since the last mismatch or easing, whichever runs and plans released them. That a failed try's disagreement moves the right test up is only tested.
 
 The proofs take two things on trust:
-- **The records, as they were read.** Don't overwrite an input while a run is reading it. The run may not notice, and can then lose records or give one another's result (see [REVIEWS.md](REVIEWS.md)).
+- **The records, as they were read.** A change to the input that can't be noticed can lose records, or give one another's result.
 - **The first lines of earlier runs' lots,** including which of those lots counted toward easing. A first line's text is proved to read back as it was written.
 
 The folder is checked on every run, which stops if a check fails:

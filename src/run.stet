@@ -34,6 +34,9 @@ pub fn release_all(job: Job, edit source: Input, edit out: Folder) {
   // A print that fails has to stop the run, and `Console` doesn't say when one does.
   claim never uses Console except [io.write_stdout]
 
+  // A run that sees its input change fails.
+  claim if succeeds { Input.has_changed never returned true }
+
   skip_released(job.input_name, edit source, out)
   loop {
     has_released = release_next(job, edit source, edit out) catch e {
@@ -161,6 +164,10 @@ fn release_next(job: Job, edit source: Input, edit out: Folder) -> Bool {
         and has_own_references(job, checked)
     }
   }
+
+  // Once the input is seen to have changed, no lot is released, and the run goes no further.
+  claim before Folder.publish(_, _, _) { Input.has_changed never returned true }
+  claim if succeeds { Input.has_changed never returned true }
 
   // Nothing is printed about a lot until it's released.
   claim before io.write_stdout(_) { Folder.publish returned _ }
