@@ -24,7 +24,7 @@ pub const options = "--plan plan --out out --fast fast --reference reference"
 pub const flaky_options = "--plan plan --out out --fast fast-flaky --reference reference-flaky"
 
 // The two commands. They exit with 9 at a result of "crash", take an hour over one of "slow", and
-// print nothing for one of "skip".
+// print nothing for one of "skip". For "shifted" they print an empty column, and then 101.
 pub fn shell() -> u8 {
   command = "{Env.args().last() else panic("sh is given a command")}"
   if command == "reference-that-gives-up" and is_a_lot_held() { return 9 }
@@ -59,7 +59,7 @@ fn calculate(command: Str) -> u8 {
     if answer == "skip" { continue }
     if answer == "obstruct" { obstruct_first_hold() }
     if tasks.sleep(if answer == "slow" { 1h } else { 10ms }) is not :woke { return 1 }
-    io.write_stdout("{fields[0]}\t{answer}\n")
+    io.write_stdout("{fields[0]}\t{answer.replace("shifted", "\t101")}\n")
   }
 
   if stumbles { 9 } else { 0 }

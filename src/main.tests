@@ -895,6 +895,26 @@ test "the reference command is tried again however it fails, and only its good t
   })
 }
 
+test "an empty result doesn't take the next column" with scenarios {
+  with_laboratory(() => {
+    write_file("plan", plain_plan)
+    expect check("shifted/100 100 100 100 100 100") == CommandResult {
+      exit_code: 1,
+      stderr: "spotcheck: stopped at lot 1: the fast command failed: its answer for line 1 isn't the id \"s1\", a tab and one result\n",
+    }
+  })
+}
+
+test "an empty result from the reference command is a failure, and no mismatch" with scenarios {
+  with_laboratory(() => {
+    write_file("plan", plain_plan)
+    expect check_flaky("100/shifted,100 ".repeat(6), "--retries 1") == CommandResult {
+      stdout: clean_first_lot,
+      stderr: "spotcheck: lot 1, retry 1 of 1: the reference command failed: its answer for line 3 isn't the id \"s3\", a tab and one result\n",
+    }
+  })
+}
+
 test "if the last try fails, the run stops with its reason, and a later run carries on"
     with scenarios {
   with_laboratory(() => {
