@@ -112,9 +112,12 @@ pub spec fn are_answers(readings: [Reading], records: [Record], output: [u8]) ->
     and every at, record in records { is_answer(readings[at], record, text.lines()[at].bytes) }
 }
 
+// The result is the second column, which isn't blank, and only white space follows it.
 spec fn is_answer(reading: Reading, record: Record, answer: [u8]) -> Bool {
   (id, after_id) = answer.cut('\t')
+  (column, after_column) = (after_id else []).cut('\t')
   id.replace("\u{feff}", "") == record.id.bytes.replace("\u{feff}", "")
-    and after_id is some(rest)
-    and reading.text.bytes == rest.trim()
+    and reading.text.bytes == column.trim()
+    and not reading.text.is_empty()
+    and (if after_column is some(rest) { rest.trim().is_empty() })
 }

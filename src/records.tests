@@ -76,3 +76,17 @@ test "a failed command's answers are its finished lines that have the right id" 
 
   expect finished_answers(asked, output).map(answer => answer?.text else "-").join("|") == expected
 }
+
+// Each is a column, and what it holds.
+fn any_column() -> (Str, Str) { each(("", ""), ("  ", ""), ("7", "7"), (" < LOQ ", "< LOQ")) }
+
+test "a result is the second column, and the only one after the id that isn't blank" {
+  columns = List.filled_by(each(1..=3), _ => any_column())
+  output = "a\t{columns.map(column => column.0).join("\t")}{each("\n", "\r\n")}"
+  is_good = columns[0].1 != "" and columns[1..].all(column => column.1 == "")
+  expected = if is_good { columns[0].1 } else { "-" }
+
+  asked = [record(1, "a\tpH")]
+  expect (parse_answers(asked, output)[0].text catch _ { "-" }) == expected
+  expect finished_answers(asked, output).map(answer => answer?.text else "-") == [expected]
+}
