@@ -1,7 +1,7 @@
 # Notes
 
 ## Open questions
-- **Should a disagreement in a failed try count, if the try that succeeds agrees?** For now it does, by rules 3 and 4, as it does when the run stops and is started again. The released answers are those of the try that succeeds, but the lot is a mismatch. So a reference command that prints `ID<tab>ERROR` when its connection drops raises sampling, even with `--retries`.
+None.
 
 ## Rules that must always hold
 1. No record leaves before its lot's required checks are complete.
@@ -19,7 +19,7 @@
 
 ## Other rules
 - A mismatch is a difference above the test's declared tolerance, or any difference that puts the two results on different sides of a limit. A failure on which the commands agree isn't one.
-- It's a mismatch even if the reference command then fails, so long as that answer is a finished line with the right place and id. So one that prints `ID<tab>ERROR` and then fails raises sampling. A failed command's answers are never released.
+- It's a mismatch even if the reference command then fails, so long as that answer is a finished line with the right place and id, and one result in its second column. So one that prints `ID<tab>ERROR` and then fails raises sampling. A failed command's answers are never released.
 - A mismatch in a failed try stands, whatever a later try answers. A row's `agreed`, a test's count of those that disagreed and the printed pairs of results are about the try that succeeded. So a lot can be a mismatch with none of those, and its mismatch-N.json then has the line. What the fast command printed in a failed try is ignored.
 - A group of records is a lot for the fast command, and one copy's share of one round of checks for the reference. A later run has its own N. Once one copy's last try has failed, the others are stopped and aren't tried again.
 - Tightened sampling outlasts a run, for as long as the same release folder is used.

@@ -24,6 +24,10 @@ With no file it reads standard input. `--jobs 4` shares a lot's checks among fou
 ## Records and commands
 A record is a line with an id, a tab and the name of a test, and then a tab and any data that the commands need. Each command is a shell line that's started afresh for each group of records. It reads them on standard input, prints `ID<tab>RESULT` and a newline for each in the same order, and exits with 0. Otherwise it has failed, and unless a retry succeeds, the run stops and that lot isn't released. A record's result mustn't depend on the other records.
 
+White space around a result is dropped. An answer whose second column is empty or only spaces is bad output, whatever follows, and so is one with anything else in a later column. Such a line shows no mismatch.
+
+**A pipeline that hides a failure can pass off a cut answer as the reference's result.** In `remote | awk 1`, if the connection drops partway through 100, awk adds the newline and exits with 0, and 10 is released. Have the line fail when any part of it does, as `bash -o pipefail -c '…'` does.
+
 Ids needn't be unique, but **a command that reorders records with one id can swap their results** without being noticed.
 
 ## Trying a failed command again
@@ -101,7 +105,7 @@ These rules are proved, apart from what's marked as only tested:
 - **Release.** A lot is saved only once the reference has answered for its sample, its watched tests' samples, and every result that's near a limit, outside one or not a number. Without a mismatch, it needs no more than that. After one, all its results are the reference's. Nothing about a lot goes to standard output before it's saved.
 - **A lot's file.** It has one result for each record that was read for the lot, in order, and each says truthfully how it was checked.
 - **The sample.** It has as many records as the lot's first line declares, or all of a smaller lot. They are the lowest ranked for that line's seed and lot number. The same holds for each watched test's sample.
-- **Whose result it is.** Each record is judged by its own test's limits. Each result comes from a finished line of the right command's output, with the record's place and id, however `--jobs` shares the work. That command exited with 0.
+- **Whose result it is.** Each record is judged by its own test's limits. Each result is the second column, which isn't blank, of a finished line of the right command's output, with the record's place and id, however `--jobs` shares the work. That command exited with 0.
 - **Limits.** If a result isn't near a limit, and is wrong by no more than the margin, it passes or fails as the true one does.
 - **Agreement.** Two results with the same text agree. Others agree exactly when both are numbers, no limit separates them, and they're within the tolerance. Digits after the 18th decimal place count against agreement.
 - **A mismatch is remembered.** When a copy of the reference command ends, even by failing, a mismatch in its answers is saved as mismatch-N.json before that copy is tried again or the lot leaves. From then on, no retry or later run can release the lot as clean, even if that file is damaged. The lot keeps its size and the hash of its ids and tests. Finding the answers in a failed command's output is only tested. If the program is killed before the save, or the save fails, the next run checks the lot afresh.

@@ -79,8 +79,10 @@ fn parse_answer(record: Record, answer: Str) -> Reading {
   claim if succeeds { is_answer(result, record, answer.bytes) }
 
   (id, after_id) = answer.cut('\t')
-  value = (after_id else "").trim()
-  if not is_same_id(id, record.id) or value.is_empty() or value.has('\t') {
+  (column, after_column) = (after_id else "").cut('\t')
+  value = column.trim()
+  has_more = not (after_column else "").trim().is_empty()
+  if not is_same_id(id, record.id) or value.is_empty() or has_more {
     expected = "the id {json.quote(record.id)}, a tab and one result"
     fail Problem { message: "its answer for line {record.line} isn't {expected}" }
   }
