@@ -834,6 +834,55 @@ const plain_plan = `{"seed": 1, "lot_size": 6, "sample_sizes": [2, 4], "clean_lo
 
 const clean_first_lot = "lot-000001.jsonl: 6 records, 2 checked, clean, next sample 2\n"
 
+test "lots in which both commands print only errors don't ease sampling" with scenarios {
+  with_laboratory(() => {
+    write_file("plan", plain_plan)
+    printed = printed_for("a", [
+      "95.2/98 100 100 100 100 100",
+      "100 ".repeat(6),
+      "ERROR ".repeat(17),
+      "100 ".repeat(7),
+    ])
+    expect printed == [
+      "lot-000001.jsonl: 6 records, 6 checked, mismatch, next sample 4",
+      `  line 1, "a1": fast "95.2", reference "98"`,
+      "lot-000002.jsonl: 6 records, 4 checked, clean, next sample 4",
+      "lot-000003.jsonl: 6 records, 6 checked, clean, next sample 4",
+      "lot-000004.jsonl: 6 records, 6 checked, clean, next sample 4",
+      "lot-000005.jsonl: 6 records, 5 checked, clean, next sample 4",
+      "lot-000006.jsonl: 6 records, 4 checked, clean, next sample 2",
+    ]
+
+    expect check("100", "--name b").exit_code == 0
+  })
+}
+
+test "a watched test eases only by lots in which one of its own numbers was checked"
+    with scenarios {
+  with_laboratory(() => {
+    content = `"content": {"low": 95, "high": 105, "margin": 0.5, "sample_sizes": [1, 2]}`
+    write_file("plan", plain_plan.replace(`"assay"`, "{content}, \"assay\""))
+    printed = printed_for("a", [
+      "100 100 100 100 content=95.2/98 content=100",
+      "100 100 100 100 content=ERROR content=ERROR ".repeat(2),
+      "100 100 100 100 content=<LOQ content=100 ".repeat(2),
+    ])
+    expect printed == [
+      "lot-000001.jsonl: 6 records, 6 checked, mismatch, next sample 4",
+      `  test "content": 2 records, 2 checked, 1 disagreed, next sample 2`,
+      `  line 5, "a5": fast "95.2", reference "98"`,
+      "lot-000002.jsonl: 6 records, 4 checked, clean, next sample 4",
+      `  test "content": 2 records, 2 checked, 0 disagreed, next sample 2`,
+      "lot-000003.jsonl: 6 records, 4 checked, clean, next sample 2",
+      `  test "content": 2 records, 2 checked, 0 disagreed, next sample 2`,
+      "lot-000004.jsonl: 6 records, 3 checked, clean, next sample 2",
+      `  test "content": 2 records, 2 checked, 0 disagreed, next sample 2`,
+      "lot-000005.jsonl: 6 records, 4 checked, clean, next sample 2",
+      `  test "content": 2 records, 2 checked, 0 disagreed, next sample 1`,
+    ]
+  })
+}
+
 test "--retries is a whole number from 0 to 10" with scenarios {
   with_laboratory(() => {
     ended = check("1", "--retries {each("11", "-1", "1.5", "two", "99999999999999999999")}")
