@@ -67,9 +67,10 @@ fn Auditor.release(edit self, run: Run, records: [Record]) -> Bool {
   @released_by_input.get_or_insert(run.input, 0) += records.size
   @sample_size = sample_size
   inspection = @inspection()
-  if has_mismatch or records.size >= sample_size or records.size == plan.lot_size {
-    @count_lot(plan, has_mismatch)
-  }
+  is_large = records.size >= sample_size or records.size == plan.lot_size
+  has_number =
+    List.filled_by(records.size, at => at).any(at => is_compared(records[at], checks[at]))
+  if has_mismatch or (is_large and has_number) { @count_lot(plan, has_mismatch) }
 
   if has_mismatch {
     for edit reasons in checks { reasons.push("whole_lot") }
@@ -147,7 +148,7 @@ fn Auditor.follow_tests(
     if has_mismatch {
       has_own = checked.any(at => ever_disagrees(run, method, records[at]))
       @tighten_test(method, moves_up: has_own or (was_held and own.size > 0))
-    } else if own.size >= watch.size {
+    } else if own.size >= watch.size and own.any(at => is_compared(records[at], checks[at])) {
       @count_for_test(method, plan.clean_lots_to_ease)
     }
 
@@ -210,6 +211,10 @@ fn spot_checks(
   }
 
   checks
+}
+
+fn is_compared(record: Record, checks: [Text]) -> Bool {
+  not checks.is_empty() and record.fast is not none and record.reference is not none
 }
 
 fn is_near(method: Method, value: Int) -> Bool {

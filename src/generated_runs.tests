@@ -39,7 +39,7 @@ pub data Run {
 const method_names: List<Text> = ["assay", "water", "pH"]
 
 // Each run adds some records to one of two inputs, and some change the plan first. Some are
-// followed by a run on a copy of their input.
+// followed by a run on a copy of their input. In some, few of the results are numbers, or none.
 pub fn from_seed(seed: u64) -> List<Run> {
   var rng = random.new(seed), inputs = Map<Text, List<Record>>(), runs = List<Run>()
   var plan = make_plan(edit rng)
@@ -48,8 +48,9 @@ pub fn from_seed(seed: u64) -> List<Run> {
     input = if rng.below(3) == 0 { "b" } else { "a" }
     edit records = inputs.get_or_insert(input, [])
     percent_wrong = 20 * rng.below(3)
+    percent_words = if rng.below(4) == 0 { 70 + 30 * rng.below(2) } else { 7 }
     for _ in 0..rng.below(16) {
-      records.push(make_record(edit rng, records.size + 1, percent_wrong))
+      records.push(make_record(edit rng, records.size + 1, percent_wrong, percent_words))
     }
 
     gives_up = rng.below(4) == 0
@@ -95,23 +96,23 @@ fn make_method(edit rng: Rng, name: Str, lot_size: Int) -> Method {
   }
 }
 
-fn make_record(edit rng: Rng, line: Int, percent_wrong: Int) -> Record {
+fn make_record(edit rng: Rng, line: Int, percent_wrong: Int, percent_words: Int) -> Record {
   method = rng.below(method_names.size)
   value = rng.below(30) - 10
-  fast = number_or_word(edit rng, value)
+  fast = number_or_word(edit rng, value, percent_words)
   is_wrong = rng.below(100) < percent_wrong
   error = rng.below(9) - 4
   Record {
     line,
     method,
     fast,
-    reference: if is_wrong { number_or_word(edit rng, value + error) } else { fast },
+    reference: if is_wrong { number_or_word(edit rng, value + error, percent_words) } else { fast },
     is_garbled: rng.below(8) == 0,
   }
 }
 
-fn number_or_word(edit rng: Rng, value: Int) -> Int? {
-  if rng.below(15) == 0 { none } else { value }
+fn number_or_word(edit rng: Rng, value: Int, percent_words: Int) -> Int? {
+  if rng.below(100) < percent_words { none } else { value }
 }
 
 pub fn Plan.text(self) -> Text {

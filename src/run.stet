@@ -8,7 +8,8 @@ import ./folder { Folder, Header, Hold }
 import ./input { Input, Line }
 import ./inspection { Count }
 import ./limits { Reading }
-import ./lots { Lot, Release }
+import ./lots { Lot, Release, Row }
+import ./numbers
 import ./plan { Plan }
 import ./problem { Problem }
 import ./records { Record }
@@ -108,6 +109,22 @@ fn release_next(job: Job, edit source: Input, edit out: Folder) -> Bool {
     if header.next_inspection.sample_size < header.inspection.sample_size
         or header.next_inspection.clean_lots > header.inspection.clean_lots {
       header.records >= min(header.inspection.sample_size, job.plan.policy.lot_size)
+    }
+  }
+
+  // Sampling never eases, no watch ends, and neither comes closer, on a lot in which no number was
+  // compared for it.
+  claim before Folder.publish(_, header, release) {
+    if header.outcome is :clean and header.next_inspection != header.inspection {
+      any row in release.rows { is_compared_number(row) }
+    }
+  }
+
+  claim before Folder.publish(_, header, release) {
+    every name, now in header.test_inspection {
+      if header.outcome is :clean and header.next_test_inspection.get(name) != now {
+        any row in release.rows { row.test == name and is_compared_number(row) }
+      }
     }
   }
 
@@ -567,6 +584,10 @@ spec fn has_test_samples(job: Job, lot: Lot, number: Int, watched: Watches) -> B
   sampled = lot.entries.map(entry => entry.is_test_sampled)
   tests = lot.entries.map(entry => entry.record.test)
   sample.is_drawn_by_test(sampled, job.plan.seed, number, tests, watched)
+}
+
+spec fn is_compared_number(row: Row) -> Bool {
+  row.source is :reference and numbers.parse(row.result) is not none
 }
 
 spec fn has_own_references(job: Job, lot: Lot) -> Bool {
