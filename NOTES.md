@@ -7,15 +7,16 @@ None.
 1. No record leaves before its lot's required checks are complete.
 2. The reference command checks every lot's seeded sample, and every result near a specification limit. No result outside its limits is released on the fast command's word alone.
 3. A lot with a mismatch is released only with the reference command's results.
-4. A mismatch raises sampling for later lots, and sampling eases only after the declared number of lots that count, in input order, with no mismatch among or between them, whichever runs released them. A clean lot counts if it has at least as many records as its sample size, or is a full lot of the plan's `lot_size`.
+4. A mismatch raises sampling for later lots, and sampling eases only after the declared number of lots that count, in input order, with no mismatch among or between them, whichever runs released them. A clean lot counts if it has at least as many records as its sample size, or is a full lot of the plan's `lot_size`, and only if a result that the reference checked in it is a number.
 5. Every released result says truthfully how it was checked.
 6. No record is lost, released twice or given another record's result, even if a run is interrupted.
 7. No new lot repeats a lot of another input, unless it was already held.
 8. No lot leaves before the reference has checked every watched test's own sample.
-9. A test's sampling eases or ends only after the declared number of lots that count for it, with no mismatch among or between them, whichever runs and plans released them. A clean lot counts for a test only if it has at least as many records of that test as the test's size, however full the lot is.
+9. A test's sampling eases or ends only after the declared number of lots that count for it, with no mismatch among or between them, whichever runs and plans released them. A clean lot counts for a test only if it has at least as many records of that test as the test's size, however full the lot is, and one of that test's results that the reference checked is a number.
 10. With `--retries N`, no command is started more than N + 1 times for one group of records, nor again once it has succeeded for them. N is 0 without that option.
 11. Only a failed command is tried again, and no retry starts after a signal has told the program to stop.
 12. No lot has text that was read after its input was seen to change, and a run that saw a change never exits with 0.
+13. Sampling never eases, and no watch ends, on a lot in which no number was compared for it.
 
 ## Other rules
 - A mismatch is a difference above the test's declared tolerance, or any difference that puts the two results on different sides of a limit. A failure on which the commands agree isn't one.
@@ -25,6 +26,7 @@ None.
 - Tightened sampling outlasts a run, for as long as the same release folder is used.
 - The lot's sample is drawn from the whole lot, and a watched test's from that test's records by the same ranks. So they may overlap each other, and the results that are checked for another reason.
 - Any mismatch returns every watched test's count to 0. A test moves up one size if any of its records disagreed, even in a failed try, or if an earlier run held the lot and the test has a record in it. A test whose `sample_sizes` were dropped has no larger size, so it stays where it is.
+- A checked number lets a lot count whatever it was checked for, so it needn't be in the lot's sample or its test's.
 - A watch is saved only with a released lot. If a plan starts or raises one and is changed back before any lot leaves, nothing of that remains, even if a lot was held meanwhile.
 - A watch that no lot can count for stays as it is, as when the plan drops the whole test or `lot_size` falls below its size.
 - A test that's given `sample_sizes` again carries on from its size and count if it's still watched, and starts afresh if its watch had ended. A test's `sample_sizes` can't be null.
@@ -36,9 +38,9 @@ None.
 - An input that the folder already knows has to begin with the records that were released from it. Records that were added at its end make new lots. Standard input is named `-`.
 - The input is looked at for a change after each lot's records are read, and once more at its end. If the lot that's being checked fails for another reason, the run gives that reason.
 - If a released lot's records have changed in the input, and its file has lost or gained lines too, the run reports the changed input.
-- A gap in the folder's lot numbers, a lot whose first line is damaged, or one whose sampling or any test's couldn't follow from the lots so far under any plan, stops the run. That's judged from first lines alone, which don't give the plan's `lot_size`, or how many of a lot's records each test had. The loss of the latest lots is noticed only if a later lot's mismatch-N.json is left. An edit that some plan would explain isn't noticed.
+- A gap in the folder's lot numbers, a lot whose first line is damaged, or one whose sampling or any test's couldn't follow from the lots so far under any plan, stops the run. That's judged from first lines alone, which don't give the plan's `lot_size`, how many of a lot's records each test had, or whether a number was checked. The loss of the latest lots is noticed only if a later lot's mismatch-N.json is left. An edit that some plan would explain isn't noticed.
 - The plan may change between runs. That can raise the current sample size or a test's, but only clean lots lower one or end a watch.
-- A folder keeps the count of clean lots that it has, even if an older build counted a lot that was too small.
+- A folder keeps the count of clean lots that it has, even if an older build counted a lot that was too small or had no checked number.
 - A plan with an unknown field is refused, and so is a record whose test isn't in the plan.
 - Records are UTF-8. Empty lines are skipped, CR LF and a byte-order mark are accepted, and a last line with no newline is refused, since it may have been cut short. A byte-order mark that begins a later line is part of that record's id, but marks are ignored when an answer's id is compared with it.
 - Ids needn't be unique, but a command that swaps the answers of two records with the same id can't be noticed.

@@ -46,7 +46,7 @@ See [demo/plan.json](demo/plan.json).
 |-|-|
 | `lot_size` | How many consecutive records make a lot. An input's last lot may be short. |
 | `sample_sizes` | Two or more rising sizes. Sampling starts at the first, and a lot with a mismatch moves it up one. |
-| `clean_lots_to_ease` | How many clean lots in a row move it down one. A clean lot counts if it's full, or has at least as many records as its sample size. Any other clean lot neither adds to the run nor breaks it. |
+| `clean_lots_to_ease` | How many clean lots in a row move it down one. A clean lot counts if it's full, or has at least as many records as its sample size, and if at least one result that the reference checked in it is a number. Any other clean lot neither adds to the run nor breaks it. |
 | `seed` | A whole number. Record P of lot L, both counted from 1, is ranked by the SHA-256 of `SEED:L:P`, and the lowest are sampled. |
 | `low`, `high` | A test's limits, which are themselves within specification. Either may be left out. A result outside them is always checked, however far. |
 | `margin` | A result at most this far from a limit, on either side, is always checked. So is one that isn't a number, such as `<LOQ`. |
@@ -76,7 +76,7 @@ Each watched test that has records in a lot gets a line, where `checked` counts 
 
 A watched test has its own size and count of clean lots, which start at its first size and 0, and outlast a run.
 - **Any mismatch** returns its count to 0. It moves up a size if one of its own records disagreed, even in a failed try, or if an earlier run held the lot and it has a record there.
-- **A clean lot** counts for it only if it has at least as many of the test's records as the test's size, however full the lot is. After `clean_lots_to_ease` of those it moves down a size. So it never eases from a size that no lot can fill.
+- **A clean lot** counts for it only if it has at least as many of the test's records as the test's size, however full the lot is, and at least one of the test's own results that the reference checked is a number. After `clean_lots_to_ease` of those it moves down a size. So it never eases from a size that no lot can fill.
 - **A new plan** can raise it to a larger first size, but never lowers it. If the plan drops the test or its `sample_sizes`, it stays watched at its size until enough lots count. Then the watch ends, shown as `next sample 0`.
 
 ## Released lots
@@ -112,7 +112,7 @@ These rules are proved, apart from what's marked as only tested:
 - **Retries.** Each time a group of records is handed to a command, it gets at most N + 1 tries, all on those same records, and none after a success. The fast command is handed each lot just once in a run. The reference isn't handed a record again in a run once it has succeeded for it, but that's only tested. So is that a failed command is in fact tried again, and that nothing else is.
 - **A changed input.** The input is looked at after each read of a lot's records. Once it's seen to have changed, no further lot is saved and the run fails. That a write is in fact seen, and that a failed run exits with 1, are only tested.
 - **Repeats.** No lot is saved with the same hash of records as another input's lot, unless it was already held for a mismatch. No other lot is refused as a repeat. That the refusal comes before either command starts is only tested.
-- **Tightening and easing.** A mismatch raises the next lot's sample by exactly one level, unless it's at the highest. Sampling eases one level at a time, and only when `clean_lots_to_ease` clean lots have counted since the last mismatch or easing, whichever runs released them. A clean lot counts exactly when it's full or has at least as many records as its sample size. Neither a restart nor a new plan lowers the sample.
+- **Tightening and easing.** A mismatch raises the next lot's sample by exactly one level, unless it's at the highest. Sampling eases one level at a time, and only when `clean_lots_to_ease` clean lots have counted since the last mismatch or easing, whichever runs released them. A clean lot counts exactly when it's full or has at least as many records as its sample size, and a result that the reference checked in it is a number. Neither a restart nor a new plan lowers the sample.
 - **Watched tests.** A watch starts, moves and ends exactly as "Watching a test" says. It eases or ends only when `clean_lots_to_ease` lots have counted for it since the last mismatch or easing, whichever runs and plans released them. That a failed try's disagreement moves the right test up is only tested.
 
 The proofs take two things on trust:

@@ -123,7 +123,7 @@ pub fn Folder.open(path: Path, policy: Policy, input_name: Str) -> Folder {
 
 // Earlier lots may have had other plans, so this asks only what holds under all of them.
 fn Header.follows(self, earlier: Inspection) -> Bool {
-  @inspection.resumes(earlier) and @inspection.can_lead_to(@records, @outcome, @next_inspection)
+  @inspection.resumes(earlier) and @inspection.can_lead_to(@outcome, @next_inspection)
 }
 
 // The same for the watched tests, which share the lot's records and its plan.
@@ -136,7 +136,19 @@ fn Header.tests_follow(self, earlier: Watches) -> Bool {
     )
     and now.keys().sum(name => i128(watches.records_needed(now[name], @outcome, next.get(name))))
       <= @records
-    and (@outcome is :mismatch or @eases_alike())
+    and (@outcome is :mismatch or (@counts_alike() and @eases_alike()))
+}
+
+// Whether this clean lot has to have counted for its own sampling. If it counted for a test, a
+// number was checked in it.
+fn Header.must_count(self) -> Bool {
+  @records >= @inspection.sample_size
+    and @test_inspection.any((name, now) => @next_test_inspection.get(name) != now)
+}
+
+// A lot that counts leaves its inspection as it was only if one clean lot is enough.
+fn Header.counts_alike(self) -> Bool {
+  not @must_count() or @next_inspection != @inspection or @inspection.clean_lots == 0
 }
 
 // A plan has one `clean_lots_to_ease`, so whatever a clean lot eased had a higher count than
@@ -152,7 +164,7 @@ fn Header.eases_alike(self) -> Bool {
     if next == now { none } else { (now.clean_lots, (next?.clean_lots else 0) == 0) }
   })
 
-  if @next_inspection != @inspection or @records >= @inspection.sample_size {
+  if @next_inspection != @inspection or @must_count() {
     counts.push((@inspection.clean_lots, @next_inspection.clean_lots == 0))
   }
 
@@ -344,7 +356,7 @@ spec fn Header.is_true_of(self, release: Release) -> Bool {
 
 // Whatever this clean lot counted for went back to 0 exactly if it reached the count that's needed.
 spec fn Header.eases_at(self, needed: Int) -> Bool {
-  (if @next_inspection != @inspection or @records >= @inspection.sample_size {
+  (if @next_inspection != @inspection or @must_count() {
     (@next_inspection.clean_lots == 0) == (@inspection.clean_lots + 1 >= needed)
   })
     and every name, now in @test_inspection {
@@ -410,7 +422,8 @@ pub proof fn saved_tests_follow(
 ) {
   require header.records == release.rows.size and header.outcome == lot.outcome
   require every name: Text { lots.is_found_in(lot.about(name), name, release.rows) }
-  require header.next_inspection == policy.after(header.inspection, header.records, header.outcome)
+  require header.next_inspection
+    == policy.after(header.inspection, header.records, header.outcome, release.has_checked_number())
   require identical(header.test_inspection, watches.resume(policy, earlier))
   require identical(header.next_test_inspection, watches.after(policy, header.test_inspection, lot))
   claim header.tests_follow(earlier)

@@ -46,7 +46,13 @@ fn possible_steps(earlier: Watches, records: Count, outcome: Outcome) -> List<(W
       now = watches.resume(policy, earlier)
       for of_water in 0..=records {
         for disagreed in 0..=if outcome is :mismatch { of_water } else { 0 } {
-          found = Findings { records: of_water, checked: of_water, disagreed }
+          found = Findings {
+            records: of_water,
+            checked: of_water,
+            disagreed,
+            has_checked_number: of_water > 0,
+          }
+
           lot = Evidence {
             outcome,
             was_held: false,
@@ -107,4 +113,13 @@ test "a lot that counts and stays at 0 shows that one clean lot was enough" {
   records = each(8, 9)
   expect header_of(records, :clean, now, both(at(2, 1), at(3, 0))).tests_follow(now)
     == (records == 8)
+}
+
+test "a lot that fills its sample may leave its count as it was, unless it counted for a test" {
+  now = both(at(2, 0), at(3, 0))
+  (records, water) = (each(8, 9), each(at(2, 0), at(2, 1)))
+  var header = header_of(records, :clean, now, both(water, at(3, 0)))
+  header.inspection = at(9, 1)
+  header.next_inspection = at(9, 1)
+  expect header.tests_follow(now) == (records == 8 or water == at(2, 0))
 }

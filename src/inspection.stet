@@ -46,7 +46,15 @@ fn Policy.is_large_enough(self, now: Inspection, records: Count) -> Bool {
   records >= now.sample_size or records >= @lot_size
 }
 
-pub fn Policy.after(self, now: Inspection, records: Count, outcome: Outcome) -> Inspection {
+// `has_checked_number` says that a result which the reference command checked in the lot is a
+// number.
+pub fn Policy.after(
+  self,
+  now: Inspection,
+  records: Count,
+  outcome: Outcome,
+  has_checked_number: Bool,
+) -> Inspection {
   claim never panics
   claim result.sample_size == now.sample_size or @sample_sizes.has(result.sample_size)
 
@@ -59,8 +67,9 @@ pub fn Policy.after(self, now: Inspection, records: Count, outcome: Outcome) -> 
       })
   }
 
-  // A clean lot that's too small neither adds to the run of clean lots nor breaks it.
-  spec counts = records >= min(now.sample_size, @lot_size)
+  // A clean lot that's too small, or in which no number was checked, neither adds to the run of
+  // clean lots nor breaks it.
+  spec counts = records >= min(now.sample_size, @lot_size) and has_checked_number
   claim if outcome is :clean and not counts { result == now }
 
   claim if outcome is :clean and counts and now.clean_lots + 1 < @clean_lots_to_ease {
@@ -76,7 +85,7 @@ pub fn Policy.after(self, now: Inspection, records: Count, outcome: Outcome) -> 
   }
 
   if outcome is :mismatch { return now.tightened(@sample_sizes) }
-  if not @is_large_enough(now, records) { return now }
+  if not @is_large_enough(now, records) or not has_checked_number { return now }
   now.counted(@sample_sizes, @clean_lots_to_ease)
 }
 
@@ -100,59 +109,69 @@ pub fn Inspection.resumes(self, earlier: Inspection) -> Bool {
   @sample_size >= earlier.sample_size and @clean_lots == earlier.clean_lots
 }
 
-// Whether a lot with this inspection, size and outcome could have left `next`, under some plan.
-pub fn Inspection.can_lead_to(self, records: Count, outcome: Outcome, next: Inspection) -> Bool {
+// Whether a lot with this inspection and outcome could have left `next`, under some plan.
+pub fn Inspection.can_lead_to(self, outcome: Outcome, next: Inspection) -> Bool {
   if outcome is :mismatch {
     return next.clean_lots == 0 and next.sample_size >= @sample_size
   }
 
-  if records < @sample_size and next == self { return true }
+  if next == self { return true }
   if next.clean_lots == 0 { return next.sample_size <= @sample_size }
   next.clean_lots - 1 == @clean_lots and next.sample_size == @sample_size
 }
 
-// In any history of lots, sampling eases only after the declared number of large enough lots, with
-// no mismatch among or between them. Each lot is its size and its outcome, and `states[i]` is the
-// inspection that lot i had.
+// In any history of lots, sampling eases only after the declared number of large enough lots with
+// a checked number, and no mismatch among or between them. Each lot is its size, its outcome and
+// whether it had such a number, and `states[i]` is the inspection that lot i had.
 pub proof fn eases_only_after_clean_lots(
   policy: Policy,
-  lots: [(Count, Outcome)],
+  lots: [(Count, Outcome, Bool)],
   states: [Inspection],
   lot: Int,
 ) {
   require states.size == lots.size + 1 and states[0].clean_lots == 0
-  require every i, each in lots { states[i + 1] == policy.after(states[i], each.0, each.1) }
+  require every i, each in lots {
+    states[i + 1] == policy.after(states[i], each.0, each.1, each.2)
+  }
+
   require 0 <= lot < lots.size
   claim if states[lot + 1].sample_size < states[lot].sample_size {
-    large_lots_since_mismatch(policy, lots, states, lot + 1) >= policy.clean_lots_to_ease
+    good_lots_since_mismatch(policy, lots, states, lot + 1) >= policy.clean_lots_to_ease
   }
 
   counted_lots_were_clean(policy, lots, states, lot)
 }
 
 // Looks only at the lots before `end`.
-spec fn large_lots_since_mismatch(
+spec fn good_lots_since_mismatch(
   policy: Policy,
-  lots: [(Count, Outcome)],
+  lots: [(Count, Outcome, Bool)],
   states: [Inspection],
   end: Int,
 ) -> Int {
-  some((records, :clean)) = lots.get(end - 1) else return 0
+  some((records, :clean, has_checked_number)) = lots.get(end - 1) else return 0
   state = states.get(end - 1) else return 0
-  earlier = large_lots_since_mismatch(policy, lots, states, end - 1)
-  if records >= min(state.sample_size, policy.lot_size) { earlier + 1 } else { earlier }
+  earlier = good_lots_since_mismatch(policy, lots, states, end - 1)
+  if has_checked_number and records >= min(state.sample_size, policy.lot_size) {
+    earlier + 1
+  } else {
+    earlier
+  }
 }
 
 proof fn counted_lots_were_clean(
   policy: Policy,
-  lots: [(Count, Outcome)],
+  lots: [(Count, Outcome, Bool)],
   states: [Inspection],
   lot: Int,
 ) {
   require states.size == lots.size + 1 and states[0].clean_lots == 0
-  require every i, each in lots { states[i + 1] == policy.after(states[i], each.0, each.1) }
+  require every i, each in lots {
+    states[i + 1] == policy.after(states[i], each.0, each.1, each.2)
+  }
+
   require 0 <= lot <= lots.size
-  claim large_lots_since_mismatch(policy, lots, states, lot) >= states[lot].clean_lots
+  claim good_lots_since_mismatch(policy, lots, states, lot) >= states[lot].clean_lots
 
   if lot > 0 { counted_lots_were_clean(policy, lots, states, lot - 1) }
 }

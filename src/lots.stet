@@ -204,6 +204,17 @@ fn Entry.row(self, lot_has_mismatch: Bool) -> Row {
   }
 }
 
+// Two commands that print the same word, such as ERROR, agree without having calculated anything.
+fn Row.is_checked_number(self) -> Bool {
+  @source is :reference and numbers.parse(@result) is not none
+}
+
+pub fn Release.has_checked_number(self) -> Bool {
+  claim result == any row in @rows { row.is_compared_number() }
+
+  @rows.any(row => row.is_checked_number())
+}
+
 pub fn Release.evidence(self, was_held: Bool) -> Evidence {
   claim result.outcome == @outcome and result.was_held == was_held
   claim result.disputed_tests == @disputed_tests
@@ -219,6 +230,7 @@ pub fn Release.evidence(self, was_held: Bool) -> Evidence {
     found.records += 1
     if row.source is :reference { found.checked += 1 }
     if row.agreed == false { found.disagreed += 1 }
+    found.has_checked_number = found.has_checked_number or row.is_checked_number()
   }
 
   Evidence { outcome: @outcome, was_held, disputed_tests: @disputed_tests, tests }
@@ -277,8 +289,14 @@ spec fn Row.reports(self, entry: Entry, lot_has_mismatch: Bool) -> Bool {
     and @checks.has(:whole_lot) == lot_has_mismatch
 }
 
+pub spec fn Row.is_compared_number(self) -> Bool {
+  @source is :reference and numbers.parse(@result) is not none
+}
+
 pub spec fn is_found_in(found: Findings, name: Str, rows: [Row]) -> Bool {
   found.records == rows.count(row => row.test == name)
     and found.checked == rows.count(row => row.test == name and row.source is :reference)
     and found.disagreed == rows.count(row => row.test == name and row.agreed == false)
+    and found.has_checked_number
+      == any row in rows { row.test == name and row.is_compared_number() }
 }

@@ -80,7 +80,8 @@ test "a lot is held until its tests' own samples are checked, and those can find
   answer(edit lot, ["9", "", "4"])
   answer(edit lot, ["", "2", ""])
   release = lot.release() else panic("the checks are complete")
-  expect release.evidence(false).about("water") == Findings { records: 3, checked: 3, disagreed: 1 }
+  expect release.evidence(false).about("water")
+    == Findings { records: 3, checked: 3, disagreed: 1, has_checked_number: true }
   expect summary(release) == [
     "9 reference sampled+test_sampled+near_limit+whole_lot",
     "2 reference whole_lot",

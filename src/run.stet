@@ -8,8 +8,7 @@ import ./folder { Folder, Header, Hold }
 import ./input { Input, Line }
 import ./inspection { Count }
 import ./limits { Reading }
-import ./lots { Lot, Release, Row }
-import ./numbers
+import ./lots { Lot, Release }
 import ./plan { Plan }
 import ./problem { Problem }
 import ./records { Record }
@@ -88,8 +87,12 @@ fn release_next(job: Job, edit source: Input, edit out: Folder) -> Bool {
   // Each lot is released with the inspection that the one before it left, and leaves the next its
   // own.
   claim before Folder.publish(_, header, release) {
-    header.next_inspection
-      == job.plan.policy.after(header.inspection, header.records, release.outcome)
+    header.next_inspection == job.plan.policy.after(
+      header.inspection,
+      header.records,
+      release.outcome,
+      release.has_checked_number(),
+    )
   }
 
   // Sampling eases only after the declared number of counted lots with no mismatch among or between
@@ -116,14 +119,14 @@ fn release_next(job: Job, edit source: Input, edit out: Folder) -> Bool {
   // compared for it.
   claim before Folder.publish(_, header, release) {
     if header.outcome is :clean and header.next_inspection != header.inspection {
-      any row in release.rows { is_compared_number(row) }
+      any row in release.rows { row.is_compared_number() }
     }
   }
 
   claim before Folder.publish(_, header, release) {
     every name, now in header.test_inspection {
       if header.outcome is :clean and header.next_test_inspection.get(name) != now {
-        any row in release.rows { row.test == name and is_compared_number(row) }
+        any row in release.rows { row.test == name and row.is_compared_number() }
       }
     }
   }
@@ -272,7 +275,12 @@ fn release_next(job: Job, edit source: Input, edit out: Folder) -> Bool {
     reference_command: job.reference.command,
     inspection: out.inspection,
     outcome: release.outcome,
-    next_inspection: job.plan.policy.after(out.inspection, size, release.outcome),
+    next_inspection: job.plan.policy.after(
+      out.inspection,
+      size,
+      release.outcome,
+      release.has_checked_number(),
+    ),
     test_inspection: watched,
     next_test_inspection: watches.after(job.plan.policy, watched, evidence),
   }
@@ -584,10 +592,6 @@ spec fn has_test_samples(job: Job, lot: Lot, number: Int, watched: Watches) -> B
   sampled = lot.entries.map(entry => entry.is_test_sampled)
   tests = lot.entries.map(entry => entry.record.test)
   sample.is_drawn_by_test(sampled, job.plan.seed, number, tests, watched)
-}
-
-spec fn is_compared_number(row: Row) -> Bool {
-  row.source is :reference and numbers.parse(row.result) is not none
 }
 
 spec fn has_own_references(job: Job, lot: Lot) -> Bool {

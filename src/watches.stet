@@ -5,8 +5,14 @@ import ./inspection { Count, Inspection, Outcome, Policy, Tally }
 // The inspection of each watched test, by its name.
 pub type Watches = Map<Text, Inspection>
 
-// What a lot shows about one test. `checked` is how many records the reference answered for.
-pub data Findings { records: Tally = 0, checked: Tally = 0, disagreed: Tally = 0 }
+// What a lot shows about one test. `checked` is how many records the reference answered for, and
+// `has_checked_number` says that one of those results is a number.
+pub data Findings {
+  records: Tally = 0,
+  checked: Tally = 0,
+  disagreed: Tally = 0,
+  has_checked_number: Bool = false,
+}
 
 // `was_held` says that an earlier run found a mismatch in the lot, and `disputed_tests` are those
 // for which a failed try found one in this run. `tests` may leave out those that have no records.
@@ -69,7 +75,8 @@ fn watch_after(policy: Policy, name: Str, now: Inspection, lot: Evidence) -> Ins
   spec records = lot.about(name).records
   spec moves_up = lot.about(name).disagreed > 0
     or ((lot.was_held or lot.disputed_tests.has(name)) and records > 0)
-  spec counts = lot.outcome is :clean and records >= now.sample_size
+  spec counts =
+    lot.outcome is :clean and records >= now.sample_size and lot.about(name).has_checked_number
   spec eases = counts and now.clean_lots + 1 >= policy.clean_lots_to_ease
 
   claim (result is none) == (eases and not policy.test_sample_sizes.has(name))
@@ -108,7 +115,7 @@ fn watch_after(policy: Policy, name: Str, now: Inspection, lot: Evidence) -> Ins
     return if is_suspect { now.tightened(levels) } else { Inspection { ..now, clean_lots: 0 } }
   }
 
-  if found.records < now.sample_size { return now }
+  if found.records < now.sample_size or not found.has_checked_number { return now }
   next = now.counted(levels, policy.clean_lots_to_ease)
   if levels.is_empty() and next.clean_lots == 0 { none } else { next }
 }

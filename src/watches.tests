@@ -10,15 +10,22 @@ fn water(sample_size: Count, clean_lots: Tally) -> Watches {
 
 // Each word is a lot: its number of water records, and then "x" if one of them disagreed, "o" if
 // only another test's did, "h" if an earlier run held it, and "d" if a failed try disputed one.
+// An "e" is for a clean lot in which none of water's checked results is a number.
 // Returns water's size and count after each lot, or "-" if it isn't watched.
 fn history(water_sizes: [Count], take watches: Watches, lots: Str) -> Text {
   policy = policy_of(water_sizes)
   var steps = List<Text>()
   for lot in lots.words() {
     records = lot[0].to_digit(10) else panic("a lot begins with a digit")
-    found = Findings { records, checked: records, disagreed: Int(lot.has('x')) }
+    found = Findings {
+      records,
+      checked: records,
+      disagreed: Int(lot.has('x')),
+      has_checked_number: not lot.has('e'),
+    }
+
     evidence = Evidence {
-      outcome: if lot.size > 1 { :mismatch } else { :clean },
+      outcome: if lot.size > 1 and not lot.has('e') { :mismatch } else { :clean },
       was_held: lot.has('h'),
       disputed_tests: if lot.has('d') { ["water"] } else { [] },
       tests: Map.of_pairs([("water", found)]),
@@ -50,6 +57,11 @@ test "a failed try's disagreement moves its test up once, whatever the next try 
 test "a lot with too few of a test's records neither counts nor breaks the run, even if it's full" {
   expect history([2, 4, 6], water(6, 0), "6 5 0 6 4 4 2 2") == "6/1 6/1 6/1 4/0 4/1 2/0 2/1 2/0"
   expect history([2, 4], water(12, 1), "9") == "12/1"
+}
+
+test "a lot with no checked number of a test's neither counts nor breaks the run, nor ends a watch" {
+  expect history([2, 4], water(4, 0), "4 4e 4e 4") == "4/1 4/1 4/1 2/0"
+  expect history([], water(4, 1), "4e 4") == "4/1 -"
 }
 
 test "a new plan can raise a test's size at once and keeps its count, but can't lower it" {
