@@ -665,6 +665,16 @@ test "every disagreement in a released lot is printed" with scenarios {
   })
 }
 
+test "a lot's disagreements are printed, though the last sync of its save fails" with scenarios {
+  with_laboratory(() => {
+    expect check("").exit_code == 0
+    scenarios.set_disk_fault(:error_after(5))
+    ended = check("1 2 3 4/5")
+    expect ended.exit_code == 1 and results() == "1* 2* 3* 5*"
+    expect "{ended.stdout}{ended.stderr}".contains(`  line 4, "s4": fast "4", reference "5"`)
+  })
+}
+
 test "a watched test's sample is checked, and its sampling is saved for the next run"
     with scenarios {
   with_laboratory(() => {

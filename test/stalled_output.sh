@@ -1,0 +1,56 @@
+#!/bin/sh
+# Signals the built program while nobody is reading the disagreements that it prints.
+set -eu
+
+fail() { echo "$1"; exit 1; }
+
+cat > plan <<'END'
+{"seed": 1, "lot_size": 1000, "sample_sizes": [2, 4], "clean_lots_to_ease": 2,
+ "tests": {"assay": {"low": 95, "high": 105, "margin": 0.5}}}
+END
+seq -f 's%g' 3000 | sed 's/$/\tassay\t99\t80/' > in
+
+# Makes the pipe `stalled`, which is written by descriptor 3 and read by 4.
+make_pipe() {
+  rm -rf out stalled
+  mkfifo stalled
+  exec 5<> stalled 3> stalled 4< stalled 5<&-
+}
+
+# A script's background commands would otherwise ignore Ctrl-C.
+start() {
+  env --default-signal=INT "$PROGRAM" --plan plan --fast 'cut -f1,3' --reference 'cut -f1,4' --out out in 3>&- 4<&- &
+  program=$!
+}
+
+# Sends the signal $2 once lot $1 is released.
+signal_after() {
+  exec 3>&-
+  for _ in $(seq 600); do [ -e "out/lot-00000$1.jsonl" ] || sleep 0.1; done
+  sleep 0.3
+  signal=$2
+  sent=$(date +%s%3N)
+  kill -s "$signal" "$program"
+}
+
+expect_end() {
+  code=0
+  wait "$program" || code=$?
+  took=$(($(date +%s%3N) - sent))
+  [ "$code" -gt 128 ] && [ "$(kill -l "$code")" = "$signal" ] && [ "$took" -lt 5000 ] ||
+    fail "$1: exit code $code after $took ms"
+}
+
+expect_all_printed() {
+  released=$(cat out/lot-* | grep -c '"agreed":false')
+  shown=$(grep -hx '  line \([0-9]*\), "s\1": fast "99", reference "80"' printed err | sort -u | wc -l)
+  [ "$shown" = "$released" ] || fail "$1: $shown of $released disagreements were printed"
+}
+
+# The pipe fills partway through the second lot's lines.
+make_pipe
+start >&3 2> err
+signal_after 2 TERM
+expect_end TERM
+cat <&4 > printed
+expect_all_printed TERM
