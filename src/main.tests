@@ -675,6 +675,42 @@ test "a lot's disagreements are printed, though the last sync of its save fails"
   })
 }
 
+test "whichever change to the disk fails, a lot is printed exactly if it was released"
+    with scenarios {
+  with_laboratory(() => {
+    write_file("in", laboratory.records("1 2 3 4/5  6 7 8 9/10"))
+    changes_before = each(0..30)
+    scenarios.main_host().edit_disk(disk => { disk.failing_changes = [changes_before] })
+    ended = run_command("{laboratory.options} in")
+
+    lines = [
+      "lot-000001.jsonl: 4 records, 4 checked, mismatch, next sample 2",
+      `  line 4, "s4": fast "4", reference "5"`,
+      "lot-000002.jsonl: 4 records, 4 checked, mismatch, next sample 3",
+      `  line 8, "s8": fast "9", reference "10"`,
+    ]
+    expect ended.stdout.lines() == lines[..2 * released().size]
+    expect ended.exit_code == if ended.stderr.contains("spotcheck: ") { 1 } else { 0 }
+    if changes_before == 29 { expect ended.exit_code == 0 }
+  })
+}
+
+test "whenever a signal comes, a lot is printed exactly if it was released" with scenarios {
+  with_laboratory(() => {
+    write_file("in", laboratory.records("1/2 3/4  5/6"))
+    write_file(
+      "plan",
+      laboratory.plan.replace(`"lot_size": 4`, `"lot_size": 2`).replace(", 3]", "]"),
+    )
+    scenarios.set_disk_fault(:slow(50ms), optional: true)
+    process = start_command("{laboratory.options} in")
+    wait(25ms * each(1..=26))
+    process.signal(:term)
+    expect process.wait_for_exit(5s) is not none
+    expect process.stdout().count(", reference ") == released().sum(lot => lot.rows.size)
+  })
+}
+
 test "a watched test's sample is checked, and its sampling is saved for the next run"
     with scenarios {
   with_laboratory(() => {

@@ -47,10 +47,35 @@ expect_all_printed() {
   [ "$shown" = "$released" ] || fail "$1: $shown of $released disagreements were printed"
 }
 
-# The pipe fills partway through the second lot's lines.
+fill_pipe() { timeout 0.2 yes >&3 || :; }
+
+# The pipe fills partway through the second lot's lines, or is full before the first's.
+for signal in TERM HUP INT; do
+  for lot in 1 2; do
+    make_pipe
+    if [ "$lot" = 1 ]; then fill_pipe; fi
+    start >&3 2> err
+    signal_after "$lot" "$signal"
+    expect_end "$signal in lot $lot"
+    cat <&4 > printed
+    expect_all_printed "$signal in lot $lot"
+  done
+done
+
+# The reader carries on two seconds after the signal, and standard error is that pipe too, or broken.
+for errors in stalled /dev/full; do
+  make_pipe
+  : > err
+  start >&3 2> "$errors"
+  signal_after 2 TERM
+  sleep 2
+  cat <&4 > printed
+  expect_end "errors to $errors"
+  expect_all_printed "errors to $errors"
+done
+
+# If neither stream is ever read, the program still ends in time.
 make_pipe
-start >&3 2> err
+start >&3 2>&3
 signal_after 2 TERM
-expect_end TERM
-cat <&4 > printed
-expect_all_printed TERM
+expect_end 'both stalled'
