@@ -17,6 +17,7 @@ None.
 11. Only a failed command is tried again, and no retry starts after a signal has told the program to stop.
 12. No lot has text that was read after its input was seen to change, and a run that saw a change never exits with 0.
 13. Sampling never eases, and no watch ends, on a lot in which no number was compared for it.
+14. Short of a kill, every disagreement of a released lot is printed, if either stream can take it.
 
 ## Other rules
 - A mismatch is a difference above the test's declared tolerance, or any difference that puts the two results on different sides of a limit. A failure on which the commands agree isn't one.
@@ -47,4 +48,6 @@ None.
 - Numbers are compared as decimals, so 1.50 equals 15e-1. Digits after the 18th place count against agreement. A result of 10^18 or more counts as not a number, and such results agree only if their texts are the same.
 - A command fails if it leaves a process running, or if its output is longer than its input by more than 4 KiB a record. Its standard error is passed straight through.
 - If standard output can't be written, even to a closed pipe, the lines for the lot that was just released go to standard error, and the run stops with 1.
+- The lines that go to standard error begin with the lot's first, even if that was printed. If standard error is closed or full after a signal, standard output gets the rest of the four seconds.
+- If a save fails and the folder can't then be looked at, the lot's lines go to standard error, though it may not have been released.
 - SIGINT, SIGTERM and SIGHUP give the commands two seconds to stop, and then end the program by that signal.

@@ -39,6 +39,13 @@ The answers are those of the try that succeeds. If the last try fails, the run s
 
 **A retry doesn't undo a mismatch.** If the reference command disagreed about a record before it failed, even by printing `ID<tab>ERROR`, the lot is a mismatch whatever the next try says. Its rows may then all agree, and mismatch-N.json in the folder has the line that didn't.
 
+## If a run is stopped while it prints
+After SIGINT, SIGTERM or SIGHUP, standard output gets one more second. Any of a released lot's lines that it hasn't taken whole then go to standard error, as they do if it's closed or full, so keep both streams. Some lines may be in both. The program ends by the signal within five seconds.
+
+A disk error in a save's last sync leaves the lot released. Its lines are printed as usual, and the run exits with 1, saying that the lot may not survive a power loss.
+
+**If both streams are stalled,** as on a terminal that's paused with Ctrl-S, the lines of the latest lot that haven't been printed are lost four seconds after the signal. The lot stays released with the reference's results, and the next run skips it, so nothing shows the fast results that disagreed. They're also lost at a kill, a second Ctrl-C, or if a save's last sync is still waiting for the disk when those four seconds end.
+
 ## The plan
 See [demo/plan.json](demo/plan.json).
 
@@ -102,7 +109,7 @@ If a new lot has exactly the records of a lot from an input of another name, in 
 
 ## What's proved, and what's only tested
 These rules are proved, apart from what's marked as only tested:
-- **Release.** A lot is saved only once the reference has answered for its sample, its watched tests' samples, and every result that's near a limit, outside one or not a number. Without a mismatch, it needs no more than that. After one, all its results are the reference's. Nothing about a lot goes to standard output before it's saved.
+- **Release.** A lot is saved only once the reference has answered for its sample, its watched tests' samples, and every result that's near a limit, outside one or not a number. Without a mismatch, it needs no more than that. After one, all its results are the reference's. Nothing about a lot goes to standard output before its file is in the folder.
 - **A lot's file.** It has one result for each record that was read for the lot, in order, and each says truthfully how it was checked.
 - **The sample.** It has as many records as the lot's first line declares, or all of a smaller lot. They are the lowest ranked for that line's seed and lot number. The same holds for each watched test's sample.
 - **Whose result it is.** Each record is judged by its own test's limits. Each result is the second column, which isn't blank, of a finished line of the right command's output, with the record's place and id, however `--jobs` shares the work. That command exited with 0.
@@ -129,7 +136,7 @@ The rest is only tested, against examples, simulated faults, real processes, and
 - That the right shell line is run, and that its good output is accepted.
 - What goes into each hash.
 - That saved files are whole, and still there after a kill, a power loss or a failing disk.
-- What's printed, the order of a row's `checks`, and the input's name and the commands in a lot's first line.
+- What's printed, that it reaches one of the streams after a signal or a disk error, the order of a row's `checks`, and the input's name and the commands in a lot's first line.
 - Keeping a second run out of the folder.
 - Stopping the commands along with all that they started, and starting no retry after a signal. REVIEWS.md has cases in which these fall short.
 

@@ -294,6 +294,9 @@ pub fn Folder.publish(edit self, header: Header, release: Release) {
   @count(header)
 }
 
+// Whether the next lot's file is there, as it can be after `publish` has failed.
+pub fn Folder.has_next_file(self) -> Bool { io.exists(lot_path(@path, @next_lot)) }
+
 fn lot_text(header: Header, rows: [Row]) -> Text {
   claim result.bytes
     == json.encode(header).bytes + ['\n'] + rows.flat_map(row => json.encode(row).bytes + ['\n'])

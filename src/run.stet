@@ -9,6 +9,7 @@ import ./input { Input, Line }
 import ./inspection { Count }
 import ./limits { Reading }
 import ./lots { Lot, Release }
+import ./output
 import ./plan { Plan }
 import ./problem { Problem }
 import ./records { Record }
@@ -32,7 +33,7 @@ pub fn release_all(job: Job, edit source: Input, edit out: Folder) {
   proved require out.input_name == job.input_name
 
   // A print that fails has to stop the run, and `Console` doesn't say when one does.
-  claim never uses Console except [io.write_stdout]
+  claim never uses Console except [output.print]
 
   // A run that sees its input change fails.
   claim if succeeds { Input.has_changed never returned true }
@@ -76,7 +77,7 @@ fn skip_released(input_name: Str, edit source: Input, out: Folder) {
   }
 
   if skipped > 0 {
-    print("already released: {skipped.with_noun("record", "records")}\n")
+    output.print("already released: {skipped.with_noun("record", "records")}\n")
   }
 }
 
@@ -189,8 +190,14 @@ fn release_next(job: Job, edit source: Input, edit out: Folder) -> Bool {
   claim before Folder.publish(_, _, _) { Input.has_changed never returned true }
   claim if succeeds { Input.has_changed never returned true }
 
-  // Nothing is printed about a lot until it's released.
-  claim before io.write_stdout(_) { Folder.publish returned _ }
+  // Nothing is printed about a lot until it's released, and then it is, even if its save failed.
+  claim before output.print(_) {
+    Folder.publish returned _ or Folder.has_next_file returned true
+  }
+
+  claim after Folder.publish returned _ { output.print called }
+  claim after Folder.publish failed e { e.reason is :exists or Folder.has_next_file called }
+  claim after Folder.has_next_file returned true { output.print called }
 
   // The run goes on to more lines only once it has published those that it read, as one lot.
   claim Input.next_lines.calls.size <= 1 and Folder.publish.calls.size <= 1
@@ -286,8 +293,13 @@ fn release_next(job: Job, edit source: Input, edit out: Folder) -> Bool {
   }
 
   proof folder.saved_tests_follow(header, job.plan.policy, out.watched, release, evidence)
-  out.publish(header, release)
-  print("{summary(header, release)}\n{test_lines(header, evidence)}{mismatch_lines(lot)}")
+  report = "{summary(header, release)}\n{test_lines(header, evidence)}{mismatch_lines(lot)}"
+  out.publish(header, release) catch e {
+    if e.reason is :exists or not print_if_released(report, out) { fail e }
+    fail Problem { message: "it was released, but may not survive a power loss: {e}" }
+  }
+
+  output.print(report)
   true
 }
 
@@ -531,12 +543,20 @@ fn save_any_mismatch(job: Job, lot: Lot, positions: [Int], answers: [Reading?], 
   }
 }
 
-// A lot that was released is reported even after a signal, and on standard error if need be.
-fn print(lines: Str) {
-  as_cleanup(() => io.write_stdout(lines)) catch e {
-    io.print_error(lines.trim_end())
-    fail e
+// A save can fail after the lot's file has its name, and the next run then skips the lot. Returns
+// whether that's known to have happened.
+fn print_if_released(report: Str, out: Folder) -> Bool {
+  is_released = out.has_next_file() catch _ {
+    io.print_error(report.trim_end())
+    return false
   }
+
+  // If this fails too, the lines go to standard error, and the save's failure is the one to give.
+  if is_released {
+    output.print(report) catch _ {}
+  }
+
+  is_released
 }
 
 fn summary(header: Header, release: Release) -> Text {

@@ -36,6 +36,9 @@ pub fn resume(policy: Policy, earlier: Watches) -> Watches {
   }
 
   claim every name, left in earlier { result.get(name) is some(watch) and watch.resumes(left) }
+  claim every name, sizes in policy.test_sample_sizes {
+    result.get(name) is some(watch) and watch.sample_size >= sizes[0]
+  }
 
   // A plan keeps a test's count, and raises its size to the first that it declares, and no further.
   claim every name, watch in result {
