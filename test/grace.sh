@@ -1,0 +1,43 @@
+#!/bin/sh
+# Stops commands that have read little of their input, and that need a moment to clean up.
+set -eu
+
+fail() { echo "$1"; exit 1; }
+
+cat > plan <<'END'
+{"seed": 1, "lot_size": 50000, "sample_sizes": [2, 4], "clean_lots_to_ease": 2,
+ "tests": {"assay": {"low": 95, "high": 105, "margin": 0.5}}}
+END
+
+# Every result is on a limit, so both commands get every record, and one that's cut disagrees.
+prepare() {
+  rm -rf out started cleaned
+  seq -f 's%g' "$1" | sed 's/$/\tassay\t95.00/' > in
+}
+
+# Runs the commands $2 and $3, and stops the run by $1, a signal or a timeout, once one has started.
+stop() {
+  code=0
+  if [ "$1" = timeout ]; then
+    "$PROGRAM" --plan plan --out out --fast "$2" --reference "$3" --timeout 2s in 2> err || code=$?
+    [ "$code" = 1 ] && grep -qF 'it took too long' err || fail "timeout: exit code $code: $(cat err)"
+  else
+    "$PROGRAM" --plan plan --out out --fast "$2" --reference "$3" in 2> err &
+    for _ in $(seq 300); do [ -e started ] || sleep 0.1; done
+    kill -s "$1" $!
+    wait $! || code=$?
+    [ "$code" -gt 128 ] && [ "$(kill -l "$code")" = "$1" ] || fail "$1: exit code $code: $(cat err)"
+  fi
+}
+
+expect_cleaned() {
+  [ -e cleaned ] || fail "$1: the command didn't get to clean up"
+  [ -z "$(ls out)" ] || fail "$1: the folder has $(ls out)"
+}
+
+slow_reader='trap "sleep 0.5; : > cleaned; exit 1" TERM; : > started
+  while read -r id _ result; do sleep 0.1; printf "%s\t%s\n" $id $result; done'
+
+prepare 5000
+stop TERM 'cut -f1,3' "$slow_reader"
+expect_cleaned '5,000 records'
