@@ -51,3 +51,4 @@ None.
 - The lines that go to standard error begin with the lot's first, even if that was printed. If standard error is closed or full after a signal, standard output gets the rest of the four seconds.
 - If a save fails and the folder can't then be looked at, the lot's lines go to standard error, though it may not have been released.
 - SIGINT, SIGTERM and SIGHUP give the commands two seconds to stop, and then end the program by that signal.
+- A command gets those two seconds at a timeout too, however much input it has left. It's still sent the rest meanwhile, and a disagreement that it then prints counts. A record that one part of its own pipeline cuts short for another can't be noticed.

@@ -28,6 +28,8 @@ White space around a result is dropped. An answer whose second column is empty o
 
 **A pipeline that hides a failure can pass off a cut answer as the reference's result.** In `remote | awk 1`, if the connection drops partway through 100, awk adds the newline and exits with 0, and 10 is released. Have the line fail when any part of it does, as `bash -o pipefail -c '…'` does.
 
+At a signal or a timeout, a command is sent SIGTERM, and killed two seconds later, however much of its input is unread. Its input never ends partway through a record, unless this program is itself killed.
+
 Ids needn't be unique, but **a command that reorders records with one id can swap their results** without being noticed.
 
 ## Trying a failed command again
@@ -138,6 +140,6 @@ The rest is only tested, against examples, simulated faults, real processes, and
 - That saved files are whole, and still there after a kill, a power loss or a failing disk.
 - What's printed, that it reaches one of the streams after a signal or a disk error, the order of a row's `checks`, and the input's name and the commands in a lot's first line.
 - Keeping a second run out of the folder.
-- Stopping the commands along with all that they started, and starting no retry after a signal. REVIEWS.md has cases in which these fall short.
+- Stopping the commands along with all that they started, after their two seconds, and starting no retry after a signal. REVIEWS.md has a case in which that last falls short.
 
 Memory follows the size of a lot, at about 700 bytes for each short record. A run also keeps a hash for each lot of the folder's other inputs, and took 16 MB with 100,000 of those. With `cut` as both commands, five million records in lots of 1,000 took 24 seconds and 13 MB.

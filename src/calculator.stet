@@ -3,6 +3,8 @@
 // Each call starts the command afresh. Its answers can be released only if it exits with 0, which a
 // process that was kept running between lots couldn't tell us.
 import exec
+import net
+import tasks
 import ./limits { Reading }
 import ./records { Record }
 
@@ -44,22 +46,66 @@ pub fn Calculator.calculate(self, asked: [Record]) -> List<Reading> {
   records.parse_answers(asked, output) catch e { fail @failure(e.message, asked, output) }
 }
 
+// `exec.run` would kill a command at once if it had input left to write to it, so that's done here.
+// The writing goes on while the command is being stopped, so its input never ends inside a record.
 fn Calculator.run(self, input: Str, max_output_bytes: Int) -> exec.RunResult {
   // The output counts only if it's whole, and the command exited with 0.
   claim if result.output_if_ok() is some(output) {
-    any exec.run(input: given) returned ran {
-      given == input.bytes and ran.status is :exited(0) and ran.output_if_ok() == output
-    }
+    any exec.run returned ran { ran.status is :exited(0) and ran.output_if_ok() == output }
   }
 
+  // These records are sent once, down the pipe that the command reads.
+  claim if result.output_if_ok() is not none { Net.write called }
+  claim before Net.write(to, sent) {
+    sent == input.bytes
+      and Net.write never called
+      and last Exec.pipe returned :ok(_, end)
+      and end.id() == to.id()
+  }
+
+  claim before Calculator.run_on(_, from, _) {
+    last Exec.pipe returned :ok(end, _) and end.id() == from.id()
+  }
+
+  // Its input doesn't end until all of it was sent, or the command has ended.
+  claim before end_input(_) { Net.write returned :sent or Calculator.run_on returned _ }
+  claim never uses Net.close except [end_input, exec.run]
+
+  (read_end, write_end) = match Exec.pipe() {
+    :ok(reader, writer) => (reader, writer)
+    :failed(cause) => return exec.RunResult { status: :failed(cause) }
+  }
+
+  (ended, _) = tasks.all(
+    () => {
+      ran = @run_on(read_end, max_output_bytes)
+      end_input(write_end)  // This ends a write that the command left unread.
+      ran
+    },
+    () => tasks.uncanceled(forever, () => {
+      if Net.write(write_end, input.bytes) is :sent { end_input(write_end) }
+    }),
+  )
+
+  ended
+}
+
+fn end_input(write_end: net.Conn) { Net.close(write_end) }
+
+fn Calculator.run_on(self, input: net.Conn, max_output_bytes: Int) -> exec.RunResult {
   // In a tree, all that the command starts ends with it, even if this program is killed.
-  start = exec.Start { error: :inherit, group: :tree(0s), input_permit: exec.any_input() }
+  start = exec.Start {
+    input: :conn(input.id()),
+    error: :inherit,
+    group: :tree(0s),
+    input_permit: exec.any_input(),
+  }
+
   exec.run(
     exec.any_program("/bin/sh", ["-c", "--", @command]),
     start,
     timeout: @timeout,
     max_output_bytes: max_output_bytes,
-    input: input.bytes,
     stop: exec.StopOptions { grace },
   ) catch e {
     e.result
