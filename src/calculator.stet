@@ -46,8 +46,8 @@ pub fn Calculator.calculate(self, asked: [Record]) -> List<Reading> {
   records.parse_answers(asked, output) catch e { fail @failure(e.message, asked, output) }
 }
 
-// `exec.run` would kill a command at once if it had input left to write to it, so that's done here.
-// The writing goes on while the command is being stopped, so its input never ends inside a record.
+// This writes the input itself, since `exec.run` gives no grace to a command whose input it hasn't
+// finished writing. It carries on while the command is being stopped, so that no record is cut.
 fn Calculator.run(self, input: Str, max_output_bytes: Int) -> exec.RunResult {
   // The output counts only if it's whole, and the command exited with 0.
   claim if result.output_if_ok() is some(output) {

@@ -359,7 +359,9 @@ spec fn Header.is_true_of(self, release: Release) -> Bool {
 
 // Whatever this clean lot counted for went back to 0 exactly if it reached the count that's needed.
 spec fn Header.eases_at(self, needed: Int) -> Bool {
-  (if @next_inspection != @inspection or @must_count() {
+  counts_for_a_test = any name, now in @test_inspection { @next_test_inspection.get(name) != now }
+  (if @next_inspection != @inspection
+      or (@records >= @inspection.sample_size and counts_for_a_test) {
     (@next_inspection.clean_lots == 0) == (@inspection.clean_lots + 1 >= needed)
   })
     and every name, now in @test_inspection {

@@ -8,6 +8,7 @@ const stdout_grace = 1s
 
 // Fails unless standard output took all of the lines.
 pub fn print(lines: Str) {
+  claim never uses Console except [Stdout.write_unbuffered, io.write_stdout]
   claim if fails { Stderr.write called }
   claim if succeeds { Stdout.write_unbuffered returned :done }
 
@@ -23,7 +24,7 @@ pub fn print(lines: Str) {
   is_rescued = Stderr.write(unprinted(lines, written)) is :done
   if outcome is :failed(reason) { fail io.Error { path: "standard output", reason } }
 
-  // Standard output is then the only hope, until the signal ends the program.
+  // With no standard error, keep trying standard output until the signal ends the program.
   if not is_rescued {
     tasks.uncanceled(forever, () => io.write_stdout(lines.bytes[written..]))
   }
