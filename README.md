@@ -140,6 +140,6 @@ The rest is only tested, against examples, simulated faults, real processes, and
 - That saved files are whole, and still there after a kill, a power loss or a failing disk.
 - What's printed, that it reaches one of the streams after a signal or a disk error, the order of a row's `checks`, and the input's name and the commands in a lot's first line.
 - Keeping a second run out of the folder.
-- Stopping the commands along with all that they started, after their two seconds, and starting no retry after a signal. REVIEWS.md has a case in which that last falls short.
+- Stopping the commands along with all that they started, after their two seconds, and starting no retry after a signal. REVIEWS.md has a case in which a try still starts after one.
 
 Memory follows the size of a lot, at about 700 bytes for each short record. A run also keeps a hash for each lot of the folder's other inputs, and took 16 MB with 100,000 of those. With `cut` as both commands, five million records in lots of 1,000 took 24 seconds and 13 MB.

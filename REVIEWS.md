@@ -1,4 +1,5 @@
 # Reviews
+All three bugs below have since been fixed, as have the cases of appended records, an empty result, lots of `ERROR` and a disk error at the end of a save. README.md now warns of a dropped connection that a shell line hides. The owner has left the other cases as they are.
 
 ## 2027-01-08, at dd8bf55
 Two bugs. Each showed in three runs out of three, with this plan and `--fast 'cut -f1,3'`:
