@@ -1157,11 +1157,12 @@ fn model(kinds: [Kind]) -> Text {
   var lots = List<Text>(), sample_size = 1, clean_lots = 0
   for lot in kinds.chunks(4) {
     ranks = List.filled_by(lot.size, at => sha256.sha256("42:{lots.size + 1}:{at + 1}"))
-    var checked = List<Bool>(), has_mismatch = false
+    var checked = List<Bool>(), has_mismatch = false, has_number = false
     for at, kind in lot {
       is_sampled = ranks.count(rank => rank[..] < ranks[at][..]) < sample_size
       checked.push(is_sampled or kind.is_always_checked)
       if checked[at] and kind.is_mismatch { has_mismatch = true }
+      if checked[at] and kind is not :word { has_number = true }
     }
 
     var words = List<Text>()
@@ -1170,6 +1171,7 @@ fn model(kinds: [Kind]) -> Text {
     }
 
     lots.push(words.join(" "))
+    if not has_mismatch and not has_number { continue }
     clean_lots = if has_mismatch { 0 } else { clean_lots + 1 }
     if has_mismatch { sample_size = min(sample_size + 1, 3) }
     if clean_lots > 0 and clean_lots % 2 == 0 { sample_size = max(sample_size - 1, 1) }
