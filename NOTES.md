@@ -4,20 +4,15 @@
 None.
 
 ## Rules that must always hold
-1. No record leaves before its lot's required checks are complete.
-2. The reference command checks every lot's seeded sample, and every result near a specification limit. No result outside its limits is released on the fast command's word alone.
-3. A lot with a mismatch is released only with the reference command's results.
-4. A mismatch raises sampling for later lots, and sampling eases only after the declared number of lots that count, in input order, with no mismatch among or between them, whichever runs released them. A clean lot counts if it has at least as many records as its sample size, or is a full lot of the plan's `lot_size`, and only if a result that the reference checked in it is a number.
-5. Every released result says truthfully how it was checked.
-6. No record is lost, released twice or given another record's result, even if a run is interrupted.
-7. No new lot repeats a lot of another input, unless it was already held.
-8. No lot leaves before the reference has checked every watched test's own sample.
-9. A test's sampling eases or ends only after the declared number of lots that count for it, with no mismatch among or between them, whichever runs and plans released them. A clean lot counts for a test only if it has at least as many records of that test as the test's size, however full the lot is, and one of that test's results that the reference checked is a number.
-10. With `--retries N`, no command is started more than N + 1 times for one group of records, nor again once it has succeeded for them. N is 0 without that option.
-11. Only a failed command is tried again, and no retry starts after a signal has told the program to stop.
-12. No lot has text that was read after its input was seen to change, and a run that saw a change never exits with 0.
-13. Sampling never eases, and no watch ends, on a lot in which no number was compared for it.
-14. Short of a kill, every disagreement of a released lot is printed, if either stream can take it.
+1. No record leaves before the reference command has checked its lot's seeded sample, each watched test's sample, and every result in the lot that's near a limit, outside one or not a number.
+2. A lot with a mismatch is released only with the reference command's results.
+3. A mismatch raises sampling for later lots. A sample eases, or a watch ends, only after the declared number of lots have counted for it, in input order, with no mismatch among or between them, whichever runs and plans released them. A clean lot counts only if it's large enough, and a number was compared in it. For a watched test, both are judged by that test's own records.
+4. Every released result says truthfully how it was checked.
+5. No record is lost, released twice or given another record's result, even if a run is interrupted.
+6. No new lot repeats a lot of another input, unless its mismatch was already saved.
+7. Only a failed command is tried again, at most `--retries` times for one group of records, and not once a signal has been noticed.
+8. No lot has text that was read after its input was seen to change, and a run that saw a change never exits with 0.
+9. Short of a kill, every disagreement of a released lot is printed, if either stream can take it.
 
 ## Other rules
 - A mismatch is a difference above the test's declared tolerance, or any difference that puts the two results on different sides of a limit. A failure on which the commands agree isn't one.
