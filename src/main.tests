@@ -1140,6 +1140,108 @@ test "a bad record isn't tried again" with scenarios {
   })
 }
 
+const tolerant_plan = `{"seed": 1, "lot_size": 4, "sample_sizes": [1, 2, 3], "clean_lots_to_ease": 2, "tests": {"assay": {"low": 95, "high": 105, "margin": 0.5, "tolerance": 0.1}}}`
+
+test "results agree within the tolerance, unless a limit separates them" with scenarios {
+  with_laboratory(() => {
+    write_file("plan", tolerant_plan)
+    printed = printed_for("a", [
+      "95.3/95.4 104.5/1.045e2 100 95.51/99",
+      "95/94.99 100/100.1 100/100.11 100",
+    ])
+    expect printed == [
+      "lot-000001.jsonl: 4 records, 3 checked, clean, next sample 1",
+      "lot-000002.jsonl: 4 records, 4 checked, mismatch, next sample 2",
+      `  line 5, "a5": fast "95", reference "94.99"`,
+      `  line 7, "a7": fast "100", reference "100.11"`,
+    ]
+  })
+}
+
+test "sampling rises to the highest level, and eases one level at a time" with scenarios {
+  with_laboratory(() => {
+    write_file("plan", tolerant_plan)
+    expect printed_for("a", ["95.2/98 100 100 100 ".repeat(3), "100 ".repeat(16)]) == [
+      "lot-000001.jsonl: 4 records, 4 checked, mismatch, next sample 2",
+      `  line 1, "a1": fast "95.2", reference "98"`,
+      "lot-000002.jsonl: 4 records, 4 checked, mismatch, next sample 3",
+      `  line 5, "a5": fast "95.2", reference "98"`,
+      "lot-000003.jsonl: 4 records, 4 checked, mismatch, next sample 3",
+      `  line 9, "a9": fast "95.2", reference "98"`,
+      "lot-000004.jsonl: 4 records, 3 checked, clean, next sample 3",
+      "lot-000005.jsonl: 4 records, 3 checked, clean, next sample 2",
+      "lot-000006.jsonl: 4 records, 2 checked, clean, next sample 2",
+      "lot-000007.jsonl: 4 records, 2 checked, clean, next sample 1",
+    ]
+  })
+}
+
+test "a byte-order mark, CR LF and empty lines are accepted, and lines keep their numbers"
+    with scenarios {
+  with_laboratory(() => {
+    write_file("plan", tolerant_plan)
+    text = laboratory.records("100 100 100 95.2/98", "a")
+    [a1, a2, a3, a4] = text.lines() else panic("there are four records")
+    write_file("in", "\u{feff}{a1}\r\n\r\n{a2}\r\n{a3}\r\n\n\r\n{a4}\r\n\r\n")
+    ended = run_command("{laboratory.options} in")
+    expect ended.exit_code == 0
+      and ended.stdout.lines() == [
+        "lot-000001.jsonl: 4 records, 4 checked, mismatch, next sample 2",
+        `  line 7, "a4": fast "95.2", reference "98"`,
+      ]
+  })
+}
+
+test "a last line with no newline holds its lot, and the lots before it can't be changed"
+    with scenarios {
+  with_laboratory(() => {
+    write_file("plan", tolerant_plan)
+    write_file("in", laboratory.records("100 101 102 103  99 98").trim_suffix("\n"))
+    expect run_command("{laboratory.options} in") == CommandResult {
+      exit_code: 1,
+      stdout: "lot-000001.jsonl: 4 records, 1 checked, clean, next sample 1\n",
+      stderr: "spotcheck: stopped at lot 2: line 6 doesn't end with a newline, so it may be incomplete\n",
+    }
+
+    ended = check("100 97 102 103  99 98")
+    expect ended.exit_code == 1 and ended.stdout == ""
+    expect ended.stderr.contains("no longer has the records of lot 1")
+  })
+}
+
+test "an ERROR from a try that then fails is a mismatch, though the retry agrees" with scenarios {
+  with_laboratory(() => {
+    write_file("plan", tolerant_plan)
+    write_file("in", laboratory.records("100 101 102 103").replace("\n", "\tgarbled\n"))
+    commands = "--fast fast --reference reference-that-stumbles"
+    expect run_command("--plan plan --out out {commands} --retries 1 in") == CommandResult {
+      stdout: "lot-000001.jsonl: 4 records, 4 checked, mismatch, next sample 2\n",
+      stderr: "spotcheck: lot 1, retry 1 of 1: the reference command failed: it exited with 9\n".repeat(
+        2
+      ),
+    }
+  })
+}
+
+test "a mismatch that an older build saved keeps other inputs out" with scenarios {
+  with_laboratory(() => {
+    write_file("plan", tolerant_plan)
+    write_file("out/mismatch-000001.json", `{"input":"a.tsv","records":4,"line":3}` + "\n")
+    expect check("100 101 102 103") == CommandResult {
+      exit_code: 1,
+      stderr: "spotcheck: stopped at lot 1: it had a mismatch, so its 4 records of \"a.tsv\" must be released first\n",
+    }
+  })
+}
+
+test "a misspelled limit exits with 2, and is named" with scenarios {
+  with_laboratory(() => {
+    write_file("plan", tolerant_plan.replace("high", "hihg"))
+    ended = check("100 101 102 103")
+    expect ended.exit_code == 2 and ended.stdout == "" and ended.stderr.contains("hihg")
+  })
+}
+
 // The kinds of record, with what the plan in laboratory.tests should make of each.
 table Kind         | fast: Str | reference: Str | is_always_checked: Bool | is_mismatch: Bool {
   ordinary         | "100"     | "100.0"        | false                   | false
