@@ -1,5 +1,4 @@
 // Takes the lots through their checks one at a time, in input order.
-import io
 import json
 import system
 import tasks
@@ -293,9 +292,9 @@ fn release_next(job: Job, edit source: Input, edit out: Folder) -> Bool {
   }
 
   proof folder.saved_tests_follow(header, job.plan.policy, out.watched, release, evidence)
-  report = "{summary(header, release)}\n{test_lines(header, evidence)}{mismatch_lines(lot)}"
+  report = output.report(header, lot, release, evidence)
   out.publish(header, release) catch e {
-    if e.reason is :exists or not print_if_released(report, out) { fail e }
+    if e.reason is :exists or not output.print_if_released(report, out) { fail e }
     fail Problem { message: "it was released, but may not survive a power loss: {e}" }
   }
 
@@ -541,63 +540,6 @@ fn save_any_mismatch(job: Job, lot: Lot, positions: [Int], answers: [Reading?], 
       return
     }
   }
-}
-
-// A save can fail after the lot's file has its name, and the next run then skips the lot. Returns
-// whether that's known to have happened.
-fn print_if_released(report: Str, out: Folder) -> Bool {
-  is_released = out.has_next_file() catch _ {
-    io.print_error(report.trim_end())
-    return false
-  }
-
-  // If this fails too, the lines go to standard error, and the save's failure is the one to give.
-  if is_released {
-    output.print(report) catch _ {}
-  }
-
-  is_released
-}
-
-fn summary(header: Header, release: Release) -> Text {
-  checked = release.rows.count(row => row.source is :reference)
-  [
-    "{folder.lot_file(header.lot)}: {header.records.with_noun("record", "records")}",
-    "{checked} checked",
-    header.outcome.name,
-    "next sample {header.next_inspection.sample_size}",
-  ].join(", ")
-}
-
-// The header has its watched tests in byte order of their names.
-fn test_lines(header: Header, evidence: Evidence) -> Text {
-  var lines = ""
-  for name, _ in header.test_inspection {
-    found = evidence.tests.get(name) else continue
-    facts = [
-      found.records.with_noun("record", "records"),
-      "{found.checked} checked",
-      "{found.disagreed} disagreed",
-      "next sample {header.next_test_inspection.get(name)?.sample_size else 0}",
-    ]
-    lines.add("  test {json.quote(name)}: {facts.join(", ")}\n")
-  }
-
-  lines
-}
-
-// The lot's file has no fast result for these records, so this is where an investigation finds
-// them.
-fn mismatch_lines(lot: Lot) -> Text {
-  var lines = ""
-  for entry in lot.entries {
-    if entry.reference is some(reference) and not entry.agrees_with(reference) {
-      results = "fast {json.quote(entry.fast.text)}, reference {json.quote(reference.text)}"
-      lines.add("  line {entry.record.line}, {json.quote(entry.record.id)}: {results}\n")
-    }
-  }
-
-  lines
 }
 
 // The lot has a record for each line, with its own test's limits and its own fast result.
