@@ -9,8 +9,10 @@ import ./calculator { Calculator }
 import ./folder { Folder }
 import ./input { Input }
 import ./inspection { Count }
+import ./job { Job }
 import ./plan { Plan }
-import ./run { Job, Retries }
+import ./retries { Retries }
+import ./run
 
 // Results reach the disk only by `publish`, which needs a lot whose checks are complete.
 // `exec.run` is listed because it can redirect a command's streams, though it doesn't here.

@@ -1,6 +1,5 @@
 // Takes the lots through their checks one at a time, in input order.
 import json
-import system
 import tasks
 import ./calculator { Calculator, Failure }
 import ./folder { Folder, Header, Hold }
@@ -14,19 +13,8 @@ import ./problem { Problem }
 import ./records { Record }
 import ./sample
 import ./watches { Evidence, Watches }
-
-pub type Retries = Int where 0 <= it <= 10
-
-// `max_running` is how many copies of the reference command may run at once. `retries` is how many
-// more times a command that fails is started for one group of records.
-pub data Job {
-  plan: Plan,
-  fast: Calculator,
-  reference: Calculator,
-  max_running: Count,
-  retries: Retries,
-  input_name: Text,
-}
+import ./job { Job }
+import ./retries
 
 pub fn release_all(job: Job, edit source: Input, edit out: Folder) {
   proved require out.input_name == job.input_name
@@ -348,32 +336,11 @@ fn ask_fast(job: Job, asked: [Record], out: Folder) -> List<Reading> {
   }
 
   claim before Calculator.calculate(ran, given) {
-    ran == job.fast and given == asked and may_start(job)
+    ran == job.fast and given == asked and retries.may_start(job.retries)
   }
 
-  var failed_tries = 0
-  loop {
-    return job.fast.calculate(asked) catch e {
-      failed_tries += 1
-      if not announce_retry(job, out.next_lot, failed_tries, e) { fail e }
-      continue
-    }
-  }
+  retries.calculate(job.fast, asked, job.retries, out.next_lot, _ => {})
 }
-
-// Returns false if there's to be no such retry.
-fn announce_retry(job: Job, lot: Count, retry: Int, failure: Failure) -> Bool {
-  if retry > job.retries or is_stopping() { return false }
-  reason = system.unquoted_line(failure.message)
-  Log.line("spotcheck: lot {lot}, retry {retry} of {job.retries}: {reason}")
-
-  // A signal may have come while that waited for its reader.
-  not is_stopping()
-}
-
-// A signal cancels this task, as does another copy's last failure, but it learns so only at a wait.
-// A sleep of 0s can end before a signal that has already arrived is passed on.
-fn is_stopping() -> Bool { tasks.sleep(10ms) is not :woke }
 
 // This takes one round for a clean lot. A mismatch makes the rest of the lot due, in a second.
 fn complete_checks(job: Job, edit lot: Lot, out: Folder) -> Release {
@@ -455,7 +422,9 @@ fn ask_reference(job: Job, lot: Lot, positions: [Int], out: Folder) -> Answers {
   }
 
   claim before Calculator.calculate(ran, given) {
-    ran == job.reference and given == positions.map(at => lot.entries[at].record) and may_start(job)
+    ran == job.reference
+      and given == positions.map(at => lot.entries[at].record)
+      and retries.may_start(job.retries)
   }
 
   // A record is disputed exactly if a failed try disagreed about it.
@@ -480,21 +449,14 @@ fn ask_reference(job: Job, lot: Lot, positions: [Int], out: Folder) -> Answers {
   }
 
   asked = positions.map(at => lot.entries[at].record)
-  var is_disputed = List.filled(positions.size, false), failed_tries = 0
-  loop {
-    invariant Folder.save_hold never called or is_disputed.has(true)
+  var is_disputed = List.filled(positions.size, false)
+  readings = retries.calculate(job.reference, asked, job.retries, out.next_lot, failure => {
+    save_any_mismatch(job, lot, positions, failure.answers, out)
+    mark_disputed(edit is_disputed, lot, positions, failure.answers)
+  })
 
-    readings = job.reference.calculate(asked) catch e {
-      save_any_mismatch(job, lot, positions, e.answers, out)
-      mark_disputed(edit is_disputed, lot, positions, e.answers)
-      failed_tries += 1
-      if not announce_retry(job, out.next_lot, failed_tries, e) { fail e }
-      continue
-    }
-
-    save_any_mismatch(job, lot, positions, readings.map(reading => some(reading)), out)
-    return Answers { readings, is_disputed }
-  }
+  save_any_mismatch(job, lot, positions, readings.map(reading => some(reading)), out)
+  Answers { readings, is_disputed }
 }
 
 fn mark_disputed(edit is_disputed: [Bool], lot: Lot, positions: [Int], answers: [Reading?]) {
@@ -566,11 +528,6 @@ spec fn are_references_for(job: Job, readings: [Reading], lot: Lot, positions: [
   readings.size == positions.size and every index, at in positions {
     lot.entries.get(at) is some(entry) and job.reference.has_answered(entry.record, readings[index])
   }
-}
-
-// The command has had at most N tries for this group, and none of them succeeded.
-spec fn may_start(job: Job) -> Bool {
-  Calculator.calculate.calls.size <= job.retries and not Calculator.calculate returned _
 }
 
 spec fn Answers.has_mismatch_in(self, lot: Lot, positions: [Int]) -> Bool {
