@@ -1,20 +1,13 @@
 // Takes the lots through their checks one at a time, in input order.
 import json
-import tasks
-import ./calculator { Calculator, Failure }
+import ./checks
 import ./folder { Folder, Header, Hold }
 import ./input { Input, Line }
 import ./inspection { Count }
-import ./limits { Reading }
-import ./lots { Lot, Release }
-import ./output
-import ./plan { Plan }
-import ./problem { Problem }
-import ./records { Record }
-import ./sample
-import ./watches { Evidence, Watches }
 import ./job { Job }
-import ./retries
+import ./output
+import ./problem { Problem }
+import ./watches
 
 pub fn release_all(job: Job, edit source: Input, edit out: Folder) {
   proved require out.input_name == job.input_name
@@ -164,12 +157,12 @@ fn release_next(job: Job, edit source: Input, edit out: Folder) -> Bool {
 
   // What's published is the lines that were just read, with each command's answers for those lines.
   claim before Folder.publish(_, header, release) {
-    last Input.next_lines returned lines and any complete_checks(_, checked, _) returned cleared {
+    last Input.next_lines returned lines and any checks.complete(_, checked, _) returned cleared {
       cleared == release
         and checked.release() == release
         and header.records_sha256 == input.digest(lines)
-        and is_calculated_from(job, checked, lines)
-        and has_own_references(job, checked)
+        and checks.is_calculated_from(job, checked, lines)
+        and checks.has_own_references(job, checked)
     }
   }
 
@@ -216,11 +209,11 @@ fn release_next(job: Job, edit source: Input, edit out: Folder) -> Bool {
   }
 
   // So the limits on tries in `ask_fast` and `ask_reference` cover every start of a command.
-  claim never uses programs except [ask_fast, ask_reference]
-  claim ask_fast.calls.size <= 1
+  claim never uses programs except [checks.ask_fast, checks.ask_reference]
+  claim checks.ask_fast.calls.size <= 1
 
   // No other records take the place of those that were held.
-  claim before complete_checks(_, lot, _) {
+  claim before checks.complete(_, lot, _) {
     last Folder.hold returned saved
       and (if saved is some(held) and held.ids_sha256 is some(ids) { lot.ids_sha256() == ids })
   }
@@ -236,7 +229,7 @@ fn release_next(job: Job, edit source: Input, edit out: Folder) -> Bool {
   records_sha256 = input.digest(lines)
   if hold is none { refuse_repeat(records_sha256, out) }
   watched = watches.resume(job.plan.policy, out.watched)
-  var lot = calculate(job, lines, out, watched, had_mismatch: hold is not none)
+  var lot = checks.begin(job, lines, out, watched, had_mismatch: hold is not none)
   if hold is some(held) and held.ids_sha256 is some(ids) and ids != lot.ids_sha256() {
     fail Problem {
       message: "it had a mismatch, so its records must keep their ids, their tests and their order",
@@ -244,9 +237,9 @@ fn release_next(job: Job, edit source: Input, edit out: Folder) -> Bool {
   }
 
   spec drawn = lot.entries
-  release = complete_checks(job, edit lot, out)
-  prove is_calculated_from(job, lot, lines)
-  prove has_own_references(job, lot) and lot.release() == release
+  release = checks.complete(job, edit lot, out)
+  prove checks.is_calculated_from(job, lot, lines)
+  prove checks.has_own_references(job, lot) and lot.release() == release
   prove release.rows.map(row => row.checks.has(:sampled)) == drawn.map(entry => entry.is_sampled)
   prove release.rows.count(row => row.checks.has(:sampled))
     == drawn.count(entry => entry.is_sampled)
@@ -308,257 +301,4 @@ fn refuse_repeat(records_sha256: Str, out: Folder) {
   name = json.quote(out.header(lot).input)
   released = "its records were already released in {folder.lot_file(lot)}, from the input {name}"
   fail Problem { message: "{released}. --name {name} carries that input on" }
-}
-
-fn calculate(job: Job, lines: [Line], out: Folder, watched: Watches, had_mismatch: Bool) -> Lot {
-  claim if succeeds { is_calculated_from(job, result, lines) }
-  claim if succeeds { has_test_samples(job, result, out.next_lot, watched) }
-  claim if succeeds {
-    result.entries.count(entry => entry.is_sampled) == min(out.inspection.sample_size, lines.size)
-  }
-
-  parsed = lines.map(line => records.parse(line.number, line.bytes, job.plan.tests))
-  sampled = sample.draw(
-    job.plan.seed,
-    out.next_lot,
-    parsed.size,
-    min(out.inspection.sample_size, parsed.size),
-  )
-  tests = parsed.map(record => record.test[..])
-  test_sampled = sample.draw_by_test(job.plan.seed, out.next_lot, tests, watched)
-  Lot.new(parsed, ask_fast(job, parsed, out), sampled, test_sampled, had_mismatch)
-}
-
-fn ask_fast(job: Job, asked: [Record], out: Folder) -> List<Reading> {
-  claim if succeeds {
-    result.size == asked.size
-      and every at, record in asked { job.fast.has_answered(record, result[at]) }
-  }
-
-  claim before Calculator.calculate(ran, given) {
-    ran == job.fast and given == asked and retries.may_start(job.retries)
-  }
-
-  retries.calculate(job.fast, asked, job.retries, out.next_lot, _ => {})
-}
-
-// This takes one round for a clean lot. A mismatch makes the rest of the lot due, in a second.
-fn complete_checks(job: Job, edit lot: Lot, out: Folder) -> Release {
-  proved require every entry in lot.entries { entry.reference is none }
-  claim if succeeds { lot.release() == result and lot.is_same_lot_as(old lot) }
-
-  // However the work is shared, a record only gets the answer that was given for it.
-  claim if succeeds { has_own_references(job, lot) }
-
-  // A lot whose mismatch was saved is released as one.
-  claim if succeeds and Folder.save_hold called { result.outcome is :mismatch }
-
-  // The reference command isn't asked again for a record that it has answered for.
-  claim before ask_reference(_, held, positions, _) {
-    every at in positions {
-      held.entries.get(at) is some(entry) and entry.reference is none
-    }
-  }
-
-  // Every answer comes by way of the code that saves a mismatch.
-  claim never uses Calculator.calculate except [ask_reference]
-
-  loop {
-    invariant lot.is_same_lot_as(old lot) and has_own_references(job, lot)
-    invariant if Folder.save_hold called { lot.has_mismatch() }
-
-    if lot.release() is some(release) { return release }
-    due = lot.unchecked()
-    shares = due.chunks(due.size.ceil_div(job.max_running)).list()
-    answers = ask_copies(job, lot, shares, out)
-    spec asked = lot
-    for share_index, share in shares {
-      invariant lot.has_mismatch()
-        or (not asked.has_mismatch() and every done in 0..share_index {
-          not answers[done].has_mismatch_in(asked, shares[done])
-        })
-
-      given = answers[share_index]
-      spec earlier = lot
-      for index, at in share {
-        invariant lot.has_mismatch()
-          or (not earlier.has_mismatch() and not given.has_mismatch_in(asked, share[..index]))
-
-        lot.add_reference(at, given.readings[index], given.is_disputed[index])
-      }
-    }
-  }
-}
-
-// `readings` are from the try that succeeded, and `is_disputed` says for each of them whether an
-// earlier try disagreed with the fast result.
-data Answers { readings: List<Reading>, is_disputed: List<Bool> }
-
-// Each share goes to its own copy of the reference command, and they all run at once.
-fn ask_copies(job: Job, lot: Lot, shares: [[Int]], out: Folder) -> List<Answers> {
-  claim if succeeds {
-    result.size == shares.size and every index, share in shares {
-      are_references_for(job, result[index].readings, lot, share)
-    }
-  }
-
-  claim ask_reference.calls.size <= shares.size
-  claim if succeeds and Folder.save_hold called {
-    any index, share in shares { result[index].has_mismatch_in(lot, share) }
-  }
-
-  tasks.map(shares, share => ask_reference(job, lot, share, out))
-}
-
-// A mismatch is saved as soon as the command ends, even if it failed. Otherwise a restart would
-// forget it, and if it didn't happen again, the lot would pass as clean. A retry mustn't forget it
-// either.
-fn ask_reference(job: Job, lot: Lot, positions: [Int], out: Folder) -> Answers {
-  claim if succeeds { are_references_for(job, result.readings, lot, positions) }
-  claim if succeeds {
-    every index, at in positions {
-      lot.entries[at].agrees_with(result.readings[index]) or has_saved_hold(job, lot, out)
-    }
-  }
-
-  claim before Calculator.calculate(ran, given) {
-    ran == job.reference
-      and given == positions.map(at => lot.entries[at].record)
-      and retries.may_start(job.retries)
-  }
-
-  // A record is disputed exactly if a failed try disagreed about it.
-  claim if succeeds {
-    result.is_disputed.size == positions.size and every index, at in positions {
-      result.is_disputed[index]
-        == any Calculator.calculate failed failure { disagrees_at(index, failure.answers, lot, at) }
-    }
-  }
-
-  claim if succeeds and Folder.save_hold called { result.has_mismatch_in(lot, positions) }
-
-  claim after Calculator.calculate failed failure {
-    save_any_mismatch(_, lot, positions, failure.answers, _) called
-  }
-
-  // A retry waits for that save, and doesn't start if it fails.
-  claim before Calculator.calculate(_, _) {
-    every Calculator.calculate failed failure {
-      save_any_mismatch(_, lot, positions, failure.answers, _) returned _
-    }
-  }
-
-  asked = positions.map(at => lot.entries[at].record)
-  var is_disputed = List.filled(positions.size, false)
-  readings = retries.calculate(job.reference, asked, job.retries, out.next_lot, failure => {
-    save_any_mismatch(job, lot, positions, failure.answers, out)
-    mark_disputed(edit is_disputed, lot, positions, failure.answers)
-  })
-
-  save_any_mismatch(job, lot, positions, readings.map(reading => some(reading)), out)
-  Answers { readings, is_disputed }
-}
-
-fn mark_disputed(edit is_disputed: [Bool], lot: Lot, positions: [Int], answers: [Reading?]) {
-  require is_disputed.size == positions.size
-  claim every index, at in positions {
-    is_disputed[index] == ((old is_disputed)[index] or disagrees_at(index, answers, lot, at))
-  }
-
-  claim if (old is_disputed).has(true) or not all_agree(answers, lot, positions) {
-    is_disputed.has(true)
-  }
-
-  for index, answer in answers {
-    if answer is some(reading) and not lot.entries[positions[index]].agrees_with(reading) {
-      is_disputed[index] = true
-    }
-  }
-}
-
-fn save_any_mismatch(job: Job, lot: Lot, positions: [Int], answers: [Reading?], out: Folder) {
-  claim if succeeds {
-    all_agree(answers, lot, positions) or has_saved_hold(job, lot, out)
-  }
-
-  // A lot is never held without a disagreement.
-  claim before Folder.save_hold(_, _) { not all_agree(answers, lot, positions) }
-
-  for index, answer in answers {
-    entry = lot.entries[positions[index]]
-    if answer is some(reading) and not entry.agrees_with(reading) {
-      hold = Hold {
-        input: job.input_name,
-        records: lot.entries.size,
-        line: entry.record.line,
-        ids_sha256: lot.ids_sha256(),
-      }
-
-      // A signal, or another copy of the command that fails, cancels this task.
-      as_cleanup(() => out.save_hold(hold)) catch e {
-        fail Problem { message: "line {hold.line} has a mismatch, which couldn't be saved: {e}" }
-      }
-
-      return
-    }
-  }
-}
-
-// The lot has a record for each line, with its own test's limits and its own fast result.
-spec fn is_calculated_from(job: Job, lot: Lot, lines: [Line]) -> Bool {
-  lot.entries.size == lines.size and every at, entry in lot.entries {
-    entry.record.is_read_from(lines[at].number, lines[at].bytes, job.plan.tests)
-      and job.fast.has_answered(entry.record, entry.fast)
-  }
-}
-
-spec fn has_test_samples(job: Job, lot: Lot, number: Int, watched: Watches) -> Bool {
-  sampled = lot.entries.map(entry => entry.is_test_sampled)
-  tests = lot.entries.map(entry => entry.record.test)
-  sample.is_drawn_by_test(sampled, job.plan.seed, number, tests, watched)
-}
-
-spec fn has_own_references(job: Job, lot: Lot) -> Bool {
-  every entry in lot.entries {
-    if entry.reference is some(reading) { job.reference.has_answered(entry.record, reading) }
-  }
-}
-
-spec fn are_references_for(job: Job, readings: [Reading], lot: Lot, positions: [Int]) -> Bool {
-  readings.size == positions.size and every index, at in positions {
-    lot.entries.get(at) is some(entry) and job.reference.has_answered(entry.record, readings[index])
-  }
-}
-
-spec fn Answers.has_mismatch_in(self, lot: Lot, positions: [Int]) -> Bool {
-  any index, at in positions {
-    @is_disputed.get(index) == true
-      or (@readings.get(index) is some(reading)
-        and lot.entries.get(at) is some(entry)
-        and not entry.agrees_with(reading))
-  }
-}
-
-// There's an answer at `index`, which disagrees with the fast result of the lot's record `at`.
-spec fn disagrees_at(index: Int, answers: [Reading?], lot: Lot, at: Int) -> Bool {
-  answers.get(index) is some(some(reading))
-    and lot.entries.get(at) is some(entry)
-    and not entry.agrees_with(reading)
-}
-
-spec fn all_agree(answers: [Reading?], lot: Lot, positions: [Int]) -> Bool {
-  every index, answer in answers {
-    if answer is some(reading) and positions.get(index) is some(at) {
-      lot.entries.get(at) is some(entry) and entry.agrees_with(reading)
-    }
-  }
-}
-
-spec fn has_saved_hold(job: Job, lot: Lot, out: Folder) -> Bool {
-  any Folder.save_hold(into, hold) returned _ {
-    into.next_lot == out.next_lot
-      and hold.input == job.input_name
-      and hold.records == lot.entries.size
-      and hold.ids_sha256 == lot.ids_sha256()
-  }
 }
