@@ -1,7 +1,7 @@
 // Runs the two commands on one lot, and saves a mismatch as soon as it's found.
 import tasks
 import ./calculator { Calculator }
-import ./folder { Folder, Hold }
+import ./folder { Folder, MismatchNote }
 import ./input { Line }
 import ./job { Job }
 import ./limits { Reading }
@@ -54,7 +54,7 @@ pub fn complete(job: Job, edit lot: Lot, out: Folder) -> Release {
   claim if succeeds { has_own_references(job, lot) }
 
   // A lot whose mismatch was saved is released as one.
-  claim if succeeds and Folder.save_hold called { result.outcome is :mismatch }
+  claim if succeeds and Folder.save_note called { result.outcome is :mismatch }
 
   // The reference command isn't asked again for a record that it has answered for.
   claim before ask_reference(_, held, positions, _) {
@@ -68,7 +68,7 @@ pub fn complete(job: Job, edit lot: Lot, out: Folder) -> Release {
 
   loop {
     invariant lot.is_same_lot_as(old lot) and has_own_references(job, lot)
-    invariant if Folder.save_hold called { lot.has_mismatch() }
+    invariant if Folder.save_note called { lot.has_mismatch() }
 
     if lot.release() is some(release) { return release }
     due = lot.unchecked()
@@ -106,7 +106,7 @@ fn ask_copies(job: Job, lot: Lot, shares: [[Int]], out: Folder) -> List<Answers>
   }
 
   claim ask_reference.calls.size <= shares.size
-  claim if succeeds and Folder.save_hold called {
+  claim if succeeds and Folder.save_note called {
     any index, share in shares { result[index].has_mismatch_in(lot, share) }
   }
 
@@ -120,7 +120,7 @@ fn ask_reference(job: Job, lot: Lot, positions: [Int], out: Folder) -> Answers {
   claim if succeeds { are_references_for(job, result.readings, lot, positions) }
   claim if succeeds {
     every index, at in positions {
-      lot.entries[at].agrees_with(result.readings[index]) or has_saved_hold(job, lot, out)
+      lot.entries[at].agrees_with(result.readings[index]) or has_saved_note(job, lot, out)
     }
   }
 
@@ -138,7 +138,7 @@ fn ask_reference(job: Job, lot: Lot, positions: [Int], out: Folder) -> Answers {
     }
   }
 
-  claim if succeeds and Folder.save_hold called { result.has_mismatch_in(lot, positions) }
+  claim if succeeds and Folder.save_note called { result.has_mismatch_in(lot, positions) }
 
   claim after Calculator.calculate failed failure {
     save_any_mismatch(_, lot, positions, failure.answers, _) called
@@ -181,16 +181,16 @@ fn mark_disputed(edit is_disputed: [Bool], lot: Lot, positions: [Int], answers: 
 
 fn save_any_mismatch(job: Job, lot: Lot, positions: [Int], answers: [Reading?], out: Folder) {
   claim if succeeds {
-    all_agree(answers, lot, positions) or has_saved_hold(job, lot, out)
+    all_agree(answers, lot, positions) or has_saved_note(job, lot, out)
   }
 
   // A lot is never held without a disagreement.
-  claim before Folder.save_hold(_, _) { not all_agree(answers, lot, positions) }
+  claim before Folder.save_note(_, _) { not all_agree(answers, lot, positions) }
 
   for index, answer in answers {
     entry = lot.entries[positions[index]]
     if answer is some(reading) and not entry.agrees_with(reading) {
-      hold = Hold {
+      note = MismatchNote {
         input: job.input_name,
         records: lot.entries.size,
         line: entry.record.line,
@@ -198,8 +198,8 @@ fn save_any_mismatch(job: Job, lot: Lot, positions: [Int], answers: [Reading?], 
       }
 
       // A signal, or another copy of the command that fails, cancels this task.
-      as_cleanup(() => out.save_hold(hold)) catch e {
-        fail Problem { message: "line {hold.line} has a mismatch, which couldn't be saved: {e}" }
+      as_cleanup(() => out.save_note(note)) catch e {
+        fail Problem { message: "line {note.line} has a mismatch, which couldn't be saved: {e}" }
       }
 
       return
@@ -257,11 +257,11 @@ spec fn all_agree(answers: [Reading?], lot: Lot, positions: [Int]) -> Bool {
   }
 }
 
-spec fn has_saved_hold(job: Job, lot: Lot, out: Folder) -> Bool {
-  any Folder.save_hold(into, hold) returned _ {
+spec fn has_saved_note(job: Job, lot: Lot, out: Folder) -> Bool {
+  any Folder.save_note(into, note) returned _ {
     into.next_lot == out.next_lot
-      and hold.input == job.input_name
-      and hold.records == lot.entries.size
-      and hold.ids_sha256 == lot.ids_sha256()
+      and note.input == job.input_name
+      and note.records == lot.entries.size
+      and note.ids_sha256 == lot.ids_sha256()
   }
 }

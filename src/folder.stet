@@ -34,9 +34,9 @@ pub Header is Json {
 
 // A note that a lot had a mismatch, at this line of its input. It has no results in it, since it's
 // saved before the lot's checks are complete. Notes from older builds have no `ids_sha256`.
-pub data Hold { input: Text, records: Count, line: Int, ids_sha256: Text? }
+pub data MismatchNote { input: Text, records: Count, line: Int, ids_sha256: Text? }
 
-pub Hold is Json { is_saved = true }
+pub MismatchNote is Json { is_saved = true }
 
 // Resuming from this gives any plan's first level.
 const before_first_lot = Inspection { sample_size: 1, clean_lots: 0 }
@@ -219,8 +219,8 @@ fn count_lots(path: Path) -> Int {
   while count < released.size and released[count] == count + 1 { count += 1 }
 
   // A note of a lot's mismatch also shows that the lots before it were released.
-  held = names.filter_map(name => lot_number(name, hold_file))
-  if count < released.size or held.any(lot => lot > count + 1) {
+  noted = names.filter_map(name => lot_number(name, note_file))
+  if count < released.size or noted.any(lot => lot > count + 1) {
     fail Problem { message: "{lot_file(count + 1)} is missing from the release folder" }
   }
 
@@ -309,38 +309,38 @@ fn lot_text(header: Header, rows: [Row]) -> Text {
   text
 }
 
-fn hold_file(lot: Count) -> Text { "mismatch-{lot.zero_pad(6)}.json" }
+fn note_file(lot: Count) -> Text { "mismatch-{lot.zero_pad(6)}.json" }
 
-fn Folder.hold_path(self) -> Path { "{@path}/{hold_file(@next_lot)}" }
+fn Folder.note_path(self) -> Path { "{@path}/{note_file(@next_lot)}" }
 
 // Returns none unless a mismatch has been found in the next lot.
-pub fn Folder.hold(self) -> Hold? {
+pub fn Folder.read_note(self) -> MismatchNote? {
   // A note that can't be read is never taken for no note.
   claim if succeeds and result is none {
-    io.read(@hold_path()) failed io.Error { reason: :missing, .. }
+    io.read(@note_path()) failed io.Error { reason: :missing, .. }
   }
 
-  claim if succeeds and result is some(hold) {
+  claim if succeeds and result is some(note) {
     any io.read(path, _) returned saved {
-      path == @hold_path() and json.decode<Hold>(saved) == hold
+      path == @note_path() and json.decode<MismatchNote>(saved) == note
     }
   }
 
-  saved = io.read(@hold_path()) catch io.Error { reason: :missing, .. } { return none }
-  json.decode<Hold>(saved) catch e {
-    fail Problem { message: "{hold_file(@next_lot)} is damaged: {e}" }
+  saved = io.read(@note_path()) catch io.Error { reason: :missing, .. } { return none }
+  json.decode<MismatchNote>(saved) catch e {
+    fail Problem { message: "{note_file(@next_lot)} is damaged: {e}" }
   }
 }
 
 // The first mismatch that's saved for a lot stays.
-pub fn Folder.save_hold(self, hold: Hold) {
+pub fn Folder.save_note(self, note: MismatchNote) {
   claim never uses files except [io.save_new]
-  claim before io.save_new(path, saved, _) { path == @hold_path() and json.means(saved, hold) }
+  claim before io.save_new(path, saved, _) { path == @note_path() and json.means(saved, note) }
   claim if succeeds {
     io.save_new returned _ or io.save_new failed io.Error { reason: :exists, .. }
   }
 
-  io.save_new(@hold_path(), "{json.encode(hold)}\n") catch io.Error { reason: :exists, .. } {}
+  io.save_new(@note_path(), "{json.encode(note)}\n") catch io.Error { reason: :exists, .. } {}
 }
 
 // The results had the checks that the first line declares.

@@ -16,7 +16,7 @@ import ./run
 
 // Results reach the disk only by `publish`, which needs a lot whose checks are complete.
 // `exec.run` is listed because it can redirect a command's streams, though it doesn't here.
-claim never uses files except [files.read, Folder.open, Folder.publish, Folder.save_hold, exec.run]
+claim never uses files except [files.read, Folder.open, Folder.publish, Folder.save_note, exec.run]
 
 // So the claims on `release_next` cover every lot.
 claim never uses Folder.publish except [run.release_next]

@@ -1,7 +1,7 @@
 // Takes the lots through their checks one at a time, in input order.
 import json
 import ./checks
-import ./folder { Folder, Header, Hold }
+import ./folder { Folder, Header, MismatchNote }
 import ./input { Input, Line }
 import ./inspection { Count }
 import ./job { Job }
@@ -124,9 +124,9 @@ fn release_next(job: Job, edit source: Input, edit out: Folder) -> Bool {
       })
   }
 
-  // Only the plan changes them before a lot, and only its results and any hold change them after.
+  // Only the plan changes them before a lot, and only its results and any note change them after.
   claim before Folder.publish(into, header, release) {
-    last Folder.hold returned saved
+    last Folder.read_note returned saved
       and header.test_inspection == watches.resume(job.plan.policy, into.watched)
       and header.next_test_inspection == watches.after(
         job.plan.policy,
@@ -185,18 +185,18 @@ fn release_next(job: Job, edit source: Input, edit out: Folder) -> Bool {
 
   // A mismatch that an earlier run saved reaches its lot, which keeps its input and its size.
   claim before Folder.publish(into, header, _) {
-    last Folder.hold(asked) returned saved
+    last Folder.read_note(asked) returned saved
       and asked.next_lot == into.next_lot
-      and (if saved is some(held) {
+      and (if saved is some(noted) {
         header.outcome is :mismatch
-          and header.input == held.input
-          and header.records == held.records
+          and header.input == noted.input
+          and header.records == noted.records
       })
   }
 
-  // No lot repeats one of another input, unless it was already held.
+  // No lot repeats one of another input, unless its mismatch was already saved.
   claim before Folder.publish(into, header, _) {
-    last Folder.hold returned saved and every earlier in into.headers {
+    last Folder.read_note returned saved and every earlier in into.headers {
       if saved is none and earlier.input != header.input {
         earlier.records_sha256 != header.records_sha256
       }
@@ -205,32 +205,32 @@ fn release_next(job: Job, edit source: Input, edit out: Folder) -> Bool {
 
   // A mismatch that this run saved reaches its lot too, whatever a later try answered.
   claim before Folder.publish(_, header, _) {
-    header.outcome is :mismatch or Folder.save_hold never called
+    header.outcome is :mismatch or Folder.save_note never called
   }
 
   // So the limits on tries in `ask_fast` and `ask_reference` cover every start of a command.
   claim never uses programs except [checks.ask_fast, checks.ask_reference]
   claim checks.ask_fast.calls.size <= 1
 
-  // No other records take the place of those that were held.
+  // No other records take the place of those that had the mismatch.
   claim before checks.complete(_, lot, _) {
-    last Folder.hold returned saved
-      and (if saved is some(held) and held.ids_sha256 is some(ids) { lot.ids_sha256() == ids })
+    last Folder.read_note returned saved
+      and (if saved is some(noted) and noted.ids_sha256 is some(ids) { lot.ids_sha256() == ids })
   }
 
-  hold = out.hold()
-  lines = if hold is some(held) {
-    held_lines(held, job.input_name, edit source)
+  note = out.read_note()
+  lines = if note is some(noted) {
+    noted_lines(noted, job.input_name, edit source)
   } else {
     source.next_lines(job.plan.policy.lot_size)
   }
 
   size = Count.of(lines.size) else return false
   records_sha256 = input.digest(lines)
-  if hold is none { refuse_repeat(records_sha256, out) }
+  if note is none { refuse_repeat(records_sha256, out) }
   watched = watches.resume(job.plan.policy, out.watched)
-  var lot = checks.begin(job, lines, out, watched, had_mismatch: hold is not none)
-  if hold is some(held) and held.ids_sha256 is some(ids) and ids != lot.ids_sha256() {
+  var lot = checks.begin(job, lines, out, watched, had_mismatch: note is not none)
+  if note is some(noted) and noted.ids_sha256 is some(ids) and ids != lot.ids_sha256() {
     fail Problem {
       message: "it had a mismatch, so its records must keep their ids, their tests and their order",
     }
@@ -250,7 +250,7 @@ fn release_next(job: Job, edit source: Input, edit out: Folder) -> Bool {
     if row.checks.has(:test_sampled) { row.source is :reference }
   }
 
-  evidence = release.evidence(was_held: hold is not none)
+  evidence = release.evidence(was_held: note is not none)
   header = Header {
     lot: out.next_lot,
     input: job.input_name,
@@ -284,14 +284,14 @@ fn release_next(job: Job, edit source: Input, edit out: Folder) -> Bool {
 }
 
 // A lot with a mismatch keeps its place and its size, so that its records can't end up in another.
-fn held_lines(hold: Hold, input_name: Str, edit source: Input) -> List<Line> {
-  if hold.input == input_name {
-    lines = source.next_lines(hold.records)
-    if lines.size == hold.records { return lines }
+fn noted_lines(note: MismatchNote, input_name: Str, edit source: Input) -> List<Line> {
+  if note.input == input_name {
+    lines = source.next_lines(note.records)
+    if lines.size == note.records { return lines }
   }
 
-  held = "{hold.records.with_noun("record", "records")} of {json.quote(hold.input)}"
-  fail Problem { message: "it had a mismatch, so its {held} must be released first" }
+  records = "{note.records.with_noun("record", "records")} of {json.quote(note.input)}"
+  fail Problem { message: "it had a mismatch, so its {records} must be released first" }
 }
 
 fn refuse_repeat(records_sha256: Str, out: Folder) {
