@@ -5,7 +5,7 @@ import ./folder { Folder, MismatchNote }
 import ./input { Line }
 import ./job { Job }
 import ./limits { Reading }
-import ./lots { Lot, Release }
+import ./lots { Answer, Lot, Release }
 import ./problem { Problem }
 import ./records { Record }
 import ./retries
@@ -13,7 +13,7 @@ import ./sample
 import ./watches { Watches }
 
 // Draws the lot's samples, and gets the fast command's results.
-pub fn begin(job: Job, lines: [Line], out: Folder, watched: Watches, had_mismatch: Bool) -> Lot {
+pub fn begin(job: Job, lines: [Line], out: Folder, watched: Watches, is_disputed: Bool) -> Lot {
   claim if succeeds { is_calculated_from(job, result, lines) }
   claim if succeeds { has_test_samples(job, result, out.next_lot, watched) }
   claim if succeeds {
@@ -29,7 +29,7 @@ pub fn begin(job: Job, lines: [Line], out: Folder, watched: Watches, had_mismatc
   )
   tests = parsed.map(record => record.test[..])
   test_sampled = sample.draw_by_test(job.plan.seed, out.next_lot, tests, watched)
-  Lot.new(parsed, ask_fast(job, parsed, out), sampled, test_sampled, had_mismatch)
+  Lot.new(parsed, ask_fast(job, parsed, out), sampled, test_sampled, is_disputed)
 }
 
 fn ask_fast(job: Job, asked: [Record], out: Folder) -> List<Reading> {
@@ -48,7 +48,7 @@ fn ask_fast(job: Job, asked: [Record], out: Folder) -> List<Reading> {
 // This takes one round for a clean lot. A mismatch makes the rest of the lot due, in a second.
 pub fn complete(job: Job, edit lot: Lot, out: Folder) -> Release {
   proved require every entry in lot.entries { entry.reference is none }
-  claim if succeeds { lot.release() == result and lot.is_same_lot_as(old lot) }
+  claim if succeeds { lot.release() == result and lot.carries_on(old lot) }
 
   // However the work is shared, a record only gets the answer that was given for it.
   claim if succeeds { has_own_references(job, lot) }
@@ -57,9 +57,9 @@ pub fn complete(job: Job, edit lot: Lot, out: Folder) -> Release {
   claim if succeeds and Folder.save_note called { result.outcome is :mismatch }
 
   // The reference command isn't asked again for a record that it has answered for.
-  claim before ask_reference(_, held, positions, _) {
+  claim before ask_reference(_, asked, positions, _) {
     every at in positions {
-      held.entries.get(at) is some(entry) and entry.reference is none
+      asked.entries.get(at) is some(entry) and entry.reference is none
     }
   }
 
@@ -67,7 +67,7 @@ pub fn complete(job: Job, edit lot: Lot, out: Folder) -> Release {
   claim never uses Calculator.calculate except [ask_reference]
 
   loop {
-    invariant lot.is_same_lot_as(old lot) and has_own_references(job, lot)
+    invariant lot.carries_on(old lot) and has_own_references(job, lot)
     invariant if Folder.save_note called { lot.has_mismatch() }
 
     if lot.release() is some(release) { return release }
@@ -78,36 +78,31 @@ pub fn complete(job: Job, edit lot: Lot, out: Folder) -> Release {
     for share_index, share in shares {
       invariant lot.has_mismatch()
         or (not asked.has_mismatch() and every done in 0..share_index {
-          not answers[done].has_mismatch_in(asked, shares[done])
+          not have_mismatch(answers[done], asked, shares[done])
         })
 
       given = answers[share_index]
       spec earlier = lot
       for index, at in share {
         invariant lot.has_mismatch()
-          or (not earlier.has_mismatch() and not given.has_mismatch_in(asked, share[..index]))
+          or (not earlier.has_mismatch() and not have_mismatch(given, asked, share[..index]))
 
-        lot.add_reference(at, given.readings[index], given.is_disputed[index])
+        lot.add_reference(at, given[index])
       }
     }
   }
 }
 
-// `readings` are from the try that succeeded, and `is_disputed` says for each of them whether an
-// earlier try disagreed with the fast result.
-data Answers { readings: List<Reading>, is_disputed: List<Bool> }
-
 // Each share goes to its own copy of the reference command, and they all run at once.
-fn ask_copies(job: Job, lot: Lot, shares: [[Int]], out: Folder) -> List<Answers> {
+fn ask_copies(job: Job, lot: Lot, shares: [[Int]], out: Folder) -> List<List<Answer>> {
   claim if succeeds {
-    result.size == shares.size and every index, share in shares {
-      are_references_for(job, result[index].readings, lot, share)
-    }
+    result.size == shares.size
+      and every index, share in shares { are_references_for(job, result[index], lot, share) }
   }
 
   claim ask_reference.calls.size <= shares.size
   claim if succeeds and Folder.save_note called {
-    any index, share in shares { result[index].has_mismatch_in(lot, share) }
+    any index, share in shares { have_mismatch(result[index], lot, share) }
   }
 
   tasks.map(shares, share => ask_reference(job, lot, share, out))
@@ -116,11 +111,11 @@ fn ask_copies(job: Job, lot: Lot, shares: [[Int]], out: Folder) -> List<Answers>
 // A mismatch is saved as soon as the command ends, even if it failed. Otherwise a restart would
 // forget it, and if it didn't happen again, the lot would pass as clean. A retry mustn't forget it
 // either.
-fn ask_reference(job: Job, lot: Lot, positions: [Int], out: Folder) -> Answers {
-  claim if succeeds { are_references_for(job, result.readings, lot, positions) }
+fn ask_reference(job: Job, lot: Lot, positions: [Int], out: Folder) -> List<Answer> {
+  claim if succeeds { are_references_for(job, result, lot, positions) }
   claim if succeeds {
     every index, at in positions {
-      lot.entries[at].agrees_with(result.readings[index]) or has_saved_note(job, lot, out)
+      lot.entries[at].agrees_with(result[index].reading) or has_saved_note(job, lot, out)
     }
   }
 
@@ -132,13 +127,13 @@ fn ask_reference(job: Job, lot: Lot, positions: [Int], out: Folder) -> Answers {
 
   // A record is disputed exactly if a failed try disagreed about it.
   claim if succeeds {
-    result.is_disputed.size == positions.size and every index, at in positions {
-      result.is_disputed[index]
+    every index, at in positions {
+      result[index].is_disputed
         == any Calculator.calculate failed failure { disagrees_at(index, failure.answers, lot, at) }
     }
   }
 
-  claim if succeeds and Folder.save_note called { result.has_mismatch_in(lot, positions) }
+  claim if succeeds and Folder.save_note called { have_mismatch(result, lot, positions) }
 
   claim after Calculator.calculate failed failure {
     save_any_mismatch(_, lot, positions, failure.answers, _) called
@@ -152,31 +147,36 @@ fn ask_reference(job: Job, lot: Lot, positions: [Int], out: Folder) -> Answers {
   }
 
   asked = positions.map(at => lot.entries[at].record)
-  var is_disputed = List.filled(positions.size, false)
+  var disputed = Set<Int>()
   readings = retries.calculate(job.reference, asked, job.retries, out.next_lot, failure => {
     save_any_mismatch(job, lot, positions, failure.answers, out)
-    mark_disputed(edit is_disputed, lot, positions, failure.answers)
+    disputed.extend(disagreements(failure.answers, lot, positions))
   })
 
   save_any_mismatch(job, lot, positions, readings.map(reading => some(reading)), out)
-  Answers { readings, is_disputed }
+  var answers = List<Answer>()
+  for index, reading in take readings {
+    answers.push(Answer { reading, is_disputed: disputed.has(index) })
+  }
+
+  answers
 }
 
-fn mark_disputed(edit is_disputed: [Bool], lot: Lot, positions: [Int], answers: [Reading?]) {
-  require is_disputed.size == positions.size
-  claim every index, at in positions {
-    is_disputed[index] == ((old is_disputed)[index] or disagrees_at(index, answers, lot, at))
+// Returns the index of each answer that disagrees with the fast result.
+fn disagreements(answers: [Reading?], lot: Lot, positions: [Int]) -> List<Int> {
+  claim every index: Int {
+    result.has(index)
+      == (positions.get(index) is some(at) and disagrees_at(index, answers, lot, at))
   }
 
-  claim if (old is_disputed).has(true) or not all_agree(answers, lot, positions) {
-    is_disputed.has(true)
-  }
-
+  var found = List<Int>()
   for index, answer in answers {
     if answer is some(reading) and not lot.entries[positions[index]].agrees_with(reading) {
-      is_disputed[index] = true
+      found.push(index)
     }
   }
+
+  found
 }
 
 fn save_any_mismatch(job: Job, lot: Lot, positions: [Int], answers: [Reading?], out: Folder) {
@@ -184,28 +184,24 @@ fn save_any_mismatch(job: Job, lot: Lot, positions: [Int], answers: [Reading?], 
     all_agree(answers, lot, positions) or has_saved_note(job, lot, out)
   }
 
-  // A lot is never held without a disagreement.
+  // No note is saved without a disagreement.
   claim before Folder.save_note(_, _) { not all_agree(answers, lot, positions) }
 
-  for index, answer in answers {
-    entry = lot.entries[positions[index]]
-    if answer is some(reading) and not entry.agrees_with(reading) {
-      note = MismatchNote {
-        input: job.input_name,
-        records: lot.entries.size,
-        line: entry.record.line,
-        ids_sha256: lot.ids_sha256(),
-      }
+  first = disagreements(answers, lot, positions).first() else return
+  note = MismatchNote {
+    input: job.input_name,
+    records: lot.entries.size,
+    line: lot.entries[positions[first]].record.line,
+    ids_sha256: lot.ids_sha256(),
+  }
 
-      // A signal, or another copy of the command that fails, cancels this task.
-      as_cleanup(() => out.save_note(note)) catch e {
-        fail Problem { message: "line {note.line} has a mismatch, which couldn't be saved: {e}" }
-      }
-
-      return
-    }
+  // A signal, or another copy of the command that fails, cancels this task.
+  as_cleanup(() => out.save_note(note)) catch e {
+    fail Problem { message: "line {note.line} has a mismatch, which couldn't be saved: {e}" }
   }
 }
+
+// The rest of this file defines the claims' terms, apart from the code that they judge.
 
 // The lot has a record for each line, with its own test's limits and its own fast result.
 pub spec fn is_calculated_from(job: Job, lot: Lot, lines: [Line]) -> Bool {
@@ -227,18 +223,18 @@ pub spec fn has_own_references(job: Job, lot: Lot) -> Bool {
   }
 }
 
-spec fn are_references_for(job: Job, readings: [Reading], lot: Lot, positions: [Int]) -> Bool {
-  readings.size == positions.size and every index, at in positions {
-    lot.entries.get(at) is some(entry) and job.reference.has_answered(entry.record, readings[index])
+spec fn are_references_for(job: Job, answers: [Answer], lot: Lot, positions: [Int]) -> Bool {
+  answers.size == positions.size and every index, at in positions {
+    lot.entries.get(at) is some(entry)
+      and job.reference.has_answered(entry.record, answers[index].reading)
   }
 }
 
-spec fn Answers.has_mismatch_in(self, lot: Lot, positions: [Int]) -> Bool {
+spec fn have_mismatch(answers: [Answer], lot: Lot, positions: [Int]) -> Bool {
   any index, at in positions {
-    @is_disputed.get(index) == true
-      or (@readings.get(index) is some(reading)
-        and lot.entries.get(at) is some(entry)
-        and not entry.agrees_with(reading))
+    answers.get(index) is some(answer)
+      and lot.entries.get(at) is some(entry)
+      and answer.is_mismatch_for(entry)
   }
 }
 

@@ -8,7 +8,7 @@ import ./inspection { Count, Inspection, Outcome, Policy }
 import ./lots { Release, Row }
 import ./problem { Problem }
 import ./sample
-import ./watches { Evidence, Watches }
+import ./watches { Watches }
 
 // The first line of a lot's file. The results follow it, one to a line.
 pub data Header {
@@ -423,14 +423,15 @@ pub proof fn saved_tests_follow(
   policy: Policy,
   earlier: Watches,
   release: Release,
-  lot: Evidence,
 ) {
-  require header.records == release.rows.size and header.outcome == lot.outcome
-  require every name: Text { lots.is_found_in(lot.about(name), name, release.rows) }
+  require header.records == release.rows.size
   require header.next_inspection
     == policy.after(header.inspection, header.records, header.outcome, release.has_checked_number())
   require identical(header.test_inspection, watches.resume(policy, earlier))
-  require identical(header.next_test_inspection, watches.after(policy, header.test_inspection, lot))
+  require identical(
+    header.next_test_inspection,
+    watches.after(policy, header.test_inspection, header.outcome, release.evidence),
+  )
   claim header.tests_follow(earlier)
 
   now = header.test_inspection

@@ -53,14 +53,8 @@ fn possible_steps(earlier: Watches, records: Count, outcome: Outcome) -> List<(W
             has_checked_number: of_water > 0,
           }
 
-          lot = Evidence {
-            outcome,
-            was_held: false,
-            disputed_tests: [],
-            tests: Map.of_pairs([("water", found)]),
-          }
-
-          steps.push((now, watches.after(policy, now, lot)))
+          lot = Evidence { tests: Map.of_pairs([("water", found)]) }
+          steps.push((now, watches.after(policy, now, outcome, lot)))
         }
       }
     }

@@ -9,7 +9,10 @@ import ./records { Record }
 import ./watches { Evidence, Findings }
 
 // `is_sampled` is for the lot's sample, and `is_test_sampled` for that of the record's own test.
-// `is_disputed` says that a try of the reference command disagreed with `fast`, and then failed.
+//
+// A record is disputed if it has a mismatch that `reference` may not show. Either a try that failed
+// disagreed about it, or an earlier run left a note of a mismatch in its lot. A note doesn't list
+// all the records that disagreed, so it disputes every one.
 pub data Entry {
   record: Record,
   is_sampled: Bool,
@@ -19,11 +22,11 @@ pub data Entry {
   is_disputed: Bool,
 }
 
-// `had_mismatch` says that an earlier run found one in this lot, and stopped before releasing it.
-pub type Lot { pub readonly entries: List<Entry>, pub readonly had_mismatch: Bool }
-  claim every entry in @entries {
-    if entry.is_disputed { entry.reference is not none }
-  }
+pub type Lot { pub readonly entries: List<Entry> }
+
+// What the reference command said about one record. `reading` is from the try that succeeded, and
+// the record is disputed if an earlier try disagreed.
+pub data Answer { reading: Reading, is_disputed: Bool = false }
 
 // Why the reference command checks a record. `whole_lot` means that its lot had a mismatch.
 pub type Reason = sampled | test_sampled | near_limit | outside_limit | not_a_number | whole_lot
@@ -41,31 +44,31 @@ pub data Row is Json {
   agreed: Bool?,
 }
 
-// Only `Lot.release` can make one. `disputed_tests` has the test of each disputed record, which its
-// row doesn't show.
+// Only `Lot.release` can make one.
 pub type Release {
   pub readonly outcome: Outcome,
   pub readonly rows: List<Row>,
-  pub readonly disputed_tests: List<Text>,
+  pub readonly evidence: Evidence,
 }
+  claim every name: Text { is_found_in(@evidence.about(name), name, @rows) }
 
 pub fn Lot.new(
   records: [Record],
   fast: [Reading],
   sampled: [Bool],
   test_sampled: [Bool],
-  had_mismatch: Bool,
+  is_disputed: Bool,
 ) -> Lot {
   require fast.size == records.size and sampled.size == records.size
   require test_sampled.size == records.size
-  claim result.entries.size == records.size and result.had_mismatch == had_mismatch
+  claim result.entries.size == records.size
   claim every at, entry in result.entries {
     entry.record == records[at]
       and entry.fast == fast[at]
       and entry.is_sampled == sampled[at]
       and entry.is_test_sampled == test_sampled[at]
       and entry.reference is none
-      and not entry.is_disputed
+      and entry.is_disputed == is_disputed
   }
 
   Lot {
@@ -76,10 +79,9 @@ pub fn Lot.new(
         is_test_sampled: test_sampled[at],
         fast: fast[at],
         reference: none,
-        is_disputed: false,
+        is_disputed,
       }
     }),
-    had_mismatch,
   }
 }
 
@@ -98,9 +100,7 @@ pub fn Entry.is_mismatch(self) -> Bool {
   @is_disputed or (@reference is some(reference) and not @agrees_with(reference))
 }
 
-pub fn Lot.has_mismatch(self) -> Bool {
-  @had_mismatch or @entries.any(entry => entry.is_mismatch())
-}
+pub fn Lot.has_mismatch(self) -> Bool { @entries.any(entry => entry.is_mismatch()) }
 
 // Returns why this record has to be checked, or an empty list if it doesn't.
 fn Entry.reasons(self, lot_has_mismatch: Bool) -> List<Reason> {
@@ -126,35 +126,36 @@ pub fn Lot.unchecked(self) -> List<Int> {
 }
 
 // A reference result is never replaced, so a mismatch can't be retested away.
-pub fn Lot.add_reference(edit self, at: Int, reference: Reading, is_disputed: Bool = false) {
+pub fn Lot.add_reference(edit self, at: Int, answer: Answer) {
   require 0 <= at < @entries.size and @entries[at].reference is none
-  claim @entries
-    == (old @entries).with_item_at(at, Entry { ..(old @entries)[at], reference, is_disputed })
-  claim @had_mismatch == old @had_mismatch
-  claim if (old self).has_mismatch() or is_disputed or not @entries[at].agrees_with(reference) {
-    @has_mismatch()
-  }
+  claim @entries == (old @entries).with_item_at(at, Entry {
+    ..(old @entries)[at],
+    reference: answer.reading,
+    is_disputed: (old @entries)[at].is_disputed or answer.is_disputed,
+  })
 
-  @entries[at].reference = reference
-  @entries[at].is_disputed = is_disputed
+  claim if (old self).has_mismatch() or answer.is_mismatch_for(@entries[at]) { @has_mismatch() }
+
+  @entries[at].reference = answer.reading
+  if answer.is_disputed { @entries[at].is_disputed = true }
 }
 
 // Returns none while a required check is missing.
 pub fn Lot.release(self) -> Release? {
   // A lot leaves when its required checks are complete, and not before.
   claim (result is not none) == every entry in @entries {
-    if entry.needs_spot_check() or @is_suspect() { entry.reference is not none }
+    if entry.needs_spot_check() or @ever_disagreed() { entry.reference is not none }
   }
 
   claim if result is some(release) {
     release.rows.size == @entries.size
-      and (release.outcome is :mismatch) == @is_suspect()
-      and every at, row in release.rows { row.reports(@entries[at], @is_suspect()) }
+      and (release.outcome is :mismatch) == @ever_disagreed()
+      and every at, row in release.rows { row.reports(@entries[at], @ever_disagreed()) }
   }
 
   claim if result is some(release) {
     every name: Text {
-      release.disputed_tests.has(name)
+      release.evidence.about(name).is_disputed
         == any entry in @entries { entry.is_disputed and entry.record.test == name }
     }
   }
@@ -169,7 +170,7 @@ pub fn Lot.release(self) -> Release? {
   }
 
   // No result of the fast command leaves a lot with a mismatch.
-  claim if result is some(release) and @is_suspect() {
+  claim if result is some(release) and @ever_disagreed() {
     every at, row in release.rows {
       row.source is :reference
         and @entries[at].reference is some(reference)
@@ -179,11 +180,9 @@ pub fn Lot.release(self) -> Release? {
 
   has_mismatch = @has_mismatch()
   if @entries.any(entry => entry.is_unchecked(has_mismatch)) { return none }
-  Release {
-    outcome: if has_mismatch { :mismatch } else { :clean },
-    rows: @entries.map(entry => entry.row(has_mismatch)),
-    disputed_tests: @entries.filter(entry => entry.is_disputed).map(entry => entry.record.test),
-  }
+  rows = @entries.map(entry => entry.row(has_mismatch))
+  evidence = @evidence(rows)
+  Release { outcome: if has_mismatch { :mismatch } else { :clean }, rows, evidence }
 }
 
 fn Entry.is_unchecked(self, lot_has_mismatch: Bool) -> Bool {
@@ -215,39 +214,47 @@ pub fn Release.has_checked_number(self) -> Bool {
   @rows.any(row => row.is_checked_number())
 }
 
-pub fn Release.evidence(self, was_held: Bool) -> Evidence {
-  claim result.outcome == @outcome and result.was_held == was_held
-  claim result.disputed_tests == @disputed_tests
-  claim every name: Text { is_found_in(result.about(name), name, @rows) }
+// `rows` has the row for each of the lot's records.
+fn Lot.evidence(self, rows: [Row]) -> Evidence {
+  require rows.size == @entries.size
+  claim every name: Text { is_found_in(result.about(name), name, rows) }
+  claim every name: Text {
+    result.about(name).is_disputed
+      == any at, row in rows { row.test == name and @entries[at].is_disputed }
+  }
 
   var tests = Map<Text, Findings>()
-  for at, row in @rows {
+  for at, row in rows {
     invariant every name: Text {
-      is_found_in(tests.get(name) else Findings {}, name, @rows[..at])
+      is_found_in(tests.get(name) else Findings {}, name, rows[..at])
     }
 
     edit found = tests.get_or_insert(row.test, Findings {})
     found.records += 1
     if row.source is :reference { found.checked += 1 }
     if row.agreed == false { found.disagreed += 1 }
+    found.is_disputed = found.is_disputed or @entries[at].is_disputed
     found.has_checked_number = found.has_checked_number or row.is_checked_number()
   }
 
-  Evidence { outcome: @outcome, was_held, disputed_tests: @disputed_tests, tests }
+  Evidence { tests }
 }
 
 // The rest of this file defines the claims' terms, apart from the code that they judge.
 
-// The two differ at most in what the reference command answered.
-pub spec fn Lot.is_same_lot_as(self, other: Lot) -> Bool {
-  @had_mismatch == other.had_mismatch
-    and @entries.size == other.entries.size
-    and every at, entry in @entries {
-      entry.record == other.entries[at].record
-        and entry.is_sampled == other.entries[at].is_sampled
-        and entry.is_test_sampled == other.entries[at].is_test_sampled
-        and entry.fast == other.entries[at].fast
-    }
+// This is `earlier` with at most more answers from the reference command, which end no dispute.
+pub spec fn Lot.carries_on(self, earlier: Lot) -> Bool {
+  @entries.size == earlier.entries.size and every at, entry in @entries {
+    entry.record == earlier.entries[at].record
+      and entry.is_sampled == earlier.entries[at].is_sampled
+      and entry.is_test_sampled == earlier.entries[at].is_test_sampled
+      and entry.fast == earlier.entries[at].fast
+      and (if earlier.entries[at].is_disputed { entry.is_disputed })
+  }
+}
+
+pub spec fn Answer.is_mismatch_for(self, entry: Entry) -> Bool {
+  @is_disputed or not entry.agrees_with(@reading)
 }
 
 spec fn Entry.needs_spot_check(self) -> Bool {
@@ -258,8 +265,8 @@ spec fn Entry.needs_spot_check(self) -> Bool {
     })
 }
 
-spec fn Lot.is_suspect(self) -> Bool {
-  @had_mismatch or any entry in @entries {
+spec fn Lot.ever_disagreed(self) -> Bool {
+  any entry in @entries {
     entry.is_disputed
       or (entry.reference is some(reference)
         and not entry.record.limits.agree(entry.fast, reference))
@@ -293,10 +300,11 @@ pub spec fn Row.is_compared_number(self) -> Bool {
   @source is :reference and numbers.parse(@result) is not none
 }
 
-pub spec fn is_found_in(found: Findings, name: Str, rows: [Row]) -> Bool {
+spec fn is_found_in(found: Findings, name: Str, rows: [Row]) -> Bool {
   found.records == rows.count(row => row.test == name)
     and found.checked == rows.count(row => row.test == name and row.source is :reference)
     and found.disagreed == rows.count(row => row.test == name and row.agreed == false)
+    and (if found.is_disputed { found.records > 0 })
     and found.has_checked_number
       == any row in rows { row.test == name and row.is_compared_number() }
 }

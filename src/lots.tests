@@ -2,7 +2,7 @@ import ./limits { Limits }
 import ./numbers
 
 // The first record is sampled, and results from 9 to 11 are near the limit.
-fn lot_of(fast: [Str], had_mismatch: Bool = false, test_sample: [Int] = []) -> Lot {
+fn lot_of(fast: [Str], is_disputed: Bool = false, test_sample: [Int] = []) -> Lot {
   one = numbers.parse("1") else panic("that's a number")
   limits = Limits { low: none, high: 10 * one, margin: one, tolerance: 0 }
   Lot.new(
@@ -16,12 +16,14 @@ fn lot_of(fast: [Str], had_mismatch: Bool = false, test_sample: [Int] = []) -> L
     fast.map(text => Reading.new(text)),
     List.filled_by(fast.size, at => at == 0),
     List.filled_by(fast.size, at => test_sample.has(at)),
-    had_mismatch,
+    is_disputed,
   )
 }
 
 fn answer(edit lot: Lot, reference: [Str]) {
-  for at in lot.unchecked() { lot.add_reference(at, Reading.new(reference[at])) }
+  for at in lot.unchecked() {
+    lot.add_reference(at, Answer { reading: Reading.new(reference[at]) })
+  }
 }
 
 fn summary(release: Release) -> List<Text> {
@@ -80,7 +82,7 @@ test "a lot is held until its tests' own samples are checked, and those can find
   answer(edit lot, ["9", "", "4"])
   answer(edit lot, ["", "2", ""])
   release = lot.release() else panic("the checks are complete")
-  expect release.evidence(false).about("water")
+  expect release.evidence.about("water")
     == Findings { records: 3, checked: 3, disagreed: 1, has_checked_number: true }
   expect summary(release) == [
     "9 reference sampled+test_sampled+near_limit+whole_lot",
@@ -90,20 +92,22 @@ test "a lot is held until its tests' own samples are checked, and those can find
 }
 
 test "a mismatch from an earlier run counts even if the commands now agree" {
-  var lot = lot_of(["1", "2"], had_mismatch: true)
+  var lot = lot_of(["1", "2"], is_disputed: true)
   answer(edit lot, ["1", "2.0"])
   release = lot.release() else panic("the checks are complete")
   expect release.outcome == :mismatch and release.rows[1].result == "2.0"
+  expect release.evidence.about("water").is_disputed
+    and not release.evidence.about("pH").is_disputed
 }
 
 test "a disagreement in a failed try counts, even if the try that succeeded agrees" {
   var lot = lot_of(["1", "2"])
-  lot.add_reference(0, Reading.new("1.0"), is_disputed: true)
+  lot.add_reference(0, Answer { reading: Reading.new("1.0"), is_disputed: true })
   expect lot.unchecked() == [1] and lot.release() is none
 
   answer(edit lot, ["", "2.0"])
   release = lot.release() else panic("the checks are complete")
-  expect release.outcome == :mismatch and release.evidence(false).disputed_tests == ["water"]
+  expect release.outcome == :mismatch and release.evidence.about("water").is_disputed
   expect summary(release) == ["1.0 reference sampled+whole_lot", "2.0 reference whole_lot"]
   expect release.rows.map(row => row.agreed) == [true, true]
 }

@@ -11,8 +11,8 @@ import ./watches { Evidence }
 const stdout_grace = 1s
 
 // All the lines that are printed for a released lot.
-pub fn report(header: Header, lot: Lot, release: Release, evidence: Evidence) -> Text {
-  "{summary(header, release)}\n{test_lines(header, evidence)}{mismatch_lines(lot)}"
+pub fn report(header: Header, lot: Lot, release: Release) -> Text {
+  "{summary(header, release)}\n{test_lines(header, release.evidence)}{mismatch_lines(lot)}"
 }
 
 fn summary(header: Header, release: Release) -> Text {

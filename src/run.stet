@@ -128,11 +128,11 @@ fn release_next(job: Job, edit source: Input, edit out: Folder) -> Bool {
   claim before Folder.publish(into, header, release) {
     last Folder.read_note returned saved
       and header.test_inspection == watches.resume(job.plan.policy, into.watched)
-      and header.next_test_inspection == watches.after(
-        job.plan.policy,
-        header.test_inspection,
-        release.evidence(saved is not none),
-      )
+      and header.next_test_inspection
+        == watches.after(job.plan.policy, header.test_inspection, release.outcome, release.evidence)
+      and (if saved is not none {
+        every row in release.rows { release.evidence.about(row.test).is_disputed }
+      })
   }
 
   // A test's sampling eases or ends only after the declared number of lots were counted for it,
@@ -229,7 +229,7 @@ fn release_next(job: Job, edit source: Input, edit out: Folder) -> Bool {
   records_sha256 = input.digest(lines)
   if note is none { refuse_repeat(records_sha256, out) }
   watched = watches.resume(job.plan.policy, out.watched)
-  var lot = checks.begin(job, lines, out, watched, had_mismatch: note is not none)
+  var lot = checks.begin(job, lines, out, watched, is_disputed: note is not none)
   if note is some(noted) and noted.ids_sha256 is some(ids) and ids != lot.ids_sha256() {
     fail Problem {
       message: "it had a mismatch, so its records must keep their ids, their tests and their order",
@@ -250,7 +250,6 @@ fn release_next(job: Job, edit source: Input, edit out: Folder) -> Bool {
     if row.checks.has(:test_sampled) { row.source is :reference }
   }
 
-  evidence = release.evidence(was_held: note is not none)
   header = Header {
     lot: out.next_lot,
     input: job.input_name,
@@ -269,11 +268,13 @@ fn release_next(job: Job, edit source: Input, edit out: Folder) -> Bool {
       release.has_checked_number(),
     ),
     test_inspection: watched,
-    next_test_inspection: watches.after(job.plan.policy, watched, evidence),
+    next_test_inspection: watches.after(
+      job.plan.policy, watched, release.outcome, release.evidence,
+    ),
   }
 
-  proof folder.saved_tests_follow(header, job.plan.policy, out.watched, release, evidence)
-  report = output.report(header, lot, release, evidence)
+  proof folder.saved_tests_follow(header, job.plan.policy, out.watched, release)
+  report = output.report(header, lot, release)
   out.publish(header, release) catch e {
     if e.reason is :exists or not output.print_if_released(report, out) { fail e }
     fail Problem { message: "it was released, but may not survive a power loss: {e}" }

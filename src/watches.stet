@@ -6,22 +6,18 @@ import ./inspection { Count, Inspection, Outcome, Policy, Tally }
 pub type Watches = Map<Text, Inspection>
 
 // What a lot shows about one test. `checked` is how many records the reference answered for, and
-// `has_checked_number` says that one of those results is a number.
+// `has_checked_number` says that one of those results is a number. `is_disputed` says that one of
+// its records is disputed, as `lots.Entry` explains.
 pub data Findings {
   records: Tally = 0,
   checked: Tally = 0,
   disagreed: Tally = 0,
+  is_disputed: Bool = false,
   has_checked_number: Bool = false,
 }
 
-// `was_held` says that an earlier run found a mismatch in the lot, and `disputed_tests` are those
-// for which a failed try found one in this run. `tests` may leave out those that have no records.
-pub data Evidence {
-  outcome: Outcome,
-  was_held: Bool,
-  disputed_tests: List<Text>,
-  tests: Map<Text, Findings>,
-}
+// A lot's findings by test, which may leave out the tests that have no records.
+pub data Evidence { tests: Map<Text, Findings> }
 
 // Resuming from this gives a test its first size.
 const unwatched = Inspection { sample_size: 1, clean_lots: 0 }
@@ -60,35 +56,43 @@ fn resumed(policy: Policy, name: Str, earlier: Inspection) -> Inspection {
 }
 
 // Returns what a lot with these watches leaves to the next, in the same order.
-pub fn after(policy: Policy, now: Watches, lot: Evidence) -> Watches {
-  claim every name, watch in now { result.get(name) == watch_after(policy, name, watch, lot) }
+pub fn after(policy: Policy, now: Watches, outcome: Outcome, lot: Evidence) -> Watches {
+  claim every name, watch in now {
+    result.get(name) == watch_after(policy, name, watch, outcome, lot.about(name))
+  }
+
   claim every name, _ in result { now.has(name) }
 
   var next = Watches()
   for name, watch in now {
-    if watch_after(policy, name, watch, lot) is some(left) { next[name] = left }
+    if watch_after(policy, name, watch, outcome, lot.about(name)) is some(left) {
+      next[name] = left
+    }
   }
 
   next
 }
 
 // Returns none if the watch ends.
-fn watch_after(policy: Policy, name: Str, now: Inspection, lot: Evidence) -> Inspection? {
+fn watch_after(
+  policy: Policy,
+  name: Str,
+  now: Inspection,
+  outcome: Outcome,
+  found: Findings,
+) -> Inspection? {
   spec sizes = policy.test_sample_sizes.get(name) else []
-  spec records = lot.about(name).records
-  spec moves_up = lot.about(name).disagreed > 0
-    or ((lot.was_held or lot.disputed_tests.has(name)) and records > 0)
-  spec counts =
-    lot.outcome is :clean and records >= now.sample_size and lot.about(name).has_checked_number
+  spec moves_up = found.disagreed > 0 or found.is_disputed
+  spec counts = outcome is :clean and found.records >= now.sample_size and found.has_checked_number
   spec eases = counts and now.clean_lots + 1 >= policy.clean_lots_to_ease
 
   claim (result is none) == (eases and not policy.test_sample_sizes.has(name))
-  claim if lot.outcome is :clean and not counts { result == now }
+  claim if outcome is :clean and not counts { result == now }
   claim if result is some(next) {
     next.sample_size == now.sample_size or sizes.has(next.sample_size)
   }
 
-  claim if lot.outcome is :mismatch and result is some(next) {
+  claim if outcome is :mismatch and result is some(next) {
     next.clean_lots == 0
       and (if moves_up {
         next.sample_size >= now.sample_size and every size in sizes {
@@ -109,13 +113,14 @@ fn watch_after(policy: Policy, name: Str, now: Inspection, lot: Evidence) -> Ins
     }
   }
 
-  found = lot.about(name)
   levels: List<Count> = policy.test_sample_sizes.get(name) else []
-  if lot.outcome is :mismatch {
-    // A note of a mismatch doesn't say which tests disagreed, so any in a held lot may have.
-    is_in_doubt = lot.was_held or lot.disputed_tests.has(name)
-    is_suspect = found.disagreed > 0 or (is_in_doubt and found.records > 0)
-    return if is_suspect { now.tightened(levels) } else { Inspection { ..now, clean_lots: 0 } }
+  if outcome is :mismatch {
+    has_own_mismatch = found.disagreed > 0 or found.is_disputed
+    return if has_own_mismatch {
+      now.tightened(levels)
+    } else {
+      Inspection { ..now, clean_lots: 0 }
+    }
   }
 
   if found.records < now.sample_size or not found.has_checked_number { return now }

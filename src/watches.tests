@@ -9,8 +9,8 @@ fn water(sample_size: Count, clean_lots: Tally) -> Watches {
 }
 
 // Each word is a lot: its number of water records, and then "x" if one of them disagreed, "o" if
-// only another test's did, "h" if an earlier run held it, and "d" if a failed try disputed one.
-// An "e" is for a clean lot in which none of water's checked results is a number.
+// only another test's did, and "d" if one of them is disputed. An "e" is for a clean lot in which
+// none of water's checked results is a number.
 // Returns water's size and count after each lot, or "-" if it isn't watched.
 fn history(water_sizes: [Count], take watches: Watches, lots: Str) -> Text {
   policy = policy_of(water_sizes)
@@ -21,17 +21,13 @@ fn history(water_sizes: [Count], take watches: Watches, lots: Str) -> Text {
       records,
       checked: records,
       disagreed: Int(lot.has('x')),
+      is_disputed: lot.has('d'),
       has_checked_number: not lot.has('e'),
     }
 
-    evidence = Evidence {
-      outcome: if lot.size > 1 and not lot.has('e') { :mismatch } else { :clean },
-      was_held: lot.has('h'),
-      disputed_tests: if lot.has('d') { ["water"] } else { [] },
-      tests: Map.of_pairs([("water", found)]),
-    }
-
-    watches = after(policy, resume(policy, watches), evidence)
+    outcome: Outcome = if lot.size > 1 and not lot.has('e') { :mismatch } else { :clean }
+    evidence = Evidence { tests: Map.of_pairs([("water", found)]) }
+    watches = after(policy, resume(policy, watches), outcome, evidence)
     steps.push(watches.get("water").map(left => "{left.sample_size}/{left.clean_lots}") else "-")
   }
 
@@ -46,11 +42,8 @@ test "another test's mismatch returns the count to 0, and leaves the size" {
   expect history([2, 4, 6], water(4, 0), "4 4o 4 0o 4 4") == "4/1 4/0 4/1 4/0 4/1 2/0"
 }
 
-test "a held lot moves a test up once, if it has a record of it" {
-  expect history([2, 4, 6, 8], water(2, 1), "0h 1h 1hx") == "2/0 4/0 6/0"
-}
-
-test "a failed try's disagreement moves its test up once, whatever the next try said" {
+test "a disputed record moves its test up once, whatever the reference then said" {
+  expect history([2, 4, 6, 8], water(2, 1), "0o 1d 1dx") == "2/0 4/0 6/0"
   expect history([2, 4, 6, 8], water(2, 1), "1d 1dx") == "4/0 6/0"
 }
 
