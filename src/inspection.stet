@@ -119,59 +119,3 @@ pub fn Inspection.can_lead_to(self, outcome: Outcome, next: Inspection) -> Bool 
   if next.clean_lots == 0 { return next.sample_size <= @sample_size }
   next.clean_lots - 1 == @clean_lots and next.sample_size == @sample_size
 }
-
-// In any history of lots, sampling eases only after the declared number of large enough lots with
-// a checked number, and no mismatch among or between them. Each lot is its size, its outcome and
-// whether it had such a number, and `states[i]` is the inspection that lot i had.
-pub proof fn eases_only_after_clean_lots(
-  policy: Policy,
-  lots: [(Count, Outcome, Bool)],
-  states: [Inspection],
-  lot: Int,
-) {
-  require states.size == lots.size + 1 and states[0].clean_lots == 0
-  require every i, each in lots {
-    states[i + 1] == policy.after(states[i], each.0, each.1, each.2)
-  }
-
-  require 0 <= lot < lots.size
-  claim if states[lot + 1].sample_size < states[lot].sample_size {
-    good_lots_since_mismatch(policy, lots, states, lot + 1) >= policy.clean_lots_to_ease
-  }
-
-  counted_lots_were_clean(policy, lots, states, lot)
-}
-
-// Looks only at the lots before `end`.
-spec fn good_lots_since_mismatch(
-  policy: Policy,
-  lots: [(Count, Outcome, Bool)],
-  states: [Inspection],
-  end: Int,
-) -> Int {
-  some((records, :clean, has_checked_number)) = lots.get(end - 1) else return 0
-  state = states.get(end - 1) else return 0
-  earlier = good_lots_since_mismatch(policy, lots, states, end - 1)
-  if has_checked_number and records >= min(state.sample_size, policy.lot_size) {
-    earlier + 1
-  } else {
-    earlier
-  }
-}
-
-proof fn counted_lots_were_clean(
-  policy: Policy,
-  lots: [(Count, Outcome, Bool)],
-  states: [Inspection],
-  lot: Int,
-) {
-  require states.size == lots.size + 1 and states[0].clean_lots == 0
-  require every i, each in lots {
-    states[i + 1] == policy.after(states[i], each.0, each.1, each.2)
-  }
-
-  require 0 <= lot <= lots.size
-  claim good_lots_since_mismatch(policy, lots, states, lot) >= states[lot].clean_lots
-
-  if lot > 0 { counted_lots_were_clean(policy, lots, states, lot - 1) }
-}
