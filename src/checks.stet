@@ -3,6 +3,7 @@ import tasks
 import ./calculator { Calculator }
 import ./folder { Folder, MismatchNote }
 import ./input { Line }
+import ./inspection { Inspection }
 import ./job { Job }
 import ./limits { Reading }
 import ./lots { Answer, Lot, Release }
@@ -13,20 +14,22 @@ import ./sample
 import ./watches { Watches }
 
 // Draws the lot's samples, and gets the fast command's results.
-pub fn begin(job: Job, lines: [Line], out: Folder, watched: Watches, is_disputed: Bool) -> Lot {
+pub fn begin(
+  job: Job,
+  lines: [Line],
+  out: Folder,
+  now: Inspection,
+  watched: Watches,
+  is_disputed: Bool,
+) -> Lot {
   claim if succeeds { is_calculated_from(job, result, lines) }
   claim if succeeds { has_test_samples(job, result, out.next_lot, watched) }
   claim if succeeds {
-    result.entries.count(entry => entry.is_sampled) == min(out.inspection.sample_size, lines.size)
+    result.entries.count(entry => entry.is_sampled) == min(now.sample_size, lines.size)
   }
 
   parsed = lines.map(line => records.parse(line.number, line.bytes, job.plan.tests))
-  sampled = sample.draw(
-    job.plan.seed,
-    out.next_lot,
-    parsed.size,
-    min(out.inspection.sample_size, parsed.size),
-  )
+  sampled = sample.draw(job.plan.seed, out.next_lot, parsed.size, min(now.sample_size, parsed.size))
   tests = parsed.map(record => record.test[..])
   test_sampled = sample.draw_by_test(job.plan.seed, out.next_lot, tests, watched)
   Lot.new(parsed, ask_fast(job, parsed, out), sampled, test_sampled, is_disputed)

@@ -38,12 +38,8 @@ pub data MismatchNote { input: Text, records: Count, line: Int, ids_sha256: Text
 
 pub MismatchNote is Json { is_saved = true }
 
-// Resuming from this gives any plan's first level.
-const before_first_lot = Inspection { sample_size: 1, clean_lots: 0 }
-
-// `inspection` is what the lot numbered `next_lot` gets. `watched` is what the latest lot left for
-// the watched tests, before this run's plan applies. `headers` has the first line of every lot so
-// far, whichever run released it.
+// `inspection` and `watched` are what the latest lot left, before this run's plan applies.
+// `headers` has the first line of every lot so far, whichever run released it.
 //
 // This run releases from `input_name`. `other_lots` finds the other inputs' lots by the hash of
 // their records. It leaves out this input's, so memory doesn't grow as they're released.
@@ -53,13 +49,13 @@ pub type Folder {
   pub readonly input_name: Text,
   other_lots: Map<Text, Count>,
   pub readonly next_lot: Count,
-  pub readonly inspection: Inspection,
+  pub readonly inspection: Inspection?,
   pub readonly watched: Watches,
   pub readonly headers: ProofOnly<List<Header>>,
 }
   claim @next_lot == @headers.size + 1
-  claim is_unbroken(@headers) and @inspection.resumes(left_by(@headers))
-  claim @inspection.clean_lots <= counted_lots(@headers)
+  claim is_unbroken(@headers) and @inspection == left_by(@headers)
+  claim (@inspection?.clean_lots else 0) <= counted_lots(@headers)
   claim if @headers.last() is some(last) {
     identical(@watched, last.next_test_inspection)
   } else {
@@ -76,10 +72,9 @@ pub type Folder {
   }
 
 // Creates the folder if it's missing, and keeps other runs out until the result is dropped.
-pub fn Folder.open(path: Path, policy: Policy, input_name: Str) -> Folder {
+pub fn Folder.open(path: Path, input_name: Str) -> Folder {
   claim never uses files except [files.read, io.make_folders, io.lock, io.sync]
   claim if succeeds { result.input_name == input_name }
-  claim if succeeds { result.inspection == policy.resume(left_by(result.headers)) }
   claim if succeeds {
     (any count_lots(from) returned count { from == path and count == result.headers.size })
       and every header in result.headers {
@@ -101,7 +96,7 @@ pub fn Folder.open(path: Path, policy: Policy, input_name: Str) -> Folder {
     input_name,
     other_lots: Map(),
     next_lot: 1,
-    inspection: before_first_lot,
+    inspection: none,
     watched: Map(),
     headers: proof_only([]),
   }
@@ -117,12 +112,11 @@ pub fn Folder.open(path: Path, policy: Policy, input_name: Str) -> Folder {
     opened.count(header)
   }
 
-  opened.inspection = policy.resume(opened.inspection)
   opened
 }
 
 // Earlier lots may have had other plans, so this asks only what holds under all of them.
-fn Header.follows(self, earlier: Inspection) -> Bool {
+fn Header.follows(self, earlier: Inspection?) -> Bool {
   @inspection.resumes(earlier) and @inspection.can_lead_to(@outcome, @next_inspection)
 }
 
@@ -274,7 +268,7 @@ pub fn Folder.check_whole(self, header: Header) {
 }
 
 pub fn Folder.publish(edit self, header: Header, release: Release) {
-  proved require header.lot == @next_lot and header.inspection == @inspection
+  proved require header.lot == @next_lot
   proved require header.follows(@inspection) and header.is_true_of(release)
   proved require header.tests_follow(@watched) and header.has_test_samples_in(release)
   claim if succeeds {
@@ -384,9 +378,7 @@ pub spec fn Header.is_repeated_by(self, input_name: Str, records_sha256: Str) ->
   @input != input_name and @records_sha256 == records_sha256
 }
 
-spec fn left_by(headers: [Header]) -> Inspection {
-  if headers.last() is some(last) { last.next_inspection } else { before_first_lot }
-}
+spec fn left_by(headers: [Header]) -> Inspection? { headers.last()?.next_inspection }
 
 // The lots are numbered in order, and each took up the inspection that the one before it left.
 spec fn is_unbroken(headers: [Header]) -> Bool {

@@ -22,23 +22,23 @@ pub type Outcome = clean | mismatch
 // can't lower sampling. `clean_lots` is how many have counted since the last mismatch or easing.
 pub data Inspection { sample_size: Count, clean_lots: Tally }
 
-pub fn Policy.start(self) -> Inspection {
-  claim @sample_sizes.has(result.sample_size) and result.clean_lots == 0
-  claim every size in @sample_sizes { result.sample_size <= size }
-
-  Inspection { sample_size: @sample_sizes[0], clean_lots: 0 }
-}
-
-// Carries on from an earlier run, whose plan may have had a lower first level.
-pub fn Policy.resume(self, earlier: Inspection) -> Inspection {
-  claim result.sample_size >= earlier.sample_size and result.clean_lots == earlier.clean_lots
-  claim result.sample_size >= @start().sample_size
-  claim result == earlier or result.sample_size == @start().sample_size
+// Returns a lot's inspection, for its own sample or a watched test's. The lot before it left
+// `earlier`, perhaps under a plan with a lower first level. With none, it starts at the first
+// level.
+pub fn resume(levels: Levels, earlier: Inspection?) -> Inspection {
+  claim result.sample_size >= levels[0]
+  claim result == earlier or result.sample_size == levels[0]
+  claim if earlier is some(left) {
+    result.sample_size >= left.sample_size and result.clean_lots == left.clean_lots
+  } else {
+    result.clean_lots == 0 and every size in levels { result.sample_size <= size }
+  }
 
   // Under the same plan, a restart changes nothing.
-  claim if @sample_sizes.has(earlier.sample_size) { result == earlier }
+  claim if earlier is some(left) and levels.has(left.sample_size) { result == left }
 
-  Inspection { ..earlier, sample_size: max(earlier.sample_size, @sample_sizes[0]) }
+  left = earlier else return Inspection { sample_size: levels[0], clean_lots: 0 }
+  Inspection { ..left, sample_size: max(left.sample_size, levels[0]) }
 }
 
 // A full lot can be smaller than its sample, if an earlier plan had larger lots.
@@ -105,8 +105,9 @@ pub fn Inspection.counted(self, levels: [Count], clean_lots_to_ease: Count) -> I
 }
 
 // Whether a run could have carried on with this from `earlier`, under some plan.
-pub fn Inspection.resumes(self, earlier: Inspection) -> Bool {
-  @sample_size >= earlier.sample_size and @clean_lots == earlier.clean_lots
+pub fn Inspection.resumes(self, earlier: Inspection?) -> Bool {
+  left = earlier else return @clean_lots == 0
+  @sample_size >= left.sample_size and @clean_lots == left.clean_lots
 }
 
 // Whether a lot with this inspection and outcome could have left `next`, under some plan.

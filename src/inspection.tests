@@ -4,7 +4,7 @@ const policy = Policy { lot_size: 20, sample_sizes: [2, 5, 10], clean_lots_to_ea
 // are full, as is "e", a clean lot with no checked number. A digit is a clean lot of that many
 // records.
 fn sizes_after(lots: Str) -> Text {
-  var now = policy.start(), sizes = List<Text>()
+  var now = resume(policy.sample_sizes, none), sizes = List<Text>()
   for lot in lots.bytes {
     now = policy.after(
       now,
@@ -52,8 +52,8 @@ test "under any plan, only a clean lot leaves the count as it was" {
 }
 
 test "a new plan can raise the sample at once, but can't lower it" {
-  expect policy.resume(Inspection { sample_size: 1, clean_lots: 0 }).sample_size == 2
-  high = policy.resume(Inspection { sample_size: 50, clean_lots: 2 })
+  expect resume(policy.sample_sizes, Inspection { sample_size: 1, clean_lots: 0 }).sample_size == 2
+  high = resume(policy.sample_sizes, Inspection { sample_size: 50, clean_lots: 2 })
   expect high.sample_size == 50 and policy.after(high, 20, :mismatch, true).sample_size == 50
   expect policy.after(high, 20, :clean, true).sample_size == 10
 }

@@ -67,7 +67,7 @@ fn release_records(options: Options, declared: Plan) {
   }
 
   var source = Input.open(options.records?.path())
-  var out = Folder.open(options.out.path(), declared.policy, job.input_name)
+  var out = Folder.open(options.out.path(), job.input_name)
   run.release_all(job, edit source, edit out)
 }
 

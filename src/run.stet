@@ -67,13 +67,14 @@ fn release_next(job: Job, edit source: Input, edit out: Folder) -> Bool {
 
   // Each lot is released with the inspection that the one before it left, and leaves the next its
   // own.
-  claim before Folder.publish(_, header, release) {
-    header.next_inspection == job.plan.policy.after(
-      header.inspection,
-      header.records,
-      release.outcome,
-      release.has_checked_number(),
-    )
+  claim before Folder.publish(into, header, release) {
+    header.inspection == inspection.resume(job.plan.policy.sample_sizes, into.inspection)
+      and header.next_inspection == job.plan.policy.after(
+        header.inspection,
+        header.records,
+        release.outcome,
+        release.has_checked_number(),
+      )
   }
 
   // Sampling eases only after the declared number of counted lots with no mismatch among or between
@@ -228,8 +229,9 @@ fn release_next(job: Job, edit source: Input, edit out: Folder) -> Bool {
   size = Count.of(lines.size) else return false
   records_sha256 = input.digest(lines)
   if note is none { refuse_repeat(records_sha256, out) }
+  now = inspection.resume(job.plan.policy.sample_sizes, out.inspection)
   watched = watches.resume(job.plan.policy, out.watched)
-  var lot = checks.begin(job, lines, out, watched, is_disputed: note is not none)
+  var lot = checks.begin(job, lines, out, now, watched, is_disputed: note is not none)
   if note is some(noted) and noted.ids_sha256 is some(ids) and ids != lot.ids_sha256() {
     fail Problem {
       message: "it had a mismatch, so its records must keep their ids, their tests and their order",
@@ -259,10 +261,10 @@ fn release_next(job: Job, edit source: Input, edit out: Folder) -> Bool {
     seed: job.plan.seed,
     fast_command: job.fast.command,
     reference_command: job.reference.command,
-    inspection: out.inspection,
+    inspection: now,
     outcome: release.outcome,
     next_inspection: job.plan.policy.after(
-      out.inspection,
+      now,
       size,
       release.outcome,
       release.has_checked_number(),

@@ -19,9 +19,6 @@ pub data Findings {
 // A lot's findings by test, which may leave out the tests that have no records.
 pub data Evidence { tests: Map<Text, Findings> }
 
-// Resuming from this gives a test its first size.
-const unwatched = Inspection { sample_size: 1, clean_lots: 0 }
-
 pub fn Evidence.about(self, name: Str) -> Findings { @tests.get(name) else Findings {} }
 
 // Returns a lot's watches, in byte order of their names. The lot before it left `earlier`, perhaps
@@ -46,13 +43,10 @@ pub fn resume(policy: Policy, earlier: Watches) -> Watches {
   }
 
   names = (earlier.keys() + policy.test_sample_sizes.keys()).sorted()
-
-  Map.of(names, name => (name, resumed(policy, name, earlier.get(name) else unwatched)))
-}
-
-fn resumed(policy: Policy, name: Str, earlier: Inspection) -> Inspection {
-  levels = policy.test_sample_sizes.get(name) else return earlier
-  Inspection { ..earlier, sample_size: max(earlier.sample_size, levels[0]) }
+  Map.of(names, name => match policy.test_sample_sizes.get(name) {
+    some(levels) => (name, inspection.resume(levels, earlier.get(name)))
+    none => (name, earlier[name])
+  })
 }
 
 // Returns what a lot with these watches leaves to the next, in the same order.
@@ -136,7 +130,7 @@ pub fn can_follow(
   outcome: Outcome,
   next: Inspection?,
 ) -> Bool {
-  if not now.resumes(earlier else unwatched) { return false }
+  if not now.resumes(earlier) { return false }
   if outcome is :mismatch {
     return next is some(left) and left.clean_lots == 0 and left.sample_size >= now.sample_size
   }
