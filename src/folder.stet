@@ -4,7 +4,7 @@
 // it, and a crash can't do one without the other.
 import io
 import json { Json }
-import ./inspection { Count, Inspection, Outcome, Policy }
+import ./inspection { Count, Inspection, Outcome, Policy, Tally }
 import ./lots { Release, Row }
 import ./problem { Problem }
 import ./sample
@@ -103,7 +103,7 @@ pub fn Folder.open(path: Path, input_name: Str) -> Folder {
 
   for _ in 0..count_lots(path) {
     header = read_header(path, opened.next_lot)
-    if not header.follows(opened.inspection) or not header.tests_follow(opened.watched) {
+    if not header.follows(opened.inspection, opened.watched) {
       fail Problem {
         message: "the sampling in {lot_file(header.lot)} doesn't follow from the lots so far",
       }
@@ -115,60 +115,79 @@ pub fn Folder.open(path: Path, input_name: Str) -> Folder {
   opened
 }
 
-// Earlier lots may have had other plans, so this asks only what holds under all of them.
-fn Header.follows(self, earlier: Inspection?) -> Bool {
+// Whether this lot could come after one that left `earlier` and `watched`. Earlier lots may have
+// had other plans, so this asks only what holds under all of them.
+fn Header.follows(self, earlier: Inspection?, watched: Watches) -> Bool {
+  @own_sample_follows(earlier)
+    and @watches_follow(watched)
+    and @has_records_for_watches()
+    and (@outcome is :mismatch or (not @omits_own_count() and @fits_one_easing_threshold()))
+}
+
+fn Header.own_sample_follows(self, earlier: Inspection?) -> Bool {
   @inspection.resumes(earlier) and @inspection.can_lead_to(@outcome, @next_inspection)
 }
 
-// The same for the watched tests, which share the lot's records and its plan.
-fn Header.tests_follow(self, earlier: Watches) -> Bool {
+fn Header.watches_follow(self, earlier: Watches) -> Bool {
   (now, next) = (@test_inspection, @next_test_inspection)
   earlier.all((name, _) => now.has(name))
     and next.all((name, _) => now.has(name))
     and now.all(
       (name, watch) => watches.can_follow(earlier.get(name), watch, @outcome, next.get(name))
     )
-    and now.keys().sum(name => i128(watches.records_needed(now[name], @outcome, next.get(name))))
-      <= @records
-    and (@outcome is :mismatch or (@counts_alike() and @eases_alike()))
 }
 
-// Whether this clean lot has to have counted for its own sampling. If it counted for a test, a
-// number was checked in it.
-fn Header.must_count(self) -> Bool {
-  @records >= @inspection.sample_size
-    and @test_inspection.any((name, now) => @next_test_inspection.get(name) != now)
+// A record has one test, so two watches can't both be moved by it.
+fn Header.has_records_for_watches(self) -> Bool {
+  (now, next) = (@test_inspection, @next_test_inspection)
+  now.keys().sum(name => i128(watches.records_needed(now[name], @outcome, next.get(name))))
+    <= @records
 }
 
-// A lot that counts leaves its inspection as it was only if one clean lot is enough.
-fn Header.counts_alike(self) -> Bool {
-  not @must_count() or @next_inspection != @inspection or @inspection.clean_lots == 0
+// Whether this clean lot must have counted for its own sample. A first line doesn't say whether a
+// number was checked, but one was if the lot counted for a test.
+fn Header.is_known_to_count(self) -> Bool {
+  @next_inspection != @inspection
+    or (@records >= @inspection.sample_size
+      and @test_inspection.any((name, now) => @next_test_inspection.get(name) != now))
 }
 
-// A plan has one `clean_lots_to_ease`, so whatever a clean lot eased had a higher count than
-// whatever it only counted for.
-fn Header.eases_alike(self) -> Bool {
+// A lot that counts changes its inspection, unless one clean lot is enough and the count stays
+// at 0.
+fn Header.omits_own_count(self) -> Bool {
+  @is_known_to_count() and @next_inspection == @inspection and @inspection.clean_lots > 0
+}
+
+// A sample that a clean lot counted for. `clean_lots` is its count before that lot.
+data CountedSample { clean_lots: Tally, reached_threshold: Bool }
+
+// A plan has one `clean_lots_to_ease`, so each sample that reached it in this clean lot had a
+// higher count than each that didn't.
+fn Header.fits_one_easing_threshold(self) -> Bool {
   claim every needed: Int {
     if @eases_at(needed) { result }
   }
 
-  // Each is the count before the lot, and whether the lot completed it.
-  var counts = @test_inspection.filter_map((name, now) => {
+  var samples = @test_inspection.filter_map((name, now) => {
     next = @next_test_inspection.get(name)
-    if next == now { none } else { (now.clean_lots, (next?.clean_lots else 0) == 0) }
+    if next == now { none } else { CountedSample.new(now, next) }
   })
 
-  if @next_inspection != @inspection or @must_count() {
-    counts.push((@inspection.clean_lots, @next_inspection.clean_lots == 0))
+  if @is_known_to_count() {
+    samples.push(CountedSample.new(@inspection, @next_inspection))
   }
 
-  lowest_completed = counts.filter(count => count.1).map(count => count.0).min() else return true
-  counts.all(count => count.1 or count.0 < lowest_completed)
+  reached = samples.filter(each => each.reached_threshold)
+  lowest_that_reached = reached.map(each => each.clean_lots).min() else return true
+  samples.all(each => each.reached_threshold or each.clean_lots < lowest_that_reached)
+}
+
+fn CountedSample.new(now: Inspection, next: Inspection?) -> CountedSample {
+  CountedSample { clean_lots: now.clean_lots, reached_threshold: (next?.clean_lots else 0) == 0 }
 }
 
 fn Folder.count(edit self, header: Header) {
-  proved require header.lot == @next_lot and header.follows(@inspection)
-  proved require header.tests_follow(@watched)
+  proved require header.lot == @next_lot and header.follows(@inspection, @watched)
 
   if header.input != @input_name and not @other_lots.has(header.records_sha256) {
     @other_lots[header.records_sha256] = header.lot
@@ -269,8 +288,8 @@ pub fn Folder.check_whole(self, header: Header) {
 
 pub fn Folder.publish(edit self, header: Header, release: Release) {
   proved require header.lot == @next_lot
-  proved require header.follows(@inspection) and header.is_true_of(release)
-  proved require header.tests_follow(@watched) and header.has_test_samples_in(release)
+  proved require header.follows(@inspection, @watched) and header.is_true_of(release)
+  proved require header.has_test_samples_in(release)
   claim if succeeds {
     @next_lot == old @next_lot + 1 and @inspection == header.next_inspection
   }
@@ -383,7 +402,7 @@ spec fn left_by(headers: [Header]) -> Inspection? { headers.last()?.next_inspect
 // The lots are numbered in order, and each took up the inspection that the one before it left.
 spec fn is_unbroken(headers: [Header]) -> Bool {
   every at, header in headers {
-    header.lot == at + 1 and header.follows(left_by(headers[..at]))
+    header.lot == at + 1 and header.own_sample_follows(left_by(headers[..at]))
   }
 }
 
@@ -409,22 +428,24 @@ pub spec fn counted_lots_for(name: Str, headers: [Header]) -> Int {
   if next.clean_lots > now.clean_lots { earlier + 1 } else { earlier }
 }
 
-// What the program works out for the watched tests always passes a later run's check.
-pub proof fn saved_tests_follow(
+// The sampling that the program works out for a lot always passes a later run's check.
+pub proof fn planned_lot_follows(
   header: Header,
   policy: Policy,
-  earlier: Watches,
+  earlier: Inspection?,
+  watched: Watches,
   release: Release,
 ) {
+  require header.inspection == inspection.resume(policy.sample_sizes, earlier)
   require header.records == release.rows.size
   require header.next_inspection
     == policy.after(header.inspection, header.records, header.outcome, release.has_checked_number())
-  require identical(header.test_inspection, watches.resume(policy, earlier))
+  require identical(header.test_inspection, watches.resume(policy, watched))
   require identical(
     header.next_test_inspection,
     watches.after(policy, header.test_inspection, header.outcome, release.evidence),
   )
-  claim header.tests_follow(earlier)
+  claim header.follows(earlier, watched)
 
   now = header.test_inspection
   next = header.next_test_inspection

@@ -24,6 +24,9 @@ fn header_of(records: Count, outcome: Outcome, now: Watches, next: Watches) -> H
   }
 }
 
+// The lot before this one left it its own inspection.
+fn Header.can_come_after(self, watched: Watches) -> Bool { @follows(@inspection, watched) }
+
 // Water's watches with sizes up to 3 and counts up to 2, and no watch.
 fn small_watches() -> List<Watches> {
   var all: List<Watches> = [Map()]
@@ -69,7 +72,7 @@ test "a test's sampling follows exactly when some plan and some records would gi
   possible = possible_steps(earlier, records, outcome)
   for now in all {
     for next in all {
-      expect header_of(records, outcome, now, next).tests_follow(earlier)
+      expect header_of(records, outcome, now, next).can_come_after(earlier)
         == possible.has((now, next))
     }
   }
@@ -82,13 +85,13 @@ fn both(water: Inspection, zinc: Inspection) -> Watches {
 test "two tests can't both be moved by the same records" {
   now = both(at(2, 0), at(3, 0))
   records = each(1..=6)
-  expect header_of(records, :clean, now, both(at(2, 1), at(3, 1))).tests_follow(now)
+  expect header_of(records, :clean, now, both(at(2, 1), at(3, 1))).can_come_after(now)
     == (records >= 5)
-  expect header_of(records, :mismatch, now, both(at(4, 0), at(4, 0))).tests_follow(now)
+  expect header_of(records, :mismatch, now, both(at(4, 0), at(4, 0))).can_come_after(now)
     == (records >= 2)
 
   huge = both(at(Int.max_value(), 0), at(Int.max_value(), Int.max_value()))
-  expect not header_of(records, :clean, huge, both(at(1, 0), at(1, 0))).tests_follow(huge)
+  expect not header_of(records, :clean, huge, both(at(1, 0), at(1, 0))).can_come_after(huge)
 }
 
 test "nothing eases on a count that wasn't enough for another test, or for the lot" {
@@ -99,13 +102,13 @@ test "nothing eases on a count that wasn't enough for another test, or for the l
   var header = header_of(4, :clean, both(water.0, zinc.0), both(water.1, zinc.1))
   header.inspection = lot.0
   header.next_inspection = lot.1
-  expect header.tests_follow(header.test_inspection) == (eased_from > counted_from)
+  expect header.can_come_after(header.test_inspection) == (eased_from > counted_from)
 }
 
 test "a lot that counts and stays at 0 shows that one clean lot was enough" {
   now = both(at(2, 0), at(3, 0))
   records = each(8, 9)
-  expect header_of(records, :clean, now, both(at(2, 1), at(3, 0))).tests_follow(now)
+  expect header_of(records, :clean, now, both(at(2, 1), at(3, 0))).can_come_after(now)
     == (records == 8)
 }
 
@@ -115,5 +118,5 @@ test "a lot that fills its sample may leave its count as it was, unless it count
   var header = header_of(records, :clean, now, both(water, at(3, 0)))
   header.inspection = at(9, 1)
   header.next_inspection = at(9, 1)
-  expect header.tests_follow(now) == (records == 8 or water == at(2, 0))
+  expect header.can_come_after(now) == (records == 8 or water == at(2, 0))
 }

@@ -275,7 +275,7 @@ fn release_next(job: Job, edit source: Input, edit out: Folder) -> Bool {
     ),
   }
 
-  proof folder.saved_tests_follow(header, job.plan.policy, out.watched, release)
+  proof folder.planned_lot_follows(header, job.plan.policy, out.inspection, out.watched, release)
   report = output.report(header, lot, release)
   out.publish(header, release) catch e {
     if e.reason is :exists or not output.print_if_released(report, out) { fail e }
