@@ -23,15 +23,16 @@ pub fn begin(
   is_disputed: Bool,
 ) -> Lot {
   claim if succeeds { is_calculated_from(job, result, lines) }
-  claim if succeeds { has_test_samples(job, result, out.next_lot, watched) }
+  claim if succeeds { has_test_samples(job, result, out.next_lot(), watched) }
   claim if succeeds {
     result.entries.count(entry => entry.is_sampled) == min(now.sample_size, lines.size)
   }
 
   parsed = lines.map(line => records.parse(line.number, line.bytes, job.plan.tests))
-  sampled = sample.draw(job.plan.seed, out.next_lot, parsed.size, min(now.sample_size, parsed.size))
+  sampled =
+    sample.draw(job.plan.seed, out.next_lot(), parsed.size, min(now.sample_size, parsed.size))
   tests = parsed.map(record => record.test[..])
-  test_sampled = sample.draw_by_test(job.plan.seed, out.next_lot, tests, watched)
+  test_sampled = sample.draw_by_test(job.plan.seed, out.next_lot(), tests, watched)
   Lot.new(parsed, ask_fast(job, parsed, out), sampled, test_sampled, is_disputed)
 }
 
@@ -45,7 +46,7 @@ fn ask_fast(job: Job, asked: [Record], out: Folder) -> List<Reading> {
     ran == job.fast and given == asked and retries.may_start(job.retries)
   }
 
-  retries.calculate(job.fast, asked, job.retries, out.next_lot, _ => {})
+  retries.calculate(job.fast, asked, job.retries, out.next_lot(), _ => {})
 }
 
 // This takes one round for a clean lot. A mismatch makes the rest of the lot due, in a second.
@@ -151,7 +152,7 @@ fn ask_reference(job: Job, lot: Lot, positions: [Int], out: Folder) -> List<Answ
 
   asked = positions.map(at => lot.entries[at].record)
   var disputed = Set<Int>()
-  readings = retries.calculate(job.reference, asked, job.retries, out.next_lot, failure => {
+  readings = retries.calculate(job.reference, asked, job.retries, out.next_lot(), failure => {
     save_any_mismatch(job, lot, positions, failure.answers, out)
     disputed.extend(disagreements(failure.answers, lot, positions))
   })
@@ -258,7 +259,7 @@ spec fn all_agree(answers: [Reading?], lot: Lot, positions: [Int]) -> Bool {
 
 spec fn has_saved_note(job: Job, lot: Lot, out: Folder) -> Bool {
   any Folder.save_note(into, note) returned _ {
-    into.next_lot == out.next_lot
+    into.next_lot() == out.next_lot()
       and note.input == job.input_name
       and note.records == lot.entries.size
       and note.ids_sha256 == lot.ids_sha256()

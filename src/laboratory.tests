@@ -4,7 +4,8 @@ import io
 import json
 import tasks
 import server/scenarios { CommandResult, read_file, run_command, write_file }
-import ./folder { Header }
+import ./folder
+import ./history { Header }
 import ./lots { Row }
 
 // With this seed, lots 1 to 6 sample their records in the orders 4321, 4312, 3142, 4321, 2413 and

@@ -3,7 +3,8 @@
 import io
 import json
 import tasks
-import ./folder { Folder, Header }
+import ./folder { Folder }
+import ./history { Header }
 import ./lots { Lot, Release }
 import ./watches { Evidence }
 

@@ -1,7 +1,8 @@
 // Takes the lots through their checks one at a time, in input order.
 import json
 import ./checks
-import ./folder { Folder, Header, MismatchNote }
+import ./folder { Folder, MismatchNote }
+import ./history { Header }
 import ./input { Input, Line }
 import ./inspection { Count }
 import ./job { Job }
@@ -10,7 +11,7 @@ import ./problem { Problem }
 import ./watches
 
 pub fn release_all(job: Job, edit source: Input, edit out: Folder) {
-  proved require out.input_name == job.input_name
+  proved require out.history.input_name == job.input_name
 
   // A print that fails has to stop the run, and `Console` doesn't say when one does.
   claim never uses Console except [output.print]
@@ -21,7 +22,7 @@ pub fn release_all(job: Job, edit source: Input, edit out: Folder) {
   skip_released(job.input_name, edit source, out)
   loop {
     has_released = release_next(job, edit source, edit out) catch e {
-      fail Problem { message: "stopped at lot {out.next_lot}: {e}" }
+      fail Problem { message: "stopped at lot {out.next_lot()}: {e}" }
     }
 
     if not has_released { return }
@@ -43,7 +44,7 @@ fn skip_released(input_name: Str, edit source: Input, out: Folder) {
   }
 
   var skipped = 0
-  for lot in 1..out.next_lot {
+  for lot in 1..out.next_lot() {
     header = out.header(lot)
     if header.input != input_name { continue }
     lines = source.next_lines(header.records)
@@ -63,12 +64,12 @@ fn skip_released(input_name: Str, edit source: Input, out: Folder) {
 
 // Returns false at the end of the input.
 fn release_next(job: Job, edit source: Input, edit out: Folder) -> Bool {
-  proved require out.input_name == job.input_name
+  proved require out.history.input_name == job.input_name
 
   // Each lot is released with the inspection that the one before it left, and leaves the next its
   // own.
   claim before Folder.publish(into, header, release) {
-    header.inspection == inspection.resume(job.plan.policy.sample_sizes, into.inspection)
+    header.inspection == inspection.resume(job.plan.policy.sample_sizes, into.history.inspection)
       and header.next_inspection == job.plan.policy.after(
         header.inspection,
         header.records,
@@ -80,12 +81,12 @@ fn release_next(job: Job, edit source: Input, edit out: Folder) -> Bool {
   // Sampling eases only after the declared number of counted lots with no mismatch among or between
   // them, whichever runs released them. Neither a restart nor a new plan lowers it.
   claim before Folder.publish(into, header, _) {
-    (if into.headers.last() is some(previous) {
+    (if into.history.headers.last() is some(previous) {
       header.inspection.sample_size >= previous.next_inspection.sample_size
     })
       and (if header.next_inspection.sample_size < header.inspection.sample_size {
         header.outcome is :clean
-          and folder.counted_lots(into.headers) + 1 >= job.plan.policy.clean_lots_to_ease
+          and history.counted_lots(into.history.headers) + 1 >= job.plan.policy.clean_lots_to_ease
       })
   }
 
@@ -118,7 +119,7 @@ fn release_next(job: Job, edit source: Input, edit out: Folder) -> Bool {
     (every name, sizes in job.plan.policy.test_sample_sizes {
       header.test_inspection.get(name) is some(watch) and watch.sample_size >= sizes[0]
     })
-      and (if into.headers.last() is some(previous) {
+      and (if into.history.headers.last() is some(previous) {
         every name, left in previous.next_test_inspection {
           header.test_inspection.get(name) is some(watch) and watch.resumes(left)
         }
@@ -128,7 +129,7 @@ fn release_next(job: Job, edit source: Input, edit out: Folder) -> Bool {
   // Only the plan changes them before a lot, and only its results and any note change them after.
   claim before Folder.publish(into, header, release) {
     last Folder.read_note returned saved
-      and header.test_inspection == watches.resume(job.plan.policy, into.watched)
+      and header.test_inspection == watches.resume(job.plan.policy, into.history.watched)
       and header.next_test_inspection
         == watches.after(job.plan.policy, header.test_inspection, release.outcome, release.evidence)
       and (if saved is not none {
@@ -142,7 +143,8 @@ fn release_next(job: Job, edit source: Input, edit out: Folder) -> Bool {
     every name, now in header.test_inspection {
       if (header.next_test_inspection.get(name)?.sample_size else 0) < now.sample_size {
         header.outcome is :clean
-          and folder.counted_lots_for(name, into.headers) + 1 >= job.plan.policy.clean_lots_to_ease
+          and history.counted_lots_for(name, into.history.headers) + 1
+            >= job.plan.policy.clean_lots_to_ease
       }
     }
   }
@@ -187,7 +189,7 @@ fn release_next(job: Job, edit source: Input, edit out: Folder) -> Bool {
   // A mismatch that an earlier run saved reaches its lot, which keeps its input and its size.
   claim before Folder.publish(into, header, _) {
     last Folder.read_note(asked) returned saved
-      and asked.next_lot == into.next_lot
+      and asked.next_lot() == into.next_lot()
       and (if saved is some(noted) {
         header.outcome is :mismatch
           and header.input == noted.input
@@ -197,7 +199,7 @@ fn release_next(job: Job, edit source: Input, edit out: Folder) -> Bool {
 
   // No lot repeats one of another input, unless its mismatch was already saved.
   claim before Folder.publish(into, header, _) {
-    last Folder.read_note returned saved and every earlier in into.headers {
+    last Folder.read_note returned saved and every earlier in into.history.headers {
       if saved is none and earlier.input != header.input {
         earlier.records_sha256 != header.records_sha256
       }
@@ -229,8 +231,8 @@ fn release_next(job: Job, edit source: Input, edit out: Folder) -> Bool {
   size = Count.of(lines.size) else return false
   records_sha256 = input.digest(lines)
   if note is none { refuse_repeat(records_sha256, out) }
-  now = inspection.resume(job.plan.policy.sample_sizes, out.inspection)
-  watched = watches.resume(job.plan.policy, out.watched)
+  now = inspection.resume(job.plan.policy.sample_sizes, out.history.inspection)
+  watched = watches.resume(job.plan.policy, out.history.watched)
   var lot = checks.begin(job, lines, out, now, watched, is_disputed: note is not none)
   if note is some(noted) and noted.ids_sha256 is some(ids) and ids != lot.ids_sha256() {
     fail Problem {
@@ -253,7 +255,7 @@ fn release_next(job: Job, edit source: Input, edit out: Folder) -> Bool {
   }
 
   header = Header {
-    lot: out.next_lot,
+    lot: out.next_lot(),
     input: job.input_name,
     records: size,
     records_sha256,
@@ -275,7 +277,7 @@ fn release_next(job: Job, edit source: Input, edit out: Folder) -> Bool {
     ),
   }
 
-  proof folder.planned_lot_follows(header, job.plan.policy, out.inspection, out.watched, release)
+  proof history.planned_lot_follows(header, job.plan.policy, out.history, release)
   report = output.report(header, lot, release)
   out.publish(header, release) catch e {
     if e.reason is :exists or not output.print_if_released(report, out) { fail e }
@@ -298,9 +300,11 @@ fn noted_lines(note: MismatchNote, input_name: Str, edit source: Input) -> List<
 }
 
 fn refuse_repeat(records_sha256: Str, out: Folder) {
-  claim fails == any header in out.headers { header.is_repeated_by(out.input_name, records_sha256) }
+  claim fails == any header in out.history.headers {
+    header.is_repeated_by(out.history.input_name, records_sha256)
+  }
 
-  lot = out.repeated_lot(records_sha256) else return
+  lot = out.history.repeated_lot(records_sha256) else return
   name = json.quote(out.header(lot).input)
   released = "its records were already released in {folder.lot_file(lot)}, from the input {name}"
   fail Problem { message: "{released}. --name {name} carries that input on" }
