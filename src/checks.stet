@@ -3,7 +3,7 @@ import tasks
 import ./calculator { Calculator }
 import ./folder { Folder, MismatchNote }
 import ./input { Line }
-import ./inspection { Inspection }
+import ./inspection { Count }
 import ./job { Job }
 import ./limits { Reading }
 import ./lots { Answer, Lot, Release }
@@ -11,32 +11,26 @@ import ./problem { Problem }
 import ./records { Record }
 import ./retries
 import ./sample
+import ./sampling { Sampling }
 import ./watches { Watches }
 
 // Draws the lot's samples, and gets the fast command's results.
-pub fn begin(
-  job: Job,
-  lines: [Line],
-  out: Folder,
-  now: Inspection,
-  watched: Watches,
-  is_disputed: Bool,
-) -> Lot {
+pub fn begin(job: Job, lines: [Line], number: Count, now: Sampling, is_disputed: Bool) -> Lot {
   claim if succeeds { is_calculated_from(job, result, lines) }
-  claim if succeeds { has_test_samples(job, result, out.next_lot(), watched) }
+  claim if succeeds { has_test_samples(job, result, number, now.watched) }
   claim if succeeds {
-    result.entries.count(entry => entry.is_sampled) == min(now.sample_size, lines.size)
+    result.entries.count(entry => entry.is_sampled) == min(now.inspection.sample_size, lines.size)
   }
 
   parsed = lines.map(line => records.parse(line.number, line.bytes, job.plan.tests))
   sampled =
-    sample.draw(job.plan.seed, out.next_lot(), parsed.size, min(now.sample_size, parsed.size))
+    sample.draw(job.plan.seed, number, parsed.size, min(now.inspection.sample_size, parsed.size))
   tests = parsed.map(record => record.test[..])
-  test_sampled = sample.draw_by_test(job.plan.seed, out.next_lot(), tests, watched)
-  Lot.new(parsed, ask_fast(job, parsed, out), sampled, test_sampled, is_disputed)
+  test_sampled = sample.draw_by_test(job.plan.seed, number, tests, now.watched)
+  Lot.new(parsed, ask_fast(job, parsed, number), sampled, test_sampled, is_disputed)
 }
 
-fn ask_fast(job: Job, asked: [Record], out: Folder) -> List<Reading> {
+fn ask_fast(job: Job, asked: [Record], number: Count) -> List<Reading> {
   claim if succeeds {
     result.size == asked.size
       and every at, record in asked { job.fast.has_answered(record, result[at]) }
@@ -46,13 +40,16 @@ fn ask_fast(job: Job, asked: [Record], out: Folder) -> List<Reading> {
     ran == job.fast and given == asked and retries.may_start(job.retries)
   }
 
-  retries.calculate(job.fast, asked, job.retries, out.next_lot(), _ => {})
+  retries.calculate(job.fast, asked, job.retries, number, _ => {})
 }
 
 // This takes one round for a clean lot. A mismatch makes the rest of the lot due, in a second.
 pub fn complete(job: Job, edit lot: Lot, out: Folder) -> Release {
   proved require every entry in lot.entries { entry.reference is none }
   claim if succeeds { lot.release() == result and lot.carries_on(old lot) }
+
+  // The rows show the samples that were drawn.
+  claim if succeeds { result.shows_samples_of(old lot) }
 
   // However the work is shared, a record only gets the answer that was given for it.
   claim if succeeds { has_own_references(job, lot) }
@@ -207,21 +204,31 @@ fn save_any_mismatch(job: Job, lot: Lot, positions: [Int], answers: [Reading?], 
 
 // The rest of this file defines the claims' terms, apart from the code that they judge.
 
+// The checks were completed on a lot of these lines, and gave this release.
+pub spec fn is_release_of(job: Job, release: Release, lines: [Line]) -> Bool {
+  any complete(_, checked, _) returned cleared {
+    cleared == release
+      and checked.release() == release
+      and is_calculated_from(job, checked, lines)
+      and has_own_references(job, checked)
+  }
+}
+
 // The lot has a record for each line, with its own test's limits and its own fast result.
-pub spec fn is_calculated_from(job: Job, lot: Lot, lines: [Line]) -> Bool {
+spec fn is_calculated_from(job: Job, lot: Lot, lines: [Line]) -> Bool {
   lot.entries.size == lines.size and every at, entry in lot.entries {
     entry.record.is_read_from(lines[at].number, lines[at].bytes, job.plan.tests)
       and job.fast.has_answered(entry.record, entry.fast)
   }
 }
 
-pub spec fn has_test_samples(job: Job, lot: Lot, number: Int, watched: Watches) -> Bool {
+spec fn has_test_samples(job: Job, lot: Lot, number: Int, watched: Watches) -> Bool {
   sampled = lot.entries.map(entry => entry.is_test_sampled)
   tests = lot.entries.map(entry => entry.record.test)
   sample.is_drawn_by_test(sampled, job.plan.seed, number, tests, watched)
 }
 
-pub spec fn has_own_references(job: Job, lot: Lot) -> Bool {
+spec fn has_own_references(job: Job, lot: Lot) -> Bool {
   every entry in lot.entries {
     if entry.reference is some(reading) { job.reference.has_answered(entry.record, reading) }
   }

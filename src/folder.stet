@@ -8,7 +8,7 @@ import ./history { Header, History }
 import ./inspection { Count }
 import ./lots { Release, Row }
 import ./problem { Problem }
-import ./sample
+import ./sampling
 
 // A note that a lot had a mismatch, at this line of its input. It has no results in it, since it's
 // saved before the lot's checks are complete. Notes from older builds have no `ids_sha256`.
@@ -129,7 +129,8 @@ pub fn Folder.check_whole(self, header: Header) {
 
 pub fn Folder.publish(edit self, header: Header, release: Release) {
   proved require header.lot == @next_lot() and @history.accepts(header)
-  proved require is_true_of(header, release) and has_test_samples_in(header, release)
+  proved require header.records == release.rows.size and header.outcome == release.outcome
+  proved require sampling.declared_by(header).is_checked_in(release, header.seed, header.lot)
   claim if succeeds {
     @history.next_lot == old @history.next_lot + 1 and @history.inspection == header.next_inspection
   }
@@ -195,34 +196,4 @@ pub fn Folder.save_note(self, note: MismatchNote) {
   }
 
   io.save_new(@note_path(), "{json.encode(note)}\n") catch io.Error { reason: :exists, .. } {}
-}
-
-// The results had the checks that the first line declares.
-spec fn is_true_of(header: Header, release: Release) -> Bool {
-  rows = release.rows
-  sample_size = min(header.inspection.sample_size, rows.size)
-  header.records == rows.size
-    and header.outcome == release.outcome
-    and rows.count(row => row.checks.has(:sampled)) == sample_size
-    and rows.map(row => row.checks.has(:sampled))
-      == sample.draw(header.seed, header.lot, rows.size, sample_size)
-    and every row in rows {
-      if row.checks.has(:sampled) or header.outcome is :mismatch { row.source is :reference }
-    }
-}
-
-// The reference checked the sample that the first line declares for each watched test.
-spec fn has_test_samples_in(header: Header, release: Release) -> Bool {
-  rows = release.rows
-  sampled = rows.map(row => row.checks.has(:test_sampled))
-  sample.is_drawn_by_test(
-    sampled,
-    header.seed,
-    header.lot,
-    rows.map(row => row.test),
-    header.test_inspection,
-  )
-    and every row in rows {
-      if row.checks.has(:test_sampled) { row.source is :reference }
-    }
 }

@@ -253,6 +253,18 @@ pub spec fn Lot.carries_on(self, earlier: Lot) -> Bool {
   }
 }
 
+// The rows have this lot's tests and samples, and the reference answered for each sampled one.
+pub spec fn Release.shows_samples_of(self, lot: Lot) -> Bool {
+  drawn = lot.entries
+  @rows.map(row => row.test) == drawn.map(entry => entry.record.test)
+    and @rows.map(row => row.checks.has(:sampled)) == drawn.map(entry => entry.is_sampled)
+    and @rows.count(row => row.checks.has(:sampled)) == drawn.count(entry => entry.is_sampled)
+    and @rows.map(row => row.checks.has(:test_sampled)) == drawn.map(entry => entry.is_test_sampled)
+    and every row in @rows {
+      if row.checks.has(:sampled) or row.checks.has(:test_sampled) { row.source is :reference }
+    }
+}
+
 pub spec fn Answer.is_mismatch_for(self, entry: Entry) -> Bool {
   @is_disputed or not entry.agrees_with(@reading)
 }
