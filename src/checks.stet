@@ -17,6 +17,10 @@ import ./watches { Watches }
 // Draws the lot's samples, and gets the fast command's results.
 pub fn begin(job: Job, lines: [Line], number: Count, now: Sampling, is_disputed: Bool) -> Lot {
   claim if succeeds { is_calculated_from(job, result, lines) }
+  claim if succeeds {
+    every entry in result.entries { entry.is_disputed == is_disputed }
+  }
+
   claim if succeeds { has_test_samples(job, result, number, now.watched) }
   claim if succeeds {
     result.entries.count(entry => entry.is_sampled) == min(now.inspection.sample_size, lines.size)
@@ -46,7 +50,9 @@ fn ask_fast(job: Job, asked: [Record], number: Count) -> List<Reading> {
 // This takes one round for a clean lot. A mismatch makes the rest of the lot due, in a second.
 pub fn complete(job: Job, edit lot: Lot, out: Folder) -> Release {
   proved require every entry in lot.entries { entry.reference is none }
-  claim if succeeds { lot.release() == result and lot.carries_on(old lot) }
+  claim if succeeds {
+    identical(lot.release(), some(result)) and lot.carries_on(old lot)
+  }
 
   // The rows show the samples that were drawn.
   claim if succeeds { result.shows_samples_of(old lot) }
@@ -54,7 +60,15 @@ pub fn complete(job: Job, edit lot: Lot, out: Folder) -> Release {
   // However the work is shared, a record only gets the answer that was given for it.
   claim if succeeds { has_own_references(job, lot) }
 
-  // A lot whose mismatch was saved is released as one.
+  // A lot whose mismatch was saved is released as one, whichever run saved it.
+  claim if succeeds {
+    every entry in (old lot).entries {
+      if entry.is_disputed {
+        result.outcome is :mismatch and result.evidence.about(entry.record.test).is_disputed
+      }
+    }
+  }
+
   claim if succeeds and Folder.save_note called { result.outcome is :mismatch }
 
   // The reference command isn't asked again for a record that it has answered for.
@@ -147,14 +161,45 @@ fn ask_reference(job: Job, lot: Lot, positions: [Int], out: Folder) -> List<Answ
     }
   }
 
-  asked = positions.map(at => lot.entries[at].record)
   var disputed = Set<Int>()
-  readings = retries.calculate(job.reference, asked, job.retries, out.next_lot(), failure => {
+  readings = try_reference(job, lot, positions, out, edit disputed)
+  save_any_mismatch(job, lot, positions, readings.map(reading => some(reading)), out)
+  to_answers(readings, disputed)
+}
+
+// Returns the readings of the try that succeeds. `disputed` gets the index of each record that an
+// earlier try disagreed about.
+fn try_reference(
+  job: Job,
+  lot: Lot,
+  positions: [Int],
+  out: Folder,
+  edit disputed: Set<Int>,
+) -> List<Reading> {
+  proved require disputed.is_empty()
+  claim if succeeds {
+    every index, at in positions {
+      disputed.has(index)
+        == any Calculator.calculate failed failure { disagrees_at(index, failure.answers, lot, at) }
+    }
+  }
+
+  claim if succeeds {
+    Folder.save_note never called or any index in 0..positions.size { disputed.has(index) }
+  }
+
+  asked = positions.map(at => lot.entries[at].record)
+  retries.calculate(job.reference, asked, job.retries, out.next_lot(), failure => {
     save_any_mismatch(job, lot, positions, failure.answers, out)
     disputed.extend(disagreements(failure.answers, lot, positions))
   })
+}
 
-  save_any_mismatch(job, lot, positions, readings.map(reading => some(reading)), out)
+fn to_answers(take readings: List<Reading>, disputed: Set<Int>) -> List<Answer> {
+  claim result.size == (old readings).size and every index, answer in result {
+    answer.reading == (old readings)[index] and answer.is_disputed == disputed.has(index)
+  }
+
   var answers = List<Answer>()
   for index, reading in take readings {
     answers.push(Answer { reading, is_disputed: disputed.has(index) })
@@ -215,7 +260,7 @@ pub spec fn is_release_of(job: Job, release: Release, lines: [Line]) -> Bool {
 }
 
 // The lot has a record for each line, with its own test's limits and its own fast result.
-spec fn is_calculated_from(job: Job, lot: Lot, lines: [Line]) -> Bool {
+pub spec fn is_calculated_from(job: Job, lot: Lot, lines: [Line]) -> Bool {
   lot.entries.size == lines.size and every at, entry in lot.entries {
     entry.record.is_read_from(lines[at].number, lines[at].bytes, job.plan.tests)
       and job.fast.has_answered(entry.record, entry.fast)
@@ -228,7 +273,7 @@ spec fn has_test_samples(job: Job, lot: Lot, number: Int, watched: Watches) -> B
   sample.is_drawn_by_test(sampled, job.plan.seed, number, tests, watched)
 }
 
-spec fn has_own_references(job: Job, lot: Lot) -> Bool {
+pub spec fn has_own_references(job: Job, lot: Lot) -> Bool {
   every entry in lot.entries {
     if entry.reference is some(reading) { job.reference.has_answered(entry.record, reading) }
   }

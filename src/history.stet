@@ -257,6 +257,7 @@ pub proof fn planned_lot_follows(
 
   // The plan's own threshold is the one that fits.
   prove header.outcome is :mismatch or header.eases_at(policy.clean_lots_to_ease)
+  prove header.own_sample_follows(earlier.inspection) and header.watches_follow(earlier.watched)
 }
 
 proof fn tests_share_rows(names: [Text], rows: [Row]) {

@@ -18,8 +18,14 @@ pub fn calculate<E>(
   lot: Count,
   on_failure: fn(Failure) fails E,
 ) -> List<Reading> {
+  claim before Calculator.calculate(ran, given) {
+    ran == command and given == asked and may_start(retries)
+  }
+
   var failed_tries = 0
   loop {
+    invariant Calculator.calculate.calls.size <= failed_tries <= retries
+
     return command.calculate(asked) catch e {
       on_failure(e)
       failed_tries += 1

@@ -91,6 +91,7 @@ fn release_next(job: Job, edit source: Input, edit out: Folder) -> Bool {
 
   claim before checks.complete(_, lot, _) {
     last Folder.read_note returned saved
+      and (every entry in lot.entries { entry.is_disputed == (saved is not none) })
       and (if saved is some(note) and note.ids_sha256 is some(ids) { lot.ids_sha256() == ids })
   }
 
@@ -129,6 +130,10 @@ fn release_next(job: Job, edit source: Input, edit out: Folder) -> Bool {
   var lot = checks.begin(job, lines, out.next_lot(), now, is_disputed: saved is not none)
   if saved is some(note) { refuse_other_records(note, lot) }
   release = checks.complete(job, edit lot, out)
+
+  // The reference's answers left the records and their fast results as they were.
+  prove checks.is_calculated_from(job, lot, lines)
+  prove checks.has_own_references(job, lot) and lot.release() == release
   publishing.publish(job, now, records_sha256, lot, release, edit out)
   true
 }

@@ -93,6 +93,7 @@ pub spec fn declared_by(header: Header) -> Sampling {
 // This is what the earlier lots left, changed only by the plan.
 pub spec fn Sampling.is_resumed(self, policy: Policy, earlier: History) -> Bool {
   @inspection == inspection.resume(policy.sample_sizes, earlier.inspection)
+    and watches.resume(policy, earlier.watched) returns _
     and identical(@watched, watches.resume(policy, earlier.watched))
 }
 
