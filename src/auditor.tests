@@ -2,7 +2,8 @@
 // the program's code or types.
 import codec
 import sha256
-import ./generated_runs { Method, Plan, Record, Run }
+import ./generated_runs { Record, Run }
+import ./plans { Method, Plan }
 
 // A lot that had a mismatch, and wasn't released.
 data Held { input: Text, size: Int }
@@ -218,13 +219,15 @@ fn is_compared(record: Record, checks: [Text]) -> Bool {
 }
 
 fn is_near(method: Method, value: Int) -> Bool {
-  [method.low, method.high].any(limit => limit is some(at) and (value - at).abs() <= method.margin)
+  [method.low, method.high].any(
+    limit => limit is some(at) and (F64(value) - at).abs() <= method.margin
+  )
 }
 
 fn agrees(method: Method, record: Record) -> Bool {
   (some(fast), some(reference)) =
     (record.fast, record.reference) else return record.fast == record.reference
-  (fast - reference).abs() <= method.tolerance
+  F64(fast - reference).abs() <= method.tolerance
     and verdict(method, fast) == verdict(method, reference)
 }
 
@@ -234,7 +237,7 @@ fn ever_disagrees(run: Run, method: Method, record: Record) -> Bool {
 }
 
 fn verdict(method: Method, value: Int) -> (Bool, Bool) {
-  (method.low is some(low) and value < low, method.high is some(high) and value > high)
+  (method.low is some(low) and F64(value) < low, method.high is some(high) and F64(value) > high)
 }
 
 fn row(method: Method, record: Record, checks: [Text]) -> Text {

@@ -1,24 +1,6 @@
 // Makes up a series of runs on one folder, for the model in auditor.tests.
 import random { Rng }
-
-// The numbers are small and whole, so that results often fall exactly on a limit or a margin.
-// `sample_sizes` is empty if the test has none of its own.
-pub data Method {
-  name: Text,
-  low: Int?,
-  high: Int?,
-  margin: Int,
-  tolerance: Int,
-  sample_sizes: List<Int>,
-}
-
-pub data Plan {
-  seed: Int,
-  lot_size: Int,
-  sample_sizes: List<Int>,
-  clean_lots_to_ease: Int,
-  methods: List<Method>,
-}
+import ./plans { Method, Plan }
 
 // `method` is an index into the plan's. A result of none is printed as "ND". If `is_garbled`, a
 // command that stumbles prints "ERROR" for it in the try that fails.
@@ -81,6 +63,7 @@ fn make_plan(edit rng: Rng) -> Plan {
   }
 }
 
+// The numbers are small and whole, so that results often fall exactly on a limit or a margin.
 fn make_method(edit rng: Rng, name: Str, lot_size: Int) -> Method {
   first = if rng.below(4) == 0 { 2 } else { 1 }
   sizes = [first, first + 1, first + 3].filter(size => size <= lot_size)
@@ -88,10 +71,10 @@ fn make_method(edit rng: Rng, name: Str, lot_size: Int) -> Method {
   high = low + rng.below(30)
   Method {
     name,
-    low: if rng.below(4) == 0 { none } else { low },
-    high: if rng.below(4) == 0 { none } else { high },
-    margin: rng.below(3),
-    tolerance: rng.below(4),
+    low: if rng.below(4) == 0 { none } else { F64(low) },
+    high: if rng.below(4) == 0 { none } else { F64(high) },
+    margin: F64(rng.below(3)),
+    tolerance: F64(rng.below(4)),
     sample_sizes: if sizes.size >= 2 and rng.below(2) == 0 { sizes } else { [] },
   }
 }
@@ -113,26 +96,6 @@ fn make_record(edit rng: Rng, line: Int, percent_wrong: Int, percent_words: Int)
 
 fn number_or_word(edit rng: Rng, value: Int, percent_words: Int) -> Int? {
   if rng.below(100) < percent_words { none } else { value }
-}
-
-pub fn Plan.text(self) -> Text {
-  fields = [
-    "\"seed\": {@seed}",
-    "\"lot_size\": {@lot_size}",
-    "\"sample_sizes\": {@sample_sizes}",
-    "\"clean_lots_to_ease\": {@clean_lots_to_ease}",
-    "\"tests\": \{{@methods.map(method => method.text()).join(", ")}\}",
-  ]
-  "\{{fields.join(", ")}\}"
-}
-
-fn Method.text(self) -> Text {
-  var fields = "\"margin\": {@margin}"
-  if @low is some(low) { fields.add(", \"low\": {low}") }
-  if @high is some(high) { fields.add(", \"high\": {high}") }
-  if @tolerance > 0 { fields.add(", \"tolerance\": {@tolerance}") }
-  if not @sample_sizes.is_empty() { fields.add(", \"sample_sizes\": {@sample_sizes}") }
-  "\"{@name}\": \{{fields}\}"
 }
 
 // Ids repeat, as they would for several tests of one sample.

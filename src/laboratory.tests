@@ -7,17 +7,7 @@ import server/scenarios { CommandResult, read_file, run_command, write_file }
 import ./folder
 import ./history { Header }
 import ./lots { Row }
-
-// With this seed, lots 1 to 6 sample their records in the orders 4321, 4312, 3142, 4321, 2413 and
-// 1234. Results from 0 to 103 are well within the limits, so only the sample has them checked.
-pub const plan = `{"seed": 42, "lot_size": 4, "sample_sizes": [1, 2, 3], "clean_lots_to_ease": 2, "tests": {"assay": {"low": -5, "high": 105, "margin": 1, "tolerance": 0.1}}}`
-
-// A plan with a real assay's limits, and a second test that has only a high one.
-pub const narrow_plan = `{"seed": 1, "lot_size": 4, "sample_sizes": [1, 3], "clean_lots_to_ease": 2, "tests": {"assay": {"low": 95, "high": 105, "margin": 0.5}, "water": {"high": 0.5, "margin": 0.05}}}`
-
-// Water and Zinc are watched. Lots 1 to 3 rank their records in the orders 632154, 165243 and
-// 436512.
-pub const watching_plan = `{"seed": 1, "lot_size": 6, "sample_sizes": [1, 2], "clean_lots_to_ease": 2, "tests": {"assay": {"low": 95, "high": 105, "margin": 0.5}, "water": {"high": 0.5, "margin": 0.05, "sample_sizes": [1, 2, 3]}, "Zinc": {"high": 10, "margin": 1, "sample_sizes": [1, 2]}}}`
+import ./plans { Plan }
 
 pub const options = "--plan plan --out out --fast fast --reference reference"
 
@@ -104,6 +94,8 @@ pub fn records(words: Str, prefix: Str = "s") -> Text {
   text
 }
 
+pub fn use_plan(plan: Plan) { write_file("plan", plan.text()) }
+
 pub fn check(words: Str, more_options: Str = "") -> CommandResult {
   write_file("in", records(words))
   run_command("{options} {more_options} in")
@@ -112,6 +104,14 @@ pub fn check(words: Str, more_options: Str = "") -> CommandResult {
 pub fn check_flaky(words: Str, more_options: Str) -> CommandResult {
   write_file("in", records(words))
   run_command("{flaky_options} {more_options} in")
+}
+
+// Releases these lots from an input whose ids begin with its name, and returns what's printed.
+pub fn printed_for(name: Str, lots: [Str]) -> List<Text> {
+  write_file(name, records(lots.join(" "), name))
+  ended = run_command("{options} {name}")
+  expect ended.exit_code == 0
+  ended.stdout.lines().map(line => "{line}")
 }
 
 pub data Released { header: Header, rows: List<Row> }

@@ -9,13 +9,14 @@ import server/scenarios {
 import ./auditor { Auditor }
 import ./generated_runs
 import ./inspection { Inspection }
-import ./laboratory { check, check_flaky, released, results, starts }
+import ./laboratory { check, check_flaky, printed_for, released, results, starts, use_plan }
+import ./plans { Method, assay, water, zinc }
 
 fn with_laboratory(scene: fn()) {
   scenarios.run(
     main,
     autostart: false,
-    files: [("plan", laboratory.plan)],
+    files: [("plan", plans.wide.text())],
     other_programs: _ => laboratory.shell(),
     scene,
   )
@@ -47,7 +48,7 @@ test "a mismatch replaces its lot's results, and tightens sampling for two clean
 
 test "a false failure is caught, though it's far from the limit and not sampled" with scenarios {
   with_laboratory(() => {
-    write_file("plan", laboratory.narrow_plan)
+    use_plan(plans.narrow)
     ended = check("9.9/99 100 100 100")
     expect ended.exit_code == 0
       and ended.stdout.lines() == [
@@ -59,7 +60,7 @@ test "a false failure is caught, though it's far from the limit and not sampled"
 
 test "a failure on which the commands agree is checked, and is no mismatch" with scenarios {
   with_laboratory(() => {
-    write_file("plan", laboratory.narrow_plan)
+    use_plan(plans.narrow)
     assays = laboratory.records("120 0.01 100 94.4  3 105.2 100 101")
     mixed = assays.replace("s2\tassay", "s2\twater").replace("s5\tassay", "s5\twater")
     ended = run_command(laboratory.options, input: mixed)
@@ -112,7 +113,7 @@ test "an empty input releases nothing" with scenarios {
 test "a bad plan or command line exits with 2" with scenarios {
   with_laboratory(() => {
     expect run_command("in").exit_code == 2
-    write_file("plan", laboratory.plan.replace("-5", "106"))
+    use_plan(plans.Plan { ..plans.wide, methods: [Method { ..plans.wide_assay, low: 106.0 }] })
     expect check("1") == CommandResult {
       exit_code: 2,
       stderr: "spotcheck: can't use the plan: test \"assay\": low is above high\n",
@@ -150,7 +151,7 @@ test "inputs of one record each don't ease sampling" with scenarios {
 
 test "a lot that's smaller than its sample doesn't break a run of clean lots" with scenarios {
   with_laboratory(() => {
-    write_file("plan", laboratory.narrow_plan)
+    use_plan(plans.narrow)
     expect check("100 100 100/98 100  99 100 101 102  97 98").stdout.lines() == [
       "lot-000001.jsonl: 4 records, 4 checked, mismatch, next sample 3",
       `  line 3, "s3": fast "100", reference "98"`,
@@ -177,8 +178,7 @@ test "a full lot counts, though an earlier plan left a sample that's larger" wit
     note = `{"input":"a.tsv","records":4,"line":3,"ids_sha256":"dfdd4fe4e32dce6699dceca164d2621c73d5dd1bb8895e888cf2dcf579e662e2"}`
     write_file("out/mismatch-000001.json", "{note}\n")
 
-    smaller_lots = laboratory.narrow_plan.replace(`"lot_size": 4`, `"lot_size": 2`)
-    write_file("plan", smaller_lots.replace("[1, 3]", "[1, 2]"))
+    use_plan(plans.Plan { ..plans.narrow, lot_size: 2, sample_sizes: [1, 2] })
     expect check("99 100 101 102").stdout.lines() == [
       "lot-000002.jsonl: 2 records, 2 checked, clean, next sample 3",
       "lot-000003.jsonl: 2 records, 2 checked, clean, next sample 2",
@@ -208,7 +208,7 @@ test "an input is known by its file's name, and standard input by a dash" with s
 
 test "a copy of a released file is refused, and --name carries that file on" with scenarios {
   with_laboratory(() => {
-    write_file("plan", laboratory.narrow_plan)
+    use_plan(plans.narrow)
     words = "100 100 100/98 100  99 100 101 102  97 98"
     expect check(words).exit_code == 0 and check("99 100 101", "--name b").exit_code == 0
 
@@ -339,7 +339,7 @@ test "a release folder that's been disturbed is refused" with scenarios {
 
 test "a lot whose file was cut down isn't called released" with scenarios {
   with_laboratory(() => {
-    write_file("plan", laboratory.narrow_plan)
+    use_plan(plans.narrow)
     expect check("99 100 101 102").exit_code == 0
     lines = (read_file("out/lot-000001.jsonl") else panic("it's released")).lines()
     write_file("out/lot-000001.jsonl", "{lines[0]}\n{lines[1]}\n")
@@ -476,7 +476,7 @@ test "a mismatch isn't forgotten if the run stops and the commands then agree" w
       == "\{\"input\":\"in\",\"records\":4,\"line\":4,\"ids_sha256\":\"{ids}\"\}\n"
 
     scenarios.power_loss()
-    write_file("plan", laboratory.plan.replace(`"lot_size": 4`, `"lot_size": 3`))
+    use_plan(plans.Plan { ..plans.wide, lot_size: 3 })
     expect check("1 2 3 5  6").exit_code == 0
     expect results() == "1* 2* 3* 5* | 6*"
     expect released()[0].header.outcome == :mismatch
@@ -560,7 +560,7 @@ fn edited(input: Str, change: Edit, at: Int) -> Text {
 test "however the input is edited, a held lot's records leave only together and checked"
     with scenarios {
   with_laboratory(() => {
-    write_file("plan", laboratory.plan.replace(`"assay"`, `"pH": {"margin": 0}, "assay"`))
+    use_plan(plans.Plan { ..plans.wide, methods: [Method { name: "pH" }, plans.wide_assay] })
     expect check("1/crash 2 3 100/80  5 6").exit_code == 1
 
     corrected = "1 2 3 100/80  5 6"
@@ -698,10 +698,7 @@ test "whichever change to the disk fails, a lot is printed exactly if it was rel
 test "whenever a signal comes, a lot is printed exactly if it was released" with scenarios {
   with_laboratory(() => {
     write_file("in", laboratory.records("1/2 3/4  5/6"))
-    write_file(
-      "plan",
-      laboratory.plan.replace(`"lot_size": 4`, `"lot_size": 2`).replace(", 3]", "]"),
-    )
+    use_plan(plans.Plan { ..plans.wide, lot_size: 2, sample_sizes: [1, 2] })
     scenarios.set_disk_fault(:slow(50ms), optional: true)
     process = start_command("{laboratory.options} in")
     wait(25ms * each(1..=26))
@@ -714,7 +711,7 @@ test "whenever a signal comes, a lot is printed exactly if it was released" with
 test "a watched test's sample is checked, and its sampling is saved for the next run"
     with scenarios {
   with_laboratory(() => {
-    write_file("plan", laboratory.watching_plan)
+    use_plan(plans.watching)
     expect check("Zinc=4 100 100 water=0.21/0.30 water=0.21/0.30 100").exit_code == 0
     expect check("100 water=0.3 water=0.3 water=0.3 100 100", "--name b").exit_code == 0
 
@@ -727,18 +724,10 @@ test "a watched test's sample is checked, and its sampling is saved for the next
   })
 }
 
-// Releases these lots from an input whose ids begin with its name, and returns what's printed.
-fn printed_for(name: Str, lots: [Str]) -> List<Text> {
-  write_file(name, laboratory.records(lots.join(" "), name))
-  ended = run_command("{laboratory.options} {name}")
-  expect ended.exit_code == 0
-  ended.stdout.lines().map(line => "{line}")
-}
-
 test "a watched test tightens when it disagrees, and eases by the lots that count for it"
     with scenarios {
   with_laboratory(() => {
-    write_file("plan", laboratory.watching_plan)
+    use_plan(plans.watching)
     expect printed_for("a", ["Zinc=4 100 100 water=0.21/0.30 water=0.21/0.30 100"]) == [
       "lot-000001.jsonl: 6 records, 6 checked, mismatch, next sample 2",
       `  test "Zinc": 1 record, 1 checked, 0 disagreed, next sample 1`,
@@ -769,7 +758,7 @@ test "a watched test tightens when it disagrees, and eases by the lots that coun
 test "any mismatch restarts a test's count, and a dropped watch ends only when it would ease"
     with scenarios {
   with_laboratory(() => {
-    write_file("plan", laboratory.watching_plan)
+    use_plan(plans.watching)
     var printed = printed_for("a", [
       "100 100 100 water=0.21/0.30 water=0.30 100/98",
       "100 100 water=0.30 water=0.30 100 100",
@@ -790,8 +779,8 @@ test "any mismatch restarts a test's count, and a dropped watch ends only when i
       `  test "water": 2 records, 2 checked, 0 disagreed, next sample 2`,
     ]
 
-    no_water = laboratory.watching_plan.replace(`, "sample_sizes": [1, 2, 3]`, "")
-    write_file("plan", no_water.replace(`[1, 2]}`, `[2, 3]}`))
+    // Water is no longer watched, and Zinc has a larger first size.
+    use_plan(plans.Plan { ..plans.watching, methods: [assay, water, zinc.watched([2, 3])] })
     printed = printed_for("b", [
       "water=0.30 Zinc=4 Zinc=4 Zinc=4 water=0.30 water=0.30",
       "100 100 100 water=0.21/0.30 100 100",
@@ -808,7 +797,7 @@ test "any mismatch restarts a test's count, and a dropped watch ends only when i
 test "a held lot tightens every watched test that has a record in it, whatever they now say"
     with scenarios {
   with_laboratory(() => {
-    write_file("plan", laboratory.watching_plan)
+    use_plan(plans.watching)
     write_file("a", laboratory.records("100/crash 100 100 water=0.30 water=0.30 100/98", "a"))
     ended = run_command("{laboratory.options} a")
     expect ended.exit_code == 1 and ended.stdout == "" and ended.stderr.contains("reference")
@@ -828,7 +817,11 @@ test "a held lot tightens every watched test that has a record in it, whatever t
 
 test "a test's bad sample sizes exit with 2, and name it" with scenarios {
   with_laboratory(() => {
-    write_file("plan", laboratory.watching_plan.replace("[1, 2, 3]", "[1, 7]"))
+    use_plan(plans.Plan {
+      ..plans.watching,
+      methods: [assay, water.watched([1, 7]), zinc.watched([1, 2])],
+    })
+
     expect check("100 100 100 water=0.30 water=0.30 100") == CommandResult {
       exit_code: 2,
       stderr: "spotcheck: can't use the plan: test \"water\": a sample size is larger than lot_size\n",
@@ -838,12 +831,12 @@ test "a test's bad sample sizes exit with 2, and name it" with scenarios {
 
 test "a test that leaves the plan is still watched when it comes back" with scenarios {
   with_laboratory(() => {
-    write_file("plan", laboratory.watching_plan)
+    use_plan(plans.watching)
     expect check("water=0.21/0.30").exit_code == 0
-    write_file("plan", laboratory.plan)
+    use_plan(plans.wide)
     expect check("1 2 3 4  5 6 7 8  9 10 11 12", "--name b").exit_code == 0
 
-    write_file("plan", laboratory.narrow_plan)
+    use_plan(plans.narrow)
     expect printed_for("c", ["water=0.3 water=0.3 water=0.3 water=0.3"])[1..]
       == [`  test "water": 4 records, 2 checked, 0 disagreed, next sample 2`]
   })
@@ -851,7 +844,7 @@ test "a test that leaves the plan is still watched when it comes back" with scen
 
 test "a folder in which a test's sampling isn't one history is refused" with scenarios {
   with_laboratory(() => {
-    write_file("plan", laboratory.watching_plan)
+    use_plan(plans.watching)
     expect check("water=0.21/0.30 100 100 100 100 100  water=0.3 water=0.3").exit_code == 0
     var header = copy released()[1].header
     fresh = Inspection { sample_size: 1, clean_lots: 0 }
@@ -875,14 +868,12 @@ test "a folder in which a test's sampling isn't one history is refused" with sce
   })
 }
 
-// The next tests have the plan of six assays to a lot, whose first sample is s3 and s6.
-const plain_plan = `{"seed": 1, "lot_size": 6, "sample_sizes": [2, 4], "clean_lots_to_ease": 2, "tests": {"assay": {"low": 95, "high": 105, "margin": 0.5}}}`
-
+// What a clean first lot prints under `plans.six_assays`.
 const clean_first_lot = "lot-000001.jsonl: 6 records, 2 checked, clean, next sample 2\n"
 
 test "lots in which both commands print only errors don't ease sampling" with scenarios {
   with_laboratory(() => {
-    write_file("plan", plain_plan)
+    use_plan(plans.six_assays)
     printed = printed_for("a", [
       "95.2/98 100 100 100 100 100",
       "100 ".repeat(6),
@@ -906,8 +897,8 @@ test "lots in which both commands print only errors don't ease sampling" with sc
 test "a watched test eases only by lots in which one of its own numbers was checked"
     with scenarios {
   with_laboratory(() => {
-    content = `"content": {"low": 95, "high": 105, "margin": 0.5, "sample_sizes": [1, 2]}`
-    write_file("plan", plain_plan.replace(`"assay"`, "{content}, \"assay\""))
+    content = Method { ..assay, name: "content", sample_sizes: [1, 2] }
+    use_plan(plans.Plan { ..plans.six_assays, methods: [content, assay] })
     printed = printed_for("a", [
       "100 100 100 100 content=95.2/98 content=100",
       "100 100 100 100 content=ERROR content=ERROR ".repeat(2),
@@ -940,7 +931,7 @@ test "--retries is a whole number from 0 to 10" with scenarios {
 test "the fast command is tried again however it fails, and only its good try counts"
     with scenarios {
   with_laboratory(() => {
-    write_file("plan", plain_plan)
+    use_plan(plans.six_assays)
     (fault, reason) = each(
       ("crash", "it exited with 9"),
       ("slow", "it took too long"),
@@ -971,7 +962,7 @@ test "the fast command is started until it succeeds, and at most N + 1 times" wi
 test "the reference command is tried again however it fails, and only its good try is released"
     with scenarios {
   with_laboratory(() => {
-    write_file("plan", plain_plan)
+    use_plan(plans.six_assays)
     (fault, reason) = each(
       ("crash", "it exited with 9"),
       ("slow", "it took too long"),
@@ -992,7 +983,7 @@ test "the reference command is tried again however it fails, and only its good t
 
 test "an empty result doesn't take the next column" with scenarios {
   with_laboratory(() => {
-    write_file("plan", plain_plan)
+    use_plan(plans.six_assays)
     expect check("shifted/100 100 100 100 100 100") == CommandResult {
       exit_code: 1,
       stderr: "spotcheck: stopped at lot 1: the fast command failed: its answer for line 1 isn't the id \"s1\", a tab and one result\n",
@@ -1002,7 +993,7 @@ test "an empty result doesn't take the next column" with scenarios {
 
 test "an empty result from the reference command is a failure, and no mismatch" with scenarios {
   with_laboratory(() => {
-    write_file("plan", plain_plan)
+    use_plan(plans.six_assays)
     expect check_flaky("100/shifted,100 ".repeat(6), "--retries 1") == CommandResult {
       stdout: clean_first_lot,
       stderr: "spotcheck: lot 1, retry 1 of 1: the reference command failed: its answer for line 3 isn't the id \"s3\", a tab and one result\n",
@@ -1013,7 +1004,7 @@ test "an empty result from the reference command is a failure, and no mismatch" 
 test "if the last try fails, the run stops with its reason, and a later run carries on"
     with scenarios {
   with_laboratory(() => {
-    write_file("plan", plain_plan)
+    use_plan(plans.six_assays)
     words = "100 100 100/crash,slow,skip,100,crash 100 100 100"
     ended = check_flaky(words, "--retries 2 --timeout 2s")
     expect ended.exit_code == 1
@@ -1030,7 +1021,7 @@ test "if the last try fails, the run stops with its reason, and a later run carr
 
 test "each lot, command and round of checks has its own retries" with scenarios {
   with_laboratory(() => {
-    write_file("plan", plain_plan)
+    use_plan(plans.six_assays)
     flaky = "crash,100"
     ended =
       check_flaky("{flaky} 100 100/crash,98 100 100 100  {"{flaky} ".repeat(6)}", "--retries 1")
@@ -1077,9 +1068,9 @@ test "once a copy's last try fails, the others stop and aren't tried again" with
 
 test "a retry can't undo a mismatch, which tightens just the test that had it" with scenarios {
   with_laboratory(() => {
-    write_file("plan", laboratory.watching_plan)
-    water = "0.3/{each("0.4,0.30", "0.3,0.4,0.30", "ERROR,skip,0.30")}"
-    words = "Zinc=4 100/100.0 100 water={water} 100 100/crash,crash,100"
+    use_plan(plans.watching)
+    tries = "0.3/{each("0.4,0.30", "0.3,0.4,0.30", "ERROR,skip,0.30")}"
+    words = "Zinc=4 100/100.0 100 water={tries} 100 100/crash,crash,100"
     ended = check_flaky(words, "--retries 2")
     expect ended.exit_code == 0
       and ended.stdout.lines() == [
@@ -1140,11 +1131,9 @@ test "a bad record isn't tried again" with scenarios {
   })
 }
 
-const tolerant_plan = `{"seed": 1, "lot_size": 4, "sample_sizes": [1, 2, 3], "clean_lots_to_ease": 2, "tests": {"assay": {"low": 95, "high": 105, "margin": 0.5, "tolerance": 0.1}}}`
-
 test "results agree within the tolerance, unless a limit separates them" with scenarios {
   with_laboratory(() => {
-    write_file("plan", tolerant_plan)
+    use_plan(plans.tolerant)
     printed = printed_for("a", [
       "95.3/95.4 104.5/1.045e2 100 95.51/99",
       "95/94.99 100/100.1 100/100.11 100",
@@ -1160,7 +1149,7 @@ test "results agree within the tolerance, unless a limit separates them" with sc
 
 test "sampling rises to the highest level, and eases one level at a time" with scenarios {
   with_laboratory(() => {
-    write_file("plan", tolerant_plan)
+    use_plan(plans.tolerant)
     expect printed_for("a", ["95.2/98 100 100 100 ".repeat(3), "100 ".repeat(16)]) == [
       "lot-000001.jsonl: 4 records, 4 checked, mismatch, next sample 2",
       `  line 1, "a1": fast "95.2", reference "98"`,
@@ -1179,7 +1168,7 @@ test "sampling rises to the highest level, and eases one level at a time" with s
 test "a byte-order mark, CR LF and empty lines are accepted, and lines keep their numbers"
     with scenarios {
   with_laboratory(() => {
-    write_file("plan", tolerant_plan)
+    use_plan(plans.tolerant)
     text = laboratory.records("100 100 100 95.2/98", "a")
     [a1, a2, a3, a4] = text.lines() else panic("there are four records")
     write_file("in", "\u{feff}{a1}\r\n\r\n{a2}\r\n{a3}\r\n\n\r\n{a4}\r\n\r\n")
@@ -1195,7 +1184,7 @@ test "a byte-order mark, CR LF and empty lines are accepted, and lines keep thei
 test "a last line with no newline holds its lot, and the lots before it can't be changed"
     with scenarios {
   with_laboratory(() => {
-    write_file("plan", tolerant_plan)
+    use_plan(plans.tolerant)
     write_file("in", laboratory.records("100 101 102 103  99 98").trim_suffix("\n"))
     expect run_command("{laboratory.options} in") == CommandResult {
       exit_code: 1,
@@ -1211,7 +1200,7 @@ test "a last line with no newline holds its lot, and the lots before it can't be
 
 test "an ERROR from a try that then fails is a mismatch, though the retry agrees" with scenarios {
   with_laboratory(() => {
-    write_file("plan", tolerant_plan)
+    use_plan(plans.tolerant)
     write_file("in", laboratory.records("100 101 102 103").replace("\n", "\tgarbled\n"))
     commands = "--fast fast --reference reference-that-stumbles"
     expect run_command("--plan plan --out out {commands} --retries 1 in") == CommandResult {
@@ -1225,7 +1214,7 @@ test "an ERROR from a try that then fails is a mismatch, though the retry agrees
 
 test "a mismatch that an older build saved keeps other inputs out" with scenarios {
   with_laboratory(() => {
-    write_file("plan", tolerant_plan)
+    use_plan(plans.tolerant)
     write_file("out/mismatch-000001.json", `{"input":"a.tsv","records":4,"line":3}` + "\n")
     expect check("100 101 102 103") == CommandResult {
       exit_code: 1,
@@ -1236,7 +1225,7 @@ test "a mismatch that an older build saved keeps other inputs out" with scenario
 
 test "a misspelled limit exits with 2, and is named" with scenarios {
   with_laboratory(() => {
-    write_file("plan", tolerant_plan.replace("high", "hihg"))
+    write_file("plan", plans.tolerant.text().replace("high", "hihg"))
     ended = check("100 101 102 103")
     expect ended.exit_code == 2 and ended.stdout == "" and ended.stderr.contains("hihg")
   })
@@ -1299,7 +1288,7 @@ test "every line of the folder is what an auditor works out, over many plans and
   with_laboratory(() => {
     var expected = Auditor.new()
     for each_run in generated_runs.from_seed(seed) {
-      write_file("plan", each_run.plan.text())
+      use_plan(each_run.plan)
       write_file("inbox/{each_run.input}", generated_runs.input_text(each_run.records))
       write_file("starts", "")
       commands = "--fast {each_run.fast_command()} --reference {each_run.reference_command()}"
