@@ -1,18 +1,18 @@
-// These tests run the real main on the simulated machine of laboratory.tests.
+// The tests of the command line and the plan. The whole program's other tests are in end_to_end/.
 import codec
 import json
 import sha256
-import sim
 import server/scenarios {
   CommandResult, read_file, remove_file, run_command, start_command, wait, write_file,
 }
-import ./auditor { Auditor }
-import ./generated_runs
 import ./inspection { Inspection }
-import ./laboratory { check, check_flaky, printed_for, released, results, starts, use_plan }
-import ./plans { Method, assay, water, zinc }
+import ./end_to_end/laboratory {
+  check, check_flaky, printed_for, released, results, starts, use_plan,
+}
+import ./end_to_end/plans { Method, assay, water, zinc }
 
-fn with_laboratory(scene: fn()) {
+// Runs the real main on the simulated machine of end_to_end/laboratory.tests.
+pub fn with_laboratory(scene: fn()) {
   scenarios.run(
     main,
     autostart: false,
@@ -247,7 +247,7 @@ test "a lot may repeat one of its own input, in the same run or a later one" wit
   })
 }
 
-test "a held lot may repeat another input's, and a later repeat names the first such lot"
+test "a lot with a saved mismatch may repeat another input's, and a later repeat names the first"
     with scenarios {
   with_laboratory(() => {
     expect check("1 2 3 4").exit_code == 0 and check("1/crash 2 3 4/5", "--name b").exit_code == 1
@@ -492,7 +492,7 @@ test "a mismatch isn't forgotten if the reference command crashes on a later rec
   })
 }
 
-test "however the reference command fails, its lot is held exactly if it had disagreed"
+test "however the reference command fails, a mismatch is saved exactly if it had disagreed"
     with scenarios {
   with_laboratory(() => {
     (words, more_options, is_stopped) = each(
@@ -516,7 +516,7 @@ test "however the reference command fails, its lot is held exactly if it had dis
   })
 }
 
-test "nothing passes a lot that's held for a mismatch" with scenarios {
+test "nothing passes a lot with a saved mismatch" with scenarios {
   with_laboratory(() => {
     expect check("1/crash 2 3 4/5").exit_code == 1
     (words, more_options) = each(("6 7 8 9", "--name b"), ("1 2 3", ""), ("", ""))
@@ -529,7 +529,7 @@ test "nothing passes a lot that's held for a mismatch" with scenarios {
   })
 }
 
-test "a new record can't push one with a mismatch out of its held lot" with scenarios {
+test "a new record can't push one with a saved mismatch out of its lot" with scenarios {
   with_laboratory(() => {
     expect check("1/crash 2 3 100/80  5 6 7").exit_code == 1
     write_file("in", "s0\tassay\t0\t0\n{laboratory.records("1 2 3 100/80  5 6 7")}")
@@ -557,7 +557,7 @@ fn edited(input: Str, change: Edit, at: Int) -> Text {
   lines.join("")
 }
 
-test "however the input is edited, a held lot's records leave only together and checked"
+test "however the input is edited, a lot with a saved mismatch leaves only whole and checked"
     with scenarios {
   with_laboratory(() => {
     use_plan(plans.Plan { ..plans.wide, methods: [Method { name: "pH" }, plans.wide_assay] })
@@ -794,7 +794,7 @@ test "any mismatch restarts a test's count, and a dropped watch ends only when i
   })
 }
 
-test "a held lot tightens every watched test that has a record in it, whatever they now say"
+test "an earlier run's mismatch tightens every watched test in its lot, whatever they now say"
     with scenarios {
   with_laboratory(() => {
     use_plan(plans.watching)
@@ -868,9 +868,6 @@ test "a folder in which a test's sampling isn't one history is refused" with sce
   })
 }
 
-// What a clean first lot prints under `plans.six_assays`.
-const clean_first_lot = "lot-000001.jsonl: 6 records, 2 checked, clean, next sample 2\n"
-
 test "lots in which both commands print only errors don't ease sampling" with scenarios {
   with_laboratory(() => {
     use_plan(plans.six_assays)
@@ -919,6 +916,9 @@ test "a watched test eases only by lots in which one of its own numbers was chec
     ]
   })
 }
+
+// What a clean first lot prints under `plans.six_assays`.
+const clean_first_lot = "lot-000001.jsonl: 6 records, 2 checked, clean, next sample 2\n"
 
 test "--retries is a whole number from 0 to 10" with scenarios {
   with_laboratory(() => {
@@ -995,7 +995,7 @@ test "an empty result from the reference command is a failure, and no mismatch" 
   with_laboratory(() => {
     use_plan(plans.six_assays)
     expect check_flaky("100/shifted,100 ".repeat(6), "--retries 1") == CommandResult {
-      stdout: clean_first_lot,
+      stdout: "lot-000001.jsonl: 6 records, 2 checked, clean, next sample 2\n",
       stderr: "spotcheck: lot 1, retry 1 of 1: the reference command failed: its answer for line 3 isn't the id \"s3\", a tab and one result\n",
     }
   })
@@ -1228,80 +1228,5 @@ test "a misspelled limit exits with 2, and is named" with scenarios {
     write_file("plan", plans.tolerant.text().replace("high", "hihg"))
     ended = check("100 101 102 103")
     expect ended.exit_code == 2 and ended.stdout == "" and ended.stderr.contains("hihg")
-  })
-}
-
-// The kinds of record, with what the plan in laboratory.tests should make of each.
-table Kind         | fast: Str | reference: Str | is_always_checked: Bool | is_mismatch: Bool {
-  ordinary         | "100"     | "100.0"        | false                   | false
-  within_tolerance | "100.1"   | "100"          | false                   | false
-  far_outside      | "-50"     | "-50.0"        | true                    | false
-  past_margin      | "-3.99"   | "-4"           | false                   | false
-  on_margin        | "104"     | "104.0"        | true                    | false
-  word             | "ND"      | "ND"           | true                    | false
-  wrong            | "100"     | "100.11"       | false                   | true
-  across_limit     | "-5"      | "-5.01"        | true                    | true
-}
-
-// Works out what `results()` should be from the spec's words, with none of the program's code.
-fn model(kinds: [Kind]) -> Text {
-  var lots = List<Text>(), sample_size = 1, clean_lots = 0
-  for lot in kinds.chunks(4) {
-    ranks = List.filled_by(lot.size, at => sha256.sha256("42:{lots.size + 1}:{at + 1}"))
-    var checked = List<Bool>(), has_mismatch = false, has_number = false
-    for at, kind in lot {
-      is_sampled = ranks.count(rank => rank[..] < ranks[at][..]) < sample_size
-      checked.push(is_sampled or kind.is_always_checked)
-      if checked[at] and kind.is_mismatch { has_mismatch = true }
-      if checked[at] and kind is not :word { has_number = true }
-    }
-
-    var words = List<Text>()
-    for at, kind in lot {
-      words.push(if has_mismatch or checked[at] { "{kind.reference}*" } else { "{kind.fast}" })
-    }
-
-    lots.push(words.join(" "))
-    if not has_mismatch and not has_number { continue }
-    clean_lots = if has_mismatch { 0 } else { clean_lots + 1 }
-    if has_mismatch { sample_size = min(sample_size + 1, 3) }
-    if clean_lots > 0 and clean_lots % 2 == 0 { sample_size = max(sample_size - 1, 1) }
-  }
-
-  lots.join(" | ")
-}
-
-type Kinds = List<Kind> where it.size <= 32
-
-test "matches a simple model, however the work is split" (kinds: Kinds, first_lots: u8, jobs: u8)
-    with scenarios {
-  words = kinds.map(kind => "{kind.fast}/{kind.reference}")
-  with_laboratory(() => {
-    expect check(words.first_items(4 * (Int(first_lots) % 8)).join(" ")).exit_code == 0
-    expect check(words.join(" "), "--jobs {1 + jobs % 5}").exit_code == 0
-    expect results() == model(kinds)
-  })
-}
-
-test "every line of the folder is what an auditor works out, over many plans and runs" (seed: u64)
-    with scenarios {
-  with_laboratory(() => {
-    var expected = Auditor.new()
-    for each_run in generated_runs.from_seed(seed) {
-      use_plan(each_run.plan)
-      write_file("inbox/{each_run.input}", generated_runs.input_text(each_run.records))
-      write_file("starts", "")
-      commands = "--fast {each_run.fast_command()} --reference {each_run.reference_command()}"
-      limits = "--jobs {each_run.jobs} {if each_run.stumbles { "--retries 1" } else { "" }}"
-      ended = run_command("--plan plan --out out {commands} {limits} inbox/{each_run.input}")
-      exit_code = expected.follow(each_run)
-      expect ended.exit_code == exit_code
-      expect ended.stdout.lines().filter(line => line.starts_with("  test ")).join("\n")
-        == expected.test_lines.join("\n")
-      expect released().size == expected.lots.size
-      for at, lines in expected.lots {
-        expect read_file("out/lot-{(at + 1).zero_pad(6)}.jsonl") == "{lines.join("\n")}\n"
-      }
-    }
   })
 }

@@ -4,9 +4,9 @@ import io
 import json
 import tasks
 import server/scenarios { CommandResult, read_file, run_command, write_file }
-import ./folder
-import ./history { Header }
-import ./lots { Row }
+import ../folder
+import ../history { Header }
+import ../lots { Row }
 import ./plans { Plan }
 
 pub const options = "--plan plan --out out --fast fast --reference reference"
