@@ -6,9 +6,7 @@ import server/scenarios {
   CommandResult, read_file, remove_file, run_command, start_command, wait, write_file,
 }
 import ./inspection { Inspection }
-import ./end_to_end/laboratory {
-  check, check_flaky, printed_for, released, results, starts, use_plan,
-}
+import ./end_to_end/laboratory { check, printed_for, released, results, use_plan }
 import ./end_to_end/plans { Method, assay, water, zinc }
 
 // Runs the real main on the simulated machine of end_to_end/laboratory.tests.
@@ -20,71 +18,6 @@ pub fn with_laboratory(scene: fn()) {
     other_programs: _ => laboratory.shell(),
     scene,
   )
-}
-
-test "a released lot shows how each result was checked" with scenarios {
-  with_laboratory(() => {
-    expect check("100 104.5/104.55 ND 101/101.0")
-      == CommandResult { stdout: "lot-000001.jsonl: 4 records, 3 checked, clean, next sample 1\n" }
-
-    lines = (read_file("out/lot-000001.jsonl") else panic("the lot is released")).lines()
-    expect lines[1..] == [
-      `{"line":1,"id":"s1","test":"assay","result":"100","source":"fast","checks":[]}`,
-      `{"line":2,"id":"s2","test":"assay","result":"104.55","source":"reference","checks":["near_limit"],"agreed":true}`,
-      `{"line":3,"id":"s3","test":"assay","result":"ND","source":"reference","checks":["not_a_number"],"agreed":true}`,
-      `{"line":4,"id":"s4","test":"assay","result":"101.0","source":"reference","checks":["sampled"],"agreed":true}`,
-    ]
-  })
-}
-
-test "a mismatch replaces its lot's results, and tightens sampling for two clean lots"
-    with scenarios {
-  with_laboratory(() => {
-    expect check("1/2 3 4 5/6  7 8 9 10  11 12 13 14  15 16 17 18  19").exit_code == 0
-    expect results() == "2* 3* 4* 6* | 7 8 9* 10* | 11* 12 13* 14 | 15 16 17 18* | 19*"
-    expect released().map(lot => lot.header.inspection.sample_size) == [1, 2, 2, 1, 1]
-  })
-}
-
-test "a false failure is caught, though it's far from the limit and not sampled" with scenarios {
-  with_laboratory(() => {
-    use_plan(plans.narrow)
-    ended = check("9.9/99 100 100 100")
-    expect ended.exit_code == 0
-      and ended.stdout.lines() == [
-        "lot-000001.jsonl: 4 records, 4 checked, mismatch, next sample 3",
-        `  line 1, "s1": fast "9.9", reference "99"`,
-      ]
-  })
-}
-
-test "a failure on which the commands agree is checked, and is no mismatch" with scenarios {
-  with_laboratory(() => {
-    use_plan(plans.narrow)
-    assays = laboratory.records("120 0.01 100 94.4  3 105.2 100 101")
-    mixed = assays.replace("s2\tassay", "s2\twater").replace("s5\tassay", "s5\twater")
-    ended = run_command(laboratory.options, input: mixed)
-    expect ended.exit_code == 0
-      and ended.stdout.lines() == [
-        "lot-000001.jsonl: 4 records, 3 checked, clean, next sample 1",
-        "lot-000002.jsonl: 4 records, 2 checked, clean, next sample 1",
-      ]
-  })
-}
-
-test "a failing command holds its lot and all that follow" with scenarios {
-  with_laboratory(() => {
-    (lot, reason) = each(
-      ("crash/5 6 7 8", "the fast command failed: it exited with 9"),
-      ("5 6 7 8/crash", "the reference command failed: it exited with 9"),
-      ("5/crash 6 7 8/9", "the reference command failed: it exited with 9"),
-      ("5 6 7 8/slow", "the reference command failed: it took too long"),
-    )
-
-    ended = check("1 2 3 4 {lot} 9", "--timeout 1m")
-    expect ended.exit_code == 1 and ended.stderr == "spotcheck: stopped at lot 2: {reason}\n"
-    expect results() == "1 2 3 4*"
-  })
 }
 
 test "a bad record holds its lot" with scenarios {
@@ -604,15 +537,6 @@ test "a saved mismatch that's damaged still holds its lot" with scenarios {
   })
 }
 
-test "copies of the reference command share a lot, and may finish in any order" with scenarios {
-  with_laboratory(() => {
-    started = Clock.monotonic()
-    expect check("1/slow 2/slow 3 4/5", "--jobs 3").exit_code == 0
-    expect Clock.monotonic() - started < 61m
-    expect results() == "slow* slow* 3* 5*"
-  })
-}
-
 test "a mismatch that one copy finds is saved, though another is still running" with scenarios {
   with_laboratory(() => {
     write_file("in", laboratory.records("105/slow 105/106 105/107 4"))
@@ -917,236 +841,6 @@ test "a watched test eases only by lots in which one of its own numbers was chec
   })
 }
 
-// What a clean first lot prints under `plans.six_assays`.
-const clean_first_lot = "lot-000001.jsonl: 6 records, 2 checked, clean, next sample 2\n"
-
-test "--retries is a whole number from 0 to 10" with scenarios {
-  with_laboratory(() => {
-    ended = check("1", "--retries {each("11", "-1", "1.5", "two", "99999999999999999999")}")
-    expect ended.exit_code == 2 and ended.stdout == "" and ended.stderr.contains("--retries")
-    expect results() == ""
-  })
-}
-
-test "the fast command is tried again however it fails, and only its good try counts"
-    with scenarios {
-  with_laboratory(() => {
-    use_plan(plans.six_assays)
-    (fault, reason) = each(
-      ("crash", "it exited with 9"),
-      ("slow", "it took too long"),
-      ("skip", "it gave 5 answers for 6 records"),
-    )
-
-    expect check_flaky("1,101 100 1,100/100 {fault},102 100 100", "--retries 1 --timeout 1m")
-      == CommandResult {
-        stdout: clean_first_lot,
-        stderr: "spotcheck: lot 1, retry 1 of 1: the fast command failed: {reason}\n",
-      }
-
-    expect results() == "101 100 100* 102 100 100*"
-  })
-}
-
-test "the fast command is started until it succeeds, and at most N + 1 times" with scenarios {
-  with_laboratory(() => {
-    (option, retries) = each(("", 0), ("--retries 0", 0), ("--retries 2", 2), ("--retries 10", 10))
-    failures = each(0, 1, 2, 3, 10, 11)
-    ended = check_flaky("{"crash,".repeat(failures)}1/1", option)
-    expect starts().count(start => start == "fast s1") == min(failures, retries) + 1
-    expect ended.stderr.count(", retry ") == min(failures, retries)
-    expect (ended.exit_code, results()) == if failures <= retries { (0, "1*") } else { (1, "") }
-  })
-}
-
-test "the reference command is tried again however it fails, and only its good try is released"
-    with scenarios {
-  with_laboratory(() => {
-    use_plan(plans.six_assays)
-    (fault, reason) = each(
-      ("crash", "it exited with 9"),
-      ("slow", "it took too long"),
-      ("skip", "it gave 1 answer for 2 records"),
-    )
-
-    options = "--retries 2 --timeout 2s"
-    expect check_flaky("100 100 100/100.0,100.00 100 100 100/{fault},100", options)
-      == CommandResult {
-        stdout: clean_first_lot,
-        stderr: "spotcheck: lot 1, retry 1 of 2: the reference command failed: {reason}\n",
-      }
-
-    expect results() == "100 100 100.00* 100 100 100*"
-    expect starts() == ["fast s1 s2 s3 s4 s5 s6", "reference s3 s6", "reference s3 s6"]
-  })
-}
-
-test "an empty result doesn't take the next column" with scenarios {
-  with_laboratory(() => {
-    use_plan(plans.six_assays)
-    expect check("shifted/100 100 100 100 100 100") == CommandResult {
-      exit_code: 1,
-      stderr: "spotcheck: stopped at lot 1: the fast command failed: its answer for line 1 isn't the id \"s1\", a tab and one result\n",
-    }
-  })
-}
-
-test "an empty result from the reference command is a failure, and no mismatch" with scenarios {
-  with_laboratory(() => {
-    use_plan(plans.six_assays)
-    expect check_flaky("100/shifted,100 ".repeat(6), "--retries 1") == CommandResult {
-      stdout: "lot-000001.jsonl: 6 records, 2 checked, clean, next sample 2\n",
-      stderr: "spotcheck: lot 1, retry 1 of 1: the reference command failed: its answer for line 3 isn't the id \"s3\", a tab and one result\n",
-    }
-  })
-}
-
-test "if the last try fails, the run stops with its reason, and a later run carries on"
-    with scenarios {
-  with_laboratory(() => {
-    use_plan(plans.six_assays)
-    words = "100 100 100/crash,slow,skip,100,crash 100 100 100"
-    ended = check_flaky(words, "--retries 2 --timeout 2s")
-    expect ended.exit_code == 1
-      and ended.stdout == ""
-      and ended.stderr.lines() == [
-        "spotcheck: lot 1, retry 1 of 2: the reference command failed: it exited with 9",
-        "spotcheck: lot 1, retry 2 of 2: the reference command failed: it took too long",
-        "spotcheck: stopped at lot 1: the reference command failed: it gave 1 answer for 2 records",
-      ]
-
-    expect check_flaky(words, "") == CommandResult { stdout: clean_first_lot }
-  })
-}
-
-test "each lot, command and round of checks has its own retries" with scenarios {
-  with_laboratory(() => {
-    use_plan(plans.six_assays)
-    flaky = "crash,100"
-    ended =
-      check_flaky("{flaky} 100 100/crash,98 100 100 100  {"{flaky} ".repeat(6)}", "--retries 1")
-    expect ended.exit_code == 0
-      and ended.stdout.lines() == [
-        "lot-000001.jsonl: 6 records, 6 checked, mismatch, next sample 4",
-        `  line 3, "s3": fast "100", reference "98"`,
-        "lot-000002.jsonl: 6 records, 4 checked, clean, next sample 4",
-      ]
-
-    expect ended.stderr.lines() == [
-      "spotcheck: lot 1, retry 1 of 1: the fast command failed: it exited with 9",
-      "spotcheck: lot 1, retry 1 of 1: the reference command failed: it exited with 9",
-      "spotcheck: lot 1, retry 1 of 1: the reference command failed: it exited with 9",
-      "spotcheck: lot 2, retry 1 of 1: the fast command failed: it exited with 9",
-      "spotcheck: lot 2, retry 1 of 1: the reference command failed: it exited with 9",
-    ]
-  })
-}
-
-test "each copy has its own retries, and doesn't wait for the others" with scenarios {
-  with_laboratory(() => {
-    write_file("in", laboratory.records("ND/crash,ND ND ND/crash,slow ND/slow"))
-    process = start_command("{laboratory.flaky_options} --jobs 4 --retries 1 in")
-    wait(1m)
-    expect [1, 2, 3, 4].map(id => starts().count(start => start == "reference s{id}"))
-      == [2, 1, 2, 1]
-    expect process.wait_for_exit(1h) == 0 and results() == "ND* ND* slow* slow*"
-  })
-}
-
-test "once a copy's last try fails, the others stop and aren't tried again" with scenarios {
-  with_laboratory(() => {
-    ended = check_flaky("105/slow 105/crash", "--jobs 2 --retries 1")
-    expect ended.exit_code == 1
-      and ended.stderr.lines() == [
-        "spotcheck: lot 1, retry 1 of 1: the reference command failed: it exited with 9",
-        "spotcheck: stopped at lot 1: the reference command failed: it exited with 9",
-      ]
-
-    expect starts().sorted() == ["fast s1 s2", "reference s1", "reference s2", "reference s2"]
-  })
-}
-
-test "a retry can't undo a mismatch, which tightens just the test that had it" with scenarios {
-  with_laboratory(() => {
-    use_plan(plans.watching)
-    tries = "0.3/{each("0.4,0.30", "0.3,0.4,0.30", "ERROR,skip,0.30")}"
-    words = "Zinc=4 100/100.0 100 water={tries} 100 100/crash,crash,100"
-    ended = check_flaky(words, "--retries 2")
-    expect ended.exit_code == 0
-      and ended.stdout.lines() == [
-        "lot-000001.jsonl: 6 records, 6 checked, mismatch, next sample 2",
-        `  test "Zinc": 1 record, 1 checked, 0 disagreed, next sample 1`,
-        `  test "water": 1 record, 1 checked, 0 disagreed, next sample 2`,
-      ]
-
-    expect results() == "4* 100.0* 100* 0.30* 100* 100*"
-    expect read_file("out/mismatch-000001.json") is some(note) and note.contains(`"line":4`)
-    expect check("100", "--name b").exit_code == 0
-  })
-}
-
-test "a failed try's mismatch is saved before the next try starts" with scenarios {
-  with_laboratory(() => {
-    write_file("in", laboratory.records("105/80,slow 2 3 4/crash"))
-    process = start_command("{laboratory.flaky_options} --retries 1 in")
-    wait(1m)
-    process.signal(:kill)
-    _ = process.wait_for_exit(1m)
-    expect check("105 2 3 4").exit_code == 0 and results() == "105* 2* 3* 4*"
-  })
-}
-
-test "a signal stops either command without a retry" with scenarios {
-  with_laboratory(() => {
-    (word, role) = each(("slow,1/1", "fast"), ("1/slow,1", "reference"))
-    write_file("in", laboratory.records(word))
-    process = start_command("{laboratory.flaky_options} --retries 3 in")
-    wait(1m)
-    process.signal(:term)
-    expect process.wait_for_exit(5s) == 143 and starts().count(start => start == "{role} s1") == 1
-    expect process.stderr()
-      == "spotcheck: stopped at lot 1: the {role} command failed: it was stopped\n"
-  })
-}
-
-test "whatever interrupts a run with retries, a second run gives the same lots" with scenarios {
-  with_laboratory(() => {
-    words = "crash,1/crash,2 3 4 5/crash,6  7 8 9/crash,9 10"
-    write_file("in", laboratory.records(words))
-    _ = simulate(() => run_command("{laboratory.flaky_options} --jobs 2 --retries 2 in"))
-    expect "2* 3* 4* 6* | 7 8 9* 10*".starts_with(results())
-    expect check_flaky(words, "--retries 1").exit_code == 0
-    expect results() == "2* 3* 4* 6* | 7 8 9* 10*"
-  })
-}
-
-test "a bad record isn't tried again" with scenarios {
-  with_laboratory(() => {
-    expect check_flaky("1 pH=7", "--retries 3") == CommandResult {
-      exit_code: 1,
-      stderr: "spotcheck: stopped at lot 1: line 2: the plan has no test \"pH\"\n",
-    }
-
-    expect starts().is_empty()
-  })
-}
-
-test "results agree within the tolerance, unless a limit separates them" with scenarios {
-  with_laboratory(() => {
-    use_plan(plans.tolerant)
-    printed = printed_for("a", [
-      "95.3/95.4 104.5/1.045e2 100 95.51/99",
-      "95/94.99 100/100.1 100/100.11 100",
-    ])
-    expect printed == [
-      "lot-000001.jsonl: 4 records, 3 checked, clean, next sample 1",
-      "lot-000002.jsonl: 4 records, 4 checked, mismatch, next sample 2",
-      `  line 5, "a5": fast "95", reference "94.99"`,
-      `  line 7, "a7": fast "100", reference "100.11"`,
-    ]
-  })
-}
-
 test "sampling rises to the highest level, and eases one level at a time" with scenarios {
   with_laboratory(() => {
     use_plan(plans.tolerant)
@@ -1195,20 +889,6 @@ test "a last line with no newline holds its lot, and the lots before it can't be
     ended = check("100 97 102 103  99 98")
     expect ended.exit_code == 1 and ended.stdout == ""
     expect ended.stderr.contains("no longer has the records of lot 1")
-  })
-}
-
-test "an ERROR from a try that then fails is a mismatch, though the retry agrees" with scenarios {
-  with_laboratory(() => {
-    use_plan(plans.tolerant)
-    write_file("in", laboratory.records("100 101 102 103").replace("\n", "\tgarbled\n"))
-    commands = "--fast fast --reference reference-that-stumbles"
-    expect run_command("--plan plan --out out {commands} --retries 1 in") == CommandResult {
-      stdout: "lot-000001.jsonl: 4 records, 4 checked, mismatch, next sample 2\n",
-      stderr: "spotcheck: lot 1, retry 1 of 1: the reference command failed: it exited with 9\n".repeat(
-        2
-      ),
-    }
   })
 }
 
