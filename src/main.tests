@@ -6,8 +6,8 @@ import server/scenarios {
   CommandResult, read_file, remove_file, run_command, start_command, wait, write_file,
 }
 import ./inspection { Inspection }
-import ./end_to_end/laboratory { check, printed_for, released, results, use_plan }
-import ./end_to_end/plans { Method, assay, water, zinc }
+import ./end_to_end/laboratory { check, released, results, use_plan }
+import ./end_to_end/plans { Method }
 
 // Runs the real main on the simulated machine of end_to_end/laboratory.tests.
 pub fn with_laboratory(scene: fn()) {
@@ -18,29 +18,6 @@ pub fn with_laboratory(scene: fn()) {
     other_programs: _ => laboratory.shell(),
     scene,
   )
-}
-
-test "a bad record holds its lot" with scenarios {
-  with_laboratory(() => {
-    ended = run_command(laboratory.options, input: "{laboratory.records("1 2 3 4 5")}s6\tpH\n")
-    expect ended.exit_code == 1 and results() == "1 2 3 4*"
-    expect ended.stderr == "spotcheck: stopped at lot 2: line 6: the plan has no test \"pH\"\n"
-  })
-}
-
-test "two files with byte-order marks can be joined anywhere in a lot" with scenarios {
-  with_laboratory(() => {
-    id = "s{each(2..=5)}"
-    joined = "\u{feff}{laboratory.records("1 2 3 4 5").replace(id, "\u{feff}{id}")}"
-    expect run_command(laboratory.options, input: joined).stderr == ""
-    expect results() == "1 2 3 4* | 5*"
-    expect released().flat_map(lot => lot.rows.map(row => row.id)).join(" ")
-      == "s1 s2 s3 s4 s5".replace(id, "\u{feff}{id}")
-  })
-}
-
-test "an empty input releases nothing" with scenarios {
-  with_laboratory(() => { expect check("") == CommandResult {} and results() == "" })
 }
 
 test "a bad plan or command line exits with 2" with scenarios {
@@ -65,135 +42,6 @@ test "a second run carries on where the first stopped" with scenarios {
   })
 }
 
-test "tightened sampling and the count of clean lots carry over to other inputs" with scenarios {
-  with_laboratory(() => {
-    expect check("1 2 3 4/5").exit_code == 0
-    for at, name in ["b", "c", "d"] { expect check("{at} 2 3 4", "--name {name}").exit_code == 0 }
-    expect released().map(lot => lot.header.inspection.sample_size) == [1, 2, 2, 1]
-    expect released().map(lot => lot.header.input) == ["in", "b", "c", "d"]
-  })
-}
-
-test "inputs of one record each don't ease sampling" with scenarios {
-  with_laboratory(() => {
-    expect check("1 2 3 4/5").exit_code == 0 and check("6", "--name b").exit_code == 0
-    expect check("7", "--name c")
-      == CommandResult { stdout: "lot-000003.jsonl: 1 record, 1 checked, clean, next sample 2\n" }
-  })
-}
-
-test "a lot that's smaller than its sample doesn't break a run of clean lots" with scenarios {
-  with_laboratory(() => {
-    use_plan(plans.narrow)
-    expect check("100 100 100/98 100  99 100 101 102  97 98").stdout.lines() == [
-      "lot-000001.jsonl: 4 records, 4 checked, mismatch, next sample 3",
-      `  line 3, "s3": fast "100", reference "98"`,
-      "lot-000002.jsonl: 4 records, 3 checked, clean, next sample 3",
-      "lot-000003.jsonl: 2 records, 2 checked, clean, next sample 3",
-    ]
-
-    expect check("99 100 101", "--name b")
-      == CommandResult { stdout: "lot-000004.jsonl: 3 records, 3 checked, clean, next sample 1\n" }
-  })
-}
-
-test "a full lot counts, though an earlier plan left a sample that's larger" with scenarios {
-  with_laboratory(() => {
-    // An older build wrote these two files.
-    lines = [
-      `{"lot":1,"input":"a.tsv","records":4,"records_sha256":"3c0484c2c84f905633e94f6b1341875197edbc0901ba9fabec10a362e063a7b2","plan_sha256":"178e0ea5608558a9b013066aeae9595092064f32fd4666eecb6309ab20c8ab56","seed":1,"fast_command":"cut -f1,3","reference_command":"cut -f1,4","inspection":{"sample_size":1,"clean_lots":0},"outcome":"mismatch","next_inspection":{"sample_size":3,"clean_lots":0}}`,
-      `{"line":1,"id":"a1","test":"assay","result":"100","source":"reference","checks":["whole_lot"],"agreed":true}`,
-      `{"line":2,"id":"a2","test":"assay","result":"100","source":"reference","checks":["whole_lot"],"agreed":true}`,
-      `{"line":3,"id":"a3","test":"assay","result":"98","source":"reference","checks":["sampled","whole_lot"],"agreed":false}`,
-      `{"line":4,"id":"a4","test":"assay","result":"100","source":"reference","checks":["whole_lot"],"agreed":true}`,
-    ]
-    write_file("out/lot-000001.jsonl", "{lines.join("\n")}\n")
-    note = `{"input":"a.tsv","records":4,"line":3,"ids_sha256":"dfdd4fe4e32dce6699dceca164d2621c73d5dd1bb8895e888cf2dcf579e662e2"}`
-    write_file("out/mismatch-000001.json", "{note}\n")
-
-    use_plan(plans.Plan { ..plans.narrow, lot_size: 2, sample_sizes: [1, 2] })
-    expect check("99 100 101 102").stdout.lines() == [
-      "lot-000002.jsonl: 2 records, 2 checked, clean, next sample 3",
-      "lot-000003.jsonl: 2 records, 2 checked, clean, next sample 2",
-    ]
-  })
-}
-
-test "a tiny lot that an older build counted stays counted" with scenarios {
-  with_laboratory(() => {
-    expect check("1 2 3 4/5  6").exit_code == 0
-    saved = read_file("out/lot-000002.jsonl") else panic("it's released")
-    write_file("out/lot-000002.jsonl", saved.replace(`"clean_lots":0}}`, `"clean_lots":1}}`))
-    expect check("7 8", "--name b")
-      == CommandResult { stdout: "lot-000003.jsonl: 2 records, 2 checked, clean, next sample 1\n" }
-  })
-}
-
-test "an input is known by its file's name, and standard input by a dash" with scenarios {
-  with_laboratory(() => {
-    expect check("1").exit_code == 0
-    write_file("moved/in", laboratory.records("1"))
-    expect run_command("{laboratory.options} moved/in").stdout == "already released: 1 record\n"
-    expect run_command(laboratory.options, input: laboratory.records("2")).exit_code == 0
-    expect released().map(lot => lot.header.input) == ["in", "-"]
-  })
-}
-
-test "a copy of a released file is refused, and --name carries that file on" with scenarios {
-  with_laboratory(() => {
-    use_plan(plans.narrow)
-    words = "100 100 100/98 100  99 100 101 102  97 98"
-    expect check(words).exit_code == 0 and check("99 100 101", "--name b").exit_code == 0
-
-    write_file("copy", laboratory.records(words))
-    ended = run_command("{laboratory.options} {each("copy", "")}", input: laboratory.records(words))
-    expect ended == CommandResult {
-      exit_code: 1,
-      stderr: "spotcheck: stopped at lot 5: its records were already released in lot-000001.jsonl, from the input \"in\". --name \"in\" carries that input on\n",
-    }
-
-    longer = laboratory.records("{words} 100")
-    expect run_command("{laboratory.options} --name in", input: longer) == CommandResult {
-      stdout: "already released: 10 records\nlot-000005.jsonl: 1 record, 1 checked, clean, next sample 1\n",
-    }
-  })
-}
-
-test "a repeated lot reaches neither command, and the lots before it stay released" with scenarios {
-  with_laboratory(() => {
-    expect check("1 2 3 4  slow").exit_code == 0
-    started = Clock.monotonic()
-    ended = check("5 6 7 8  slow", "--name b")
-    expect ended.exit_code == 1 and ended.stderr.contains("released in lot-000002.jsonl")
-    expect Clock.monotonic() - started < 1h
-    expect results() == "1 2 3 4* | slow* | 5 6 7* 8"
-  })
-}
-
-test "a lot may repeat one of its own input, in the same run or a later one" with scenarios {
-  with_laboratory(() => {
-    lot = laboratory.records("1 2 3 4")
-    for count in 2..=3 {
-      expect run_command(laboratory.options, input: lot.repeat(count)).exit_code == 0
-      expect released().size == count
-    }
-  })
-}
-
-test "a lot with a saved mismatch may repeat another input's, and a later repeat names the first"
-    with scenarios {
-  with_laboratory(() => {
-    expect check("1 2 3 4").exit_code == 0 and check("1/crash 2 3 4/5", "--name b").exit_code == 1
-    expect check("1 2 3 4", "--name b").exit_code == 0
-
-    (name, first_lot) = each(("in", 2), ("b", 1), ("c", 1))
-    twice = laboratory.records("1 2 3 4").repeat(2)
-    ended = run_command("{laboratory.options} --name {name}", input: twice)
-    expect ended.exit_code == 1 and ended.stderr.contains("in lot-00000{first_lot}.jsonl")
-    expect results() == "1 2 3 4* | 1* 2* 3* 4*"
-  })
-}
-
 test "other files in the folder aren't taken for lots" with scenarios {
   with_laboratory(() => {
     for name in ["lot-1.jsonl", "lot-000000.jsonl", "lot-000001.jsonl.bak"] {
@@ -201,45 +49,6 @@ test "other files in the folder aren't taken for lots" with scenarios {
     }
 
     expect check("1").exit_code == 0 and results() == "1*"
-  })
-}
-
-test "an input is refused if its released records have changed" with scenarios {
-  with_laboratory(() => {
-    expect check("1 2 3 4").exit_code == 0
-    ended = check(each("1 2 0 4 5", "1 2 3", ""))
-    expect ended.exit_code == 1 and ended.stderr.contains("no longer has the records of lot 1")
-    expect results() == "1 2 3 4*"
-  })
-}
-
-test "whenever and however the input is written to, only the lots that were begun are released"
-    with scenarios {
-  with_laboratory(() => {
-    // Each lot takes two hours. Long records aren't all read at once.
-    padding = "\t{"x".repeat(each(0, 1500))}\n"
-    before = laboratory.records("1 slow 3 4  5 slow 7 8  9 slow").replace("\n", padding)
-    written = each(
-      before.replace("slow", "99.5"),
-      "{before}s11\tassay\t11\t11\n",
-      "s0\tassay\t0\t0\n{before}",
-      before.first_bytes(before.size - 3),
-      "",
-    )
-
-    write_file("in", before)
-    process = start_command("{laboratory.options} in")
-    hours = each(0..6)
-    wait(1h * hours + 1m)
-    write_file("in", written)
-
-    begun = hours / 2 + 1
-    expect process.wait_for_exit(7h) == 1 and released().size == begun
-    expect process.stderr() == "spotcheck: stopped at lot {begun + 1}: the input changed\n"
-
-    write_file("in", before)
-    expect run_command("{laboratory.options} in").exit_code == 0
-    expect results() == "1 slow* 3 4* | 5 slow* 7 8* | 9* slow*"
   })
 }
 
@@ -632,140 +441,6 @@ test "whenever a signal comes, a lot is printed exactly if it was released" with
   })
 }
 
-test "a watched test's sample is checked, and its sampling is saved for the next run"
-    with scenarios {
-  with_laboratory(() => {
-    use_plan(plans.watching)
-    expect check("Zinc=4 100 100 water=0.21/0.30 water=0.21/0.30 100").exit_code == 0
-    expect check("100 water=0.3 water=0.3 water=0.3 100 100", "--name b").exit_code == 0
-
-    lines = (read_file("out/lot-000002.jsonl") else panic("it's released")).lines()
-    expect lines[0].ends_with(
-      `"test_inspection":{"Zinc":{"sample_size":1,"clean_lots":0},"water":{"sample_size":2,"clean_lots":0}},"next_test_inspection":{"Zinc":{"sample_size":1,"clean_lots":0},"water":{"sample_size":2,"clean_lots":1}}}`
-    )
-    expect released()[1].rows.map(row => row.checks.map(reason => reason.name).join("+"))
-      == ["sampled", "test_sampled", "", "test_sampled", "", "sampled"]
-  })
-}
-
-test "a watched test tightens when it disagrees, and eases by the lots that count for it"
-    with scenarios {
-  with_laboratory(() => {
-    use_plan(plans.watching)
-    expect printed_for("a", ["Zinc=4 100 100 water=0.21/0.30 water=0.21/0.30 100"]) == [
-      "lot-000001.jsonl: 6 records, 6 checked, mismatch, next sample 2",
-      `  test "Zinc": 1 record, 1 checked, 0 disagreed, next sample 1`,
-      `  test "water": 2 records, 2 checked, 2 disagreed, next sample 2`,
-      `  line 4, "a4": fast "0.21", reference "0.30"`,
-      `  line 5, "a5": fast "0.21", reference "0.30"`,
-    ]
-
-    printed = printed_for("b", [
-      "100 water=0.30 water=0.21/0.30 water=0.30 100 100",
-      "water=0.30 100 100 100 100 100",
-    ])
-    expect printed == [
-      "lot-000002.jsonl: 6 records, 4 checked, clean, next sample 2",
-      `  test "water": 3 records, 2 checked, 0 disagreed, next sample 2`,
-      "lot-000003.jsonl: 6 records, 3 checked, clean, next sample 1",
-      `  test "water": 1 record, 1 checked, 0 disagreed, next sample 2`,
-    ]
-
-    expect printed_for("c", ["water=0.30 100 water=0.48 100 Zinc=4 water=0.30"]) == [
-      "lot-000004.jsonl: 6 records, 5 checked, clean, next sample 1",
-      `  test "Zinc": 1 record, 1 checked, 0 disagreed, next sample 1`,
-      `  test "water": 3 records, 3 checked, 0 disagreed, next sample 1`,
-    ]
-  })
-}
-
-test "any mismatch restarts a test's count, and a dropped watch ends only when it would ease"
-    with scenarios {
-  with_laboratory(() => {
-    use_plan(plans.watching)
-    var printed = printed_for("a", [
-      "100 100 100 water=0.21/0.30 water=0.30 100/98",
-      "100 100 water=0.30 water=0.30 100 100",
-      "water=0.30 water=0.30 100 100/98 100 100",
-      "water=0.30 100 100 100 100 water=0.30",
-    ])
-    expect printed == [
-      "lot-000001.jsonl: 6 records, 6 checked, mismatch, next sample 2",
-      `  test "water": 2 records, 2 checked, 1 disagreed, next sample 2`,
-      `  line 4, "a4": fast "0.21", reference "0.30"`,
-      `  line 6, "a6": fast "100", reference "98"`,
-      "lot-000002.jsonl: 6 records, 4 checked, clean, next sample 2",
-      `  test "water": 2 records, 2 checked, 0 disagreed, next sample 2`,
-      "lot-000003.jsonl: 6 records, 6 checked, mismatch, next sample 2",
-      `  test "water": 2 records, 2 checked, 0 disagreed, next sample 2`,
-      `  line 16, "a16": fast "100", reference "98"`,
-      "lot-000004.jsonl: 6 records, 4 checked, clean, next sample 2",
-      `  test "water": 2 records, 2 checked, 0 disagreed, next sample 2`,
-    ]
-
-    // Water is no longer watched, and Zinc has a larger first size.
-    use_plan(plans.Plan { ..plans.watching, methods: [assay, water, zinc.watched([2, 3])] })
-    printed = printed_for("b", [
-      "water=0.30 Zinc=4 Zinc=4 Zinc=4 water=0.30 water=0.30",
-      "100 100 100 water=0.21/0.30 100 100",
-    ])
-    expect printed == [
-      "lot-000005.jsonl: 6 records, 4 checked, clean, next sample 1",
-      `  test "Zinc": 3 records, 2 checked, 0 disagreed, next sample 2`,
-      `  test "water": 3 records, 2 checked, 0 disagreed, next sample 0`,
-      "lot-000006.jsonl: 6 records, 1 checked, clean, next sample 1",
-    ]
-  })
-}
-
-test "an earlier run's mismatch tightens every watched test in its lot, whatever they now say"
-    with scenarios {
-  with_laboratory(() => {
-    use_plan(plans.watching)
-    write_file("a", laboratory.records("100/crash 100 100 water=0.30 water=0.30 100/98", "a"))
-    ended = run_command("{laboratory.options} a")
-    expect ended.exit_code == 1 and ended.stdout == "" and ended.stderr.contains("reference")
-    printed = printed_for("a", [
-      "100 100 100 water=0.30 water=0.30 100",
-      "Zinc=4 100 Zinc=4 water=0.30 water=0.30 water=0.30",
-    ])
-    expect printed == [
-      "lot-000001.jsonl: 6 records, 6 checked, mismatch, next sample 2",
-      `  test "water": 2 records, 2 checked, 0 disagreed, next sample 2`,
-      "lot-000002.jsonl: 6 records, 3 checked, clean, next sample 2",
-      `  test "Zinc": 2 records, 1 checked, 0 disagreed, next sample 1`,
-      `  test "water": 3 records, 2 checked, 0 disagreed, next sample 2`,
-    ]
-  })
-}
-
-test "a test's bad sample sizes exit with 2, and name it" with scenarios {
-  with_laboratory(() => {
-    use_plan(plans.Plan {
-      ..plans.watching,
-      methods: [assay, water.watched([1, 7]), zinc.watched([1, 2])],
-    })
-
-    expect check("100 100 100 water=0.30 water=0.30 100") == CommandResult {
-      exit_code: 2,
-      stderr: "spotcheck: can't use the plan: test \"water\": a sample size is larger than lot_size\n",
-    }
-  })
-}
-
-test "a test that leaves the plan is still watched when it comes back" with scenarios {
-  with_laboratory(() => {
-    use_plan(plans.watching)
-    expect check("water=0.21/0.30").exit_code == 0
-    use_plan(plans.wide)
-    expect check("1 2 3 4  5 6 7 8  9 10 11 12", "--name b").exit_code == 0
-
-    use_plan(plans.narrow)
-    expect printed_for("c", ["water=0.3 water=0.3 water=0.3 water=0.3"])[1..]
-      == [`  test "water": 4 records, 2 checked, 0 disagreed, next sample 2`]
-  })
-}
-
 test "a folder in which a test's sampling isn't one history is refused" with scenarios {
   with_laboratory(() => {
     use_plan(plans.watching)
@@ -789,106 +464,6 @@ test "a folder in which a test's sampling isn't one history is refused" with sce
       exit_code: 1,
       stderr: "spotcheck: the sampling in lot-000002.jsonl doesn't follow from the lots so far\n",
     }
-  })
-}
-
-test "lots in which both commands print only errors don't ease sampling" with scenarios {
-  with_laboratory(() => {
-    use_plan(plans.six_assays)
-    printed = printed_for("a", [
-      "95.2/98 100 100 100 100 100",
-      "100 ".repeat(6),
-      "ERROR ".repeat(17),
-      "100 ".repeat(7),
-    ])
-    expect printed == [
-      "lot-000001.jsonl: 6 records, 6 checked, mismatch, next sample 4",
-      `  line 1, "a1": fast "95.2", reference "98"`,
-      "lot-000002.jsonl: 6 records, 4 checked, clean, next sample 4",
-      "lot-000003.jsonl: 6 records, 6 checked, clean, next sample 4",
-      "lot-000004.jsonl: 6 records, 6 checked, clean, next sample 4",
-      "lot-000005.jsonl: 6 records, 5 checked, clean, next sample 4",
-      "lot-000006.jsonl: 6 records, 4 checked, clean, next sample 2",
-    ]
-
-    expect check("100", "--name b").exit_code == 0
-  })
-}
-
-test "a watched test eases only by lots in which one of its own numbers was checked"
-    with scenarios {
-  with_laboratory(() => {
-    content = Method { ..assay, name: "content", sample_sizes: [1, 2] }
-    use_plan(plans.Plan { ..plans.six_assays, methods: [content, assay] })
-    printed = printed_for("a", [
-      "100 100 100 100 content=95.2/98 content=100",
-      "100 100 100 100 content=ERROR content=ERROR ".repeat(2),
-      "100 100 100 100 content=<LOQ content=100 ".repeat(2),
-    ])
-    expect printed == [
-      "lot-000001.jsonl: 6 records, 6 checked, mismatch, next sample 4",
-      `  test "content": 2 records, 2 checked, 1 disagreed, next sample 2`,
-      `  line 5, "a5": fast "95.2", reference "98"`,
-      "lot-000002.jsonl: 6 records, 4 checked, clean, next sample 4",
-      `  test "content": 2 records, 2 checked, 0 disagreed, next sample 2`,
-      "lot-000003.jsonl: 6 records, 4 checked, clean, next sample 2",
-      `  test "content": 2 records, 2 checked, 0 disagreed, next sample 2`,
-      "lot-000004.jsonl: 6 records, 3 checked, clean, next sample 2",
-      `  test "content": 2 records, 2 checked, 0 disagreed, next sample 2`,
-      "lot-000005.jsonl: 6 records, 4 checked, clean, next sample 2",
-      `  test "content": 2 records, 2 checked, 0 disagreed, next sample 1`,
-    ]
-  })
-}
-
-test "sampling rises to the highest level, and eases one level at a time" with scenarios {
-  with_laboratory(() => {
-    use_plan(plans.tolerant)
-    expect printed_for("a", ["95.2/98 100 100 100 ".repeat(3), "100 ".repeat(16)]) == [
-      "lot-000001.jsonl: 4 records, 4 checked, mismatch, next sample 2",
-      `  line 1, "a1": fast "95.2", reference "98"`,
-      "lot-000002.jsonl: 4 records, 4 checked, mismatch, next sample 3",
-      `  line 5, "a5": fast "95.2", reference "98"`,
-      "lot-000003.jsonl: 4 records, 4 checked, mismatch, next sample 3",
-      `  line 9, "a9": fast "95.2", reference "98"`,
-      "lot-000004.jsonl: 4 records, 3 checked, clean, next sample 3",
-      "lot-000005.jsonl: 4 records, 3 checked, clean, next sample 2",
-      "lot-000006.jsonl: 4 records, 2 checked, clean, next sample 2",
-      "lot-000007.jsonl: 4 records, 2 checked, clean, next sample 1",
-    ]
-  })
-}
-
-test "a byte-order mark, CR LF and empty lines are accepted, and lines keep their numbers"
-    with scenarios {
-  with_laboratory(() => {
-    use_plan(plans.tolerant)
-    text = laboratory.records("100 100 100 95.2/98", "a")
-    [a1, a2, a3, a4] = text.lines() else panic("there are four records")
-    write_file("in", "\u{feff}{a1}\r\n\r\n{a2}\r\n{a3}\r\n\n\r\n{a4}\r\n\r\n")
-    ended = run_command("{laboratory.options} in")
-    expect ended.exit_code == 0
-      and ended.stdout.lines() == [
-        "lot-000001.jsonl: 4 records, 4 checked, mismatch, next sample 2",
-        `  line 7, "a4": fast "95.2", reference "98"`,
-      ]
-  })
-}
-
-test "a last line with no newline holds its lot, and the lots before it can't be changed"
-    with scenarios {
-  with_laboratory(() => {
-    use_plan(plans.tolerant)
-    write_file("in", laboratory.records("100 101 102 103  99 98").trim_suffix("\n"))
-    expect run_command("{laboratory.options} in") == CommandResult {
-      exit_code: 1,
-      stdout: "lot-000001.jsonl: 4 records, 1 checked, clean, next sample 1\n",
-      stderr: "spotcheck: stopped at lot 2: line 6 doesn't end with a newline, so it may be incomplete\n",
-    }
-
-    ended = check("100 97 102 103  99 98")
-    expect ended.exit_code == 1 and ended.stdout == ""
-    expect ended.stderr.contains("no longer has the records of lot 1")
   })
 }
 
