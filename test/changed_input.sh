@@ -1,13 +1,8 @@
 #!/bin/sh
 # Changes a real input while the reference command is checking its first lot.
-set -eu
+. "$(dirname "$0")/helpers.sh"
 
-fail() { echo "$1"; exit 1; }
-
-cat > plan <<'END'
-{"seed": 1, "lot_size": 6, "sample_sizes": [2, 4], "clean_lots_to_ease": 2,
- "tests": {"assay": {"low": 95, "high": 105, "margin": 0.5}}}
-END
+write_plan
 
 records() { seq -f "$1-%g" "$2" | sed "s/\$/\tassay\t$3\t$3/"; }
 
@@ -22,8 +17,7 @@ prepare() {
 run() {
   reference="if [ ! -e done ]; then : > done; sleep 0.1; $1; fi; cut -f1,4"
   shift
-  code=0
-  "$PROGRAM" --plan plan --fast 'cut -f1,3' --reference "$reference" --out out "$@" > printed 2> err || code=$?
+  keep_code "$PROGRAM" --plan plan --fast 'cut -f1,3' --reference "$reference" --out out "$@" > printed 2> err
 }
 
 expect_stop() {

@@ -1,13 +1,8 @@
 #!/bin/sh
 # Stops commands that have read little of their input, and that need a moment to clean up.
-set -eu
+. "$(dirname "$0")/helpers.sh"
 
-fail() { echo "$1"; exit 1; }
-
-cat > plan <<'END'
-{"seed": 1, "lot_size": 50000, "sample_sizes": [2, 4], "clean_lots_to_ease": 2,
- "tests": {"assay": {"low": 95, "high": 105, "margin": 0.5}}}
-END
+write_plan lot_size=50000
 
 # Every result is on a limit, so both commands get every record. $2 is more data for each.
 prepare() {
@@ -17,16 +12,15 @@ prepare() {
 
 # Runs the commands $2 and $3, and stops the run by $1, a signal or a timeout, once one has started.
 stop() {
-  code=0
   if [ "$1" = timeout ]; then
-    "$PROGRAM" --plan plan --out out --fast "$2" --reference "$3" --timeout 2s in 2> err || code=$?
+    keep_code "$PROGRAM" --plan plan --out out --fast "$2" --reference "$3" --timeout 2s in 2> err
     [ "$code" = 1 ] && grep -qF 'it took too long' err || fail "timeout: exit code $code: $(cat err)"
   else
     "$PROGRAM" --plan plan --out out --fast "$2" --reference "$3" in 2> err &
-    for _ in $(seq 300); do [ -e started ] || sleep 0.1; done
+    eventually test -e started
     kill -s "$1" $!
-    wait $! || code=$?
-    [ "$code" -gt 128 ] && [ "$(kill -l "$code")" = "$1" ] || fail "$1: exit code $code: $(cat err)"
+    keep_code wait $!
+    ended_by "$1" || fail "$1: exit code $code: $(cat err)"
   fi
 }
 

@@ -1,13 +1,8 @@
 #!/bin/sh
 # Tries real commands again, while standard error, the folder or a signal gets in the way.
-set -eu
+. "$(dirname "$0")/helpers.sh"
 
-fail() { echo "$1"; exit 1; }
-
-cat > plan <<'END'
-{"seed": 1, "lot_size": 6, "sample_sizes": [2, 4], "clean_lots_to_ease": 2,
- "tests": {"assay": {"low": 95, "high": 105, "margin": 0.5}}}
-END
+write_plan
 printf 'a%s\tassay\t100\t100\n' 1 2 3 4 5 6 > in
 clean='lot-000001.jsonl: 6 records, 2 checked, clean, next sample 2'
 
@@ -19,10 +14,9 @@ become_run() {
   exec "$PROGRAM" --plan plan --fast 'cut -f1,3' --reference "$reference" --out out --retries 2 "$@" in > printed
 }
 
-run() {
-  code=0
-  (become_run "$@") || code=$?
-}
+in_subshell() ("$@")
+
+run() { keep_code in_subshell become_run "$@"; }
 
 expect_recovery() {
   [ "$code" = 0 ] && [ "$(cat printed)" = "$clean" ] && [ "$(wc -l < tries)" = 2 ] ||
@@ -66,11 +60,10 @@ for round in 1 2 3 4 5; do
   rm -f filled
   (become_run 'timeout 0.2 cat /dev/zero >&2; : > filled; exit 7') 2>&3 &
   program=$!
-  for _ in $(seq 300); do [ -e filled ] || sleep 0.1; done
+  eventually test -e filled
   sleep 0.3
   kill -s TERM "$program"
   timeout 0.5 cat <&3 > /dev/null || :
-  code=0
-  wait "$program" || code=$?
+  keep_code wait "$program"
   [ "$code" = 143 ] && [ "$(wc -l < tries)" = 1 ] || fail "signal: exit code $code after $(wc -l < tries) tries"
 done

@@ -1,13 +1,8 @@
 #!/bin/sh
-# Runs the built program, $PROGRAM, with real commands. It runs in an empty folder.
-set -eu
+# Runs the built program with real commands.
+. "$(dirname "$0")/helpers.sh"
 
-fail() { echo "$1"; exit 1; }
-
-cat > plan <<'END'
-{"seed": 42, "lot_size": 4, "sample_sizes": [1, 2], "clean_lots_to_ease": 2,
- "tests": {"assay": {"low": -5, "high": 105, "margin": 1}}}
-END
+write_plan seed=42 lot_size=4 sample_sizes='[1, 2]' tests='"assay": {"low": -5, "high": 105, "margin": 1}'
 printf 's%s\tassay\t%s\t%s\n' 1 1 1  2 2 2  3 3 3  4 4 40  5 5 5  6 6 6  7 7 7  8 8 8 > in
 
 "$PROGRAM" --plan plan --fast 'cut -f1,3' --reference 'cut -f1,4' --out out in > printed
@@ -22,8 +17,7 @@ grep -q "$(head -n 4 in | sha256sum | cut -c1-64)" out/lot-000001.jsonl
 # Expects a run with this reference command to stop for this reason, having released nothing.
 # A third argument is its time limit.
 expect_held() {
-  code=0
-  "$PROGRAM" --plan plan --fast 'cut -f1,3' --reference "$1" --out held --timeout "${3:-60s}" in 2> err || code=$?
+  keep_code "$PROGRAM" --plan plan --fast 'cut -f1,3' --reference "$1" --out held --timeout "${3:-60s}" in 2> err
   [ "$code" = 1 ] && grep -qF "$2" err || fail "$1: exit code $code: $(cat err)"
   [ -z "$(ls held)" ] || fail "$1: something was released"
 }
@@ -36,7 +30,6 @@ expect_held 'cut -f1,3; sleep 30 &' 'it left a process running'
 expect_held 'yes' 'it wrote too much'
 
 # If a lot can't be reported, the run stops, and its mismatches go to standard error.
-code=0
-"$PROGRAM" --plan plan --fast 'cut -f1,3' --reference 'cut -f1,4' --out full in > /dev/full 2> err || code=$?
+keep_code "$PROGRAM" --plan plan --fast 'cut -f1,3' --reference 'cut -f1,4' --out full in > /dev/full 2> err
 [ "$code" = 1 ] && grep -qF 'fast "4", reference "40"' err || fail "full: exit code $code: $(cat err)"
 [ ! -e full/lot-000002.jsonl ] || fail "full: the run went on"

@@ -1,24 +1,10 @@
 #!/bin/sh
 # Interrupts the built program while it holds a lot that it read from a named pipe.
-set -eu
-
-fail() { echo "$1"; exit 1; }
-
-# Waits up to 30 s for a command to succeed.
-eventually() {
-  for _ in $(seq 300); do
-    if "$@"; then return; fi
-    sleep 0.1
-  done
-  fail "timed out waiting for: $*"
-}
+. "$(dirname "$0")/helpers.sh"
 
 has_ended() { ! grep -qs '^State:.[^Z]' "/proc/$1/status"; }
 
-cat > plan <<'END'
-{"seed": 1, "lot_size": 2, "sample_sizes": [1, 2], "clean_lots_to_ease": 1,
- "tests": {"assay": {"margin": 0}}}
-END
+write_plan lot_size=2 sample_sizes='[1, 2]' clean_lots_to_ease=1 tests='"assay": {"margin": 0}'
 printf 's%s\tassay\t%s\n' 1 1  2 2  3 3  4 4 > in
 
 for signal in TERM KILL; do
@@ -37,10 +23,9 @@ for signal in TERM KILL; do
   eventually test -s "$signal.pid"
 
   kill -s "$signal" "$program"
-  code=0
-  wait "$program" || code=$?
+  keep_code wait "$program"
   exec 3>&-
-  [ "$(kill -l "$code")" = "$signal" ] || fail "$signal: exit code $code"
+  ended_by "$signal" || fail "$signal: exit code $code"
   eventually has_ended "$(cat "$signal.pid")"
   [ "$(ls -A "$signal")" = lot-000001.jsonl ] || fail "$signal: the held lot was released"
 

@@ -1,13 +1,8 @@
 #!/bin/sh
 # Signals the built program while nobody is reading the disagreements that it prints.
-set -eu
+. "$(dirname "$0")/helpers.sh"
 
-fail() { echo "$1"; exit 1; }
-
-cat > plan <<'END'
-{"seed": 1, "lot_size": 1000, "sample_sizes": [2, 4], "clean_lots_to_ease": 2,
- "tests": {"assay": {"low": 95, "high": 105, "margin": 0.5}}}
-END
+write_plan lot_size=1000
 seq -f 's%g' 3000 | sed 's/$/\tassay\t99\t80/' > in
 
 # Makes the pipe `stalled`, which is written by descriptor 3 and read by 4.
@@ -26,7 +21,7 @@ start() {
 # Sends the signal $2 once lot $1 is released.
 signal_after() {
   exec 3>&-
-  for _ in $(seq 600); do [ -e "out/lot-00000$1.jsonl" ] || sleep 0.1; done
+  eventually test -e "out/lot-00000$1.jsonl"
   sleep 0.3
   signal=$2
   sent=$(date +%s%3N)
@@ -34,10 +29,9 @@ signal_after() {
 }
 
 expect_end() {
-  code=0
-  wait "$program" || code=$?
+  keep_code wait "$program"
   took=$(($(date +%s%3N) - sent))
-  [ "$code" -gt 128 ] && [ "$(kill -l "$code")" = "$signal" ] && [ "$took" -lt 5000 ] ||
+  ended_by "$signal" && [ "$took" -lt 5000 ] ||
     fail "$1: exit code $code after $took ms"
 }
 
