@@ -15,26 +15,30 @@ import ./sampling { Sampling }
 import ./watches { Watches }
 
 // Draws the lot's samples, and gets the fast command's results.
-pub fn begin(job: Job, lines: [Line], number: Count, now: Sampling, is_disputed: Bool) -> Lot {
+pub fn begin(job: Job, lines: [Line], lot_number: Count, now: Sampling, is_disputed: Bool) -> Lot {
   claim if succeeds { is_calculated_from(job, result, lines) }
   claim if succeeds {
     every entry in result.entries { entry.is_disputed == is_disputed }
   }
 
-  claim if succeeds { has_test_samples(job, result, number, now.watched) }
+  claim if succeeds { has_test_samples(job, result, lot_number, now.watched) }
   claim if succeeds {
     result.entries.count(entry => entry.is_sampled) == min(now.inspection.sample_size, lines.size)
   }
 
   parsed = lines.map(line => records.parse(line.number, line.bytes, job.plan.tests))
-  sampled =
-    sample.draw(job.plan.seed, number, parsed.size, min(now.inspection.sample_size, parsed.size))
+  sampled = sample.draw(
+    job.plan.seed,
+    lot_number,
+    parsed.size,
+    min(now.inspection.sample_size, parsed.size),
+  )
   tests = parsed.map(record => record.test[..])
-  test_sampled = sample.draw_by_test(job.plan.seed, number, tests, now.watched)
-  Lot.new(parsed, ask_fast(job, parsed, number), sampled, test_sampled, is_disputed)
+  test_sampled = sample.draw_by_test(job.plan.seed, lot_number, tests, now.watched)
+  Lot.new(parsed, ask_fast(job, parsed, lot_number), sampled, test_sampled, is_disputed)
 }
 
-fn ask_fast(job: Job, asked: [Record], number: Count) -> List<Reading> {
+fn ask_fast(job: Job, asked: [Record], lot_number: Count) -> List<Reading> {
   claim if succeeds {
     result.size == asked.size
       and every at, record in asked { job.fast.has_answered(record, result[at]) }
@@ -44,7 +48,7 @@ fn ask_fast(job: Job, asked: [Record], number: Count) -> List<Reading> {
     ran == job.fast and given == asked and retries.may_start(job.retries)
   }
 
-  retries.calculate(job.fast, asked, job.retries, number, _ => {})
+  retries.calculate(job.fast, asked, job.retries, lot_number, _ => {})
 }
 
 // This takes one round for a clean lot. A mismatch makes the rest of the lot due, in a second.
@@ -91,6 +95,7 @@ pub fn complete(job: Job, edit lot: Lot, out: Folder) -> Release {
     answers = ask_copies(job, lot, shares, out)
     spec asked = lot
     for share_index, share in shares {
+      // No mismatch is lost as the answers are added, whether it was the lot's or an answer's.
       invariant lot.has_mismatch()
         or (not asked.has_mismatch() and every done in 0..share_index {
           not have_mismatch(answers[done], asked, shares[done])
@@ -148,8 +153,10 @@ fn ask_reference(job: Job, lot: Lot, positions: [Int], out: Folder) -> List<Answ
     }
   }
 
+  // The answers show any mismatch that was saved.
   claim if succeeds and Folder.save_note called { have_mismatch(result, lot, positions) }
 
+  // Any mismatch in a failed try is saved.
   claim after Calculator.calculate failed failure {
     save_any_mismatch(_, lot, positions, failure.answers, _) called
   }
@@ -267,10 +274,10 @@ pub spec fn is_calculated_from(job: Job, lot: Lot, lines: [Line]) -> Bool {
   }
 }
 
-spec fn has_test_samples(job: Job, lot: Lot, number: Int, watched: Watches) -> Bool {
+spec fn has_test_samples(job: Job, lot: Lot, lot_number: Int, watched: Watches) -> Bool {
   sampled = lot.entries.map(entry => entry.is_test_sampled)
   tests = lot.entries.map(entry => entry.record.test)
-  sample.is_drawn_by_test(sampled, job.plan.seed, number, tests, watched)
+  sample.is_drawn_by_test(sampled, job.plan.seed, lot_number, tests, watched)
 }
 
 pub spec fn has_own_references(job: Job, lot: Lot) -> Bool {

@@ -14,7 +14,7 @@ import ./plan { Plan }
 import ./retries { Retries }
 import ./run
 
-// Results reach the disk only by `publish`, which needs a lot whose checks are complete.
+// Results reach the disk only by `Folder.publish`, which needs a lot whose checks are complete.
 // `exec.run` is listed because it can redirect a command's streams, though it doesn't here.
 claim never uses files except [files.read, Folder.open, Folder.publish, Folder.save_note, exec.run]
 

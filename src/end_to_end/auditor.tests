@@ -6,7 +6,7 @@ import ./generated_runs { Record, Run }
 import ./plans { Method, Plan }
 
 // A lot that had a mismatch, and wasn't released.
-data Held { input: Text, size: Int }
+data Note { input: Text, size: Int }
 
 data Contents { input: Text, records: List<Record> }
 
@@ -18,7 +18,7 @@ pub type Auditor {
   pub readonly test_lines: List<Text> = [],
   contents: List<Contents> = [],
   released_by_input: Map<Text, Int> = Map(),
-  held: Held? = none,
+  note: Note? = none,
   sample_size: Int = 0,
   clean_lots: Int = 0,
   watches: Map<Text, Watch> = Map(),
@@ -29,26 +29,26 @@ pub fn Auditor.new() -> Auditor { Auditor {} }
 // Adds the lots that the run should release, and returns the code that it should exit with.
 pub fn Auditor.follow(edit self, run: Run) -> Int {
   @test_lines.clear()
-  if @held is some(held) and held.input != run.input { return 1 }
+  if @note is some(note) and note.input != run.input { return 1 }
   loop {
     rest = run.records[(@released_by_input.get(run.input) else 0)..]
     if rest.is_empty() { return 0 }
-    if not @release(run, rest.first_items(@held?.size else run.plan.lot_size)) { return 1 }
+    if not @release(run, rest.first_items(@note?.size else run.plan.lot_size)) { return 1 }
   }
 }
 
 // Returns false if the lot is held or refused.
 fn Auditor.release(edit self, run: Run, records: [Record]) -> Bool {
   is_repeat = @contents.any(earlier => earlier.input != run.input and earlier.records == records)
-  if is_repeat and @held is none { return false }
+  if is_repeat and @note is none { return false }
 
   plan = run.plan
   lot = @lots.size + 1
   sample_size = max(@sample_size, plan.sample_sizes[0])
   ranks = List.filled_by(records.size, at => hash("{plan.seed}:{lot}:{at + 1}"))
   watches = @watches_under(plan)
-  was_held = @held is not none
-  var checks = List<List<Text>>(), has_mismatch = was_held
+  has_note = @note is not none
+  var checks = List<List<Text>>(), has_mismatch = has_note
   for at, record in records {
     method = plan.methods[record.method]
     lower = List.filled_by(records.size, other => other).filter(other => ranks[other] < ranks[at])
@@ -58,13 +58,13 @@ fn Auditor.release(edit self, run: Run, records: [Record]) -> Bool {
     if not checks[at].is_empty() and ever_disagrees(run, method, record) { has_mismatch = true }
   }
 
-  asks_again = was_held or (has_mismatch and checks.any(reasons => reasons.is_empty()))
+  asks_again = has_note or (has_mismatch and checks.any(reasons => reasons.is_empty()))
   if asks_again and run.gives_up {
-    @held = Held { input: run.input, size: records.size }
+    @note = Note { input: run.input, size: records.size }
     return false
   }
 
-  @held = none
+  @note = none
   @released_by_input.get_or_insert(run.input, 0) += records.size
   @sample_size = sample_size
   inspection = @inspection()
@@ -78,7 +78,7 @@ fn Auditor.release(edit self, run: Run, records: [Record]) -> Bool {
   }
 
   @watches = watches
-  @follow_tests(run, records, checks, has_mismatch, was_held)
+  @follow_tests(run, records, checks, has_mismatch, has_note)
 
   var first_line: List<(Text, Text)> = [
     ("lot", "{lot}"),
@@ -136,7 +136,7 @@ fn Auditor.follow_tests(
   records: [Record],
   checks: [List<Text>],
   has_mismatch: Bool,
-  was_held: Bool,
+  has_note: Bool,
 ) {
   plan = run.plan
   for method in plan.methods.sorted_by(method => method.name[..]) {
@@ -148,7 +148,7 @@ fn Auditor.follow_tests(
     disagreed = checked.count(at => not agrees(method, records[at]))
     if has_mismatch {
       has_own = checked.any(at => ever_disagrees(run, method, records[at]))
-      @tighten_test(method, moves_up: has_own or (was_held and own.size > 0))
+      @tighten_test(method, moves_up: has_own or (has_note and own.size > 0))
     } else if own.size >= watch.size and own.any(at => is_compared(records[at], checks[at])) {
       @count_for_test(method, plan.clean_lots_to_ease)
     }

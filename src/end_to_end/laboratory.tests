@@ -18,11 +18,11 @@ pub const flaky_options = "--plan plan --out out --fast fast-flaky --reference r
 // print nothing for one of "skip". For "shifted" they print an empty column, and then 101.
 pub fn shell() -> u8 {
   command = "{Env.args().last() else panic("sh is given a command")}"
-  if command == "reference-that-gives-up" and is_a_lot_held() { return 9 }
+  if command == "reference-that-gives-up" and next_lot_has_note() { return 9 }
   calculate(command) catch _ { 1 }
 }
 
-fn is_a_lot_held() -> Bool {
+fn next_lot_has_note() -> Bool {
   names = io.list_names("out") catch e { panic("the release folder can't be listed: {e}") }
   next_lot = names.count(name => name.starts_with("lot-")) + 1
   names.has("mismatch-{next_lot.zero_pad(6)}.json")
@@ -48,7 +48,7 @@ fn calculate(command: Str) -> u8 {
     answer = if is_garbled { "ERROR" } else { by_try[min(this_try, by_try.size) - 1] }
     if answer == "crash" { return 9 }
     if answer == "skip" { continue }
-    if answer == "obstruct" { obstruct_first_hold() }
+    if answer == "obstruct" { obstruct_first_note() }
     if tasks.sleep(if answer == "slow" { 1h } else { 10ms }) is not :woke { return 1 }
     io.write_stdout("{fields[0]}\t{answer.replace("shifted", "\t101")}\n")
   }
@@ -66,7 +66,7 @@ fn note_start(start: Str) -> Int {
 pub fn starts() -> List<Text> { (read_file("starts") else "").lines().map(line => "{line}") }
 
 // Makes a save of the first lot's mismatch wait until this command is stopped.
-fn obstruct_first_hold() {
+fn obstruct_first_note() {
   path: Path = "out/mismatch-000001.json"
   io.save_with(path, _ => {
     _ = tasks.sleep(1h)
