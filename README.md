@@ -97,15 +97,15 @@ Each later line is a result. Its `checks` gives every reason that the reference 
 - **Agreement.** Results with the same text agree. Others agree exactly when both are numbers, no limit separates them, and they're within the tolerance whatever their digits after the 18th place.
 - **Remembering a mismatch.** A mismatch is saved before its command is tried again or its lot leaves. No retry or later run can then release that lot as clean, or change its size. Finding the answers in a failed command's output is only tested.
 - **Tightening and easing.** The lot's sample and each watched test's move as "The plan" says, whichever runs and plans released the lots. Neither a restart nor a new plan lowers one. That a failed try's disagreement moves the right test up is only tested.
-- **Retries.** Each time a command is handed a group of records, it gets at most N + 1 tries, and none after a success. That it's in fact tried again, and that the reference isn't handed a record that it has answered for, are only tested.
-- **Inputs.** Once the input is seen to have changed, no further lot is saved and the run fails. That a write is in fact seen is only tested. A lot is refused as a repeat exactly if it has the same hash as another input's, and no saved mismatch.
+- **Retries.** With `--retries N`, each time a command is handed a group of records, it gets at most N + 1 tries, and none after a success. That it's in fact tried again, and that the reference isn't handed a record that it has answered for, are only tested.
+- **Inputs.** Once the input is seen to have changed, no further lot is saved and the run fails. That a write is in fact seen is only tested. No lot is saved with the same hash as another input's, unless its mismatch was already saved, and none with a new hash is refused as a repeat.
 
 The proofs trust the records as they were read, and the first lines of earlier runs' lots.
 
 The folder is checked on every run. Its lots must have no gap, and each one's sampling must be able to follow from those before it. A skipped lot's file must have the right number of lines. The sampling that the program saves is proved to pass, but that a bad folder is refused is only tested.
 
-`stet test --thorough --scripts` tests the rest, with examples, simulated faults, real processes and a model of the whole folder. These jobs are only tested:
-- It reads the command line, the plan, the numbers, the input and the folder correctly, and hashes the right bytes.
+`stet test --thorough --scripts` tests the rest, with examples, simulated faults, real processes and a model of the whole folder. These are only tested:
+- The program reads the command line, the plan, the numbers, the input and the folder correctly, and hashes the right bytes.
 - It runs the right shell line, accepts good output, and stops a command along with all that it started.
 - It keeps its files whole through a kill, a power loss or a failing disk, skips what was released, and keeps a second run out.
 - It prints the right lines and exit code, and records the right input and commands in a lot's first line.
