@@ -208,6 +208,7 @@ fn to_answers(take readings: List<Reading>, disputed: Set<Int>) -> List<Answer> 
   }
 
   var answers = List<Answer>()
+  answers.reserve(readings.size)
   for index, reading in take readings {
     answers.push(Answer { reading, is_disputed: disputed.has(index) })
   }
@@ -222,6 +223,8 @@ fn disagreements(answers: [Reading?], lot: Lot, positions: [Int]) -> List<Int> {
       == (positions.get(index) is some(at) and disagrees_at(index, answers, lot, at))
   }
 
+  claim result.is_empty() == all_agree(answers, lot, positions)
+
   var found = List<Int>()
   for index, answer in answers {
     if answer is some(reading) and not lot.entries[positions[index]].agrees_with(reading) {
@@ -232,6 +235,19 @@ fn disagreements(answers: [Reading?], lot: Lot, positions: [Int]) -> List<Int> {
   found
 }
 
+// This stops early, which matters in a large lot whose results all disagree.
+fn first_disagreement(answers: [Reading?], lot: Lot, positions: [Int]) -> Int? {
+  claim (result is none) == all_agree(answers, lot, positions)
+
+  for index, answer in answers {
+    if answer is some(reading) and not lot.entries[positions[index]].agrees_with(reading) {
+      return index
+    }
+  }
+
+  none
+}
+
 fn save_any_mismatch(job: Job, lot: Lot, positions: [Int], answers: [Reading?], out: Folder) {
   claim if succeeds {
     all_agree(answers, lot, positions) or has_saved_note(job, lot, out)
@@ -240,7 +256,7 @@ fn save_any_mismatch(job: Job, lot: Lot, positions: [Int], answers: [Reading?], 
   // No note is saved without a disagreement.
   claim before Folder.save_note(_, _) { not all_agree(answers, lot, positions) }
 
-  first = disagreements(answers, lot, positions).first() else return
+  first = first_disagreement(answers, lot, positions) else return
   note = MismatchNote {
     input: job.input_name,
     records: lot.entries.size,

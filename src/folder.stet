@@ -16,7 +16,7 @@ pub data MismatchNote { input: Text, records: Count, line: Int, ids_sha256: Text
 
 pub MismatchNote is Json { is_saved = true }
 
-// `history` has every lot whose file is here.
+// `lock` keeps other runs out for as long as it's kept. `history` has every lot whose file is here.
 pub type Folder { path: Path, lock: io.Lock, pub readonly history: History }
 
 // Creates the folder if it's missing, and keeps other runs out until the result is dropped.
